@@ -1,0 +1,133 @@
+// Exact plane geometry. Every length is a whole number of hundredths of a millimeter, and as in a
+// drawing program, x runs to the right and y runs down.
+
+pub data Point { x: Int, y: Int }
+pub data Edge { from: Point, to: Point }
+pub data Bounds { left: Int, top: Int, right: Int, bottom: Int }
+
+pub type Corners = List<Point> where it.size > 0
+pub type Margin = Int where it >= 0
+
+// A polygon, with all the cloth that's within `margin` of it. That's a piece with its seam
+// allowance, or a flaw. One corner makes a disc, and two make a streak.
+pub data Patch { corners: Corners, margin: Margin }
+
+pub fn Point.plus(self, other: Point) -> Point { Point { x: @x + other.x, y: @y + other.y } }
+pub fn Point.minus(self, other: Point) -> Point { Point { x: @x - other.x, y: @y - other.y } }
+pub fn Point.dot(self, other: Point) -> Int { @x * other.x + @y * other.y }
+pub fn Point.cross(self, other: Point) -> Int { @x * other.y - @y * other.x }
+
+pub fn Edge.vector(self) -> Point { @to.minus(@from) }
+
+// A level line through a corner counts as passing just below it, so it always crosses an even
+// number of a polygon's edges.
+pub fn Edge.crosses_level(self, y: Int) -> Bool { (@from.y <= y) != (@to.y <= y) }
+
+// Returns true if every point of this edge is at least `gap` from every point of the other.
+//
+// Their nearest points are either two ends, or an end and the foot of its perpendicular. So if
+// they're far enough apart, one of these directions shows it.
+pub fn Edge.is_clear_of(self, other: Edge, gap: Int) -> Bool {
+  require gap > 0
+
+  ours = @vector()
+  theirs = other.vector()
+  directions = [
+    other.from.minus(@from),
+    other.from.minus(@to),
+    other.to.minus(@from),
+    other.to.minus(@to),
+    Point { x: -ours.y, y: ours.x },
+    Point { x: ours.y, y: -ours.x },
+    Point { x: -theirs.y, y: theirs.x },
+    Point { x: theirs.y, y: -theirs.x },
+  ]
+
+  directions.any(direction => is_ahead(self, other, direction, gap))
+}
+
+// Returns true if, going in this direction, `far` starts at least `gap` after `near` has ended.
+fn is_ahead(near: Edge, far: Edge, direction: Point, gap: Int) -> Bool {
+  lead = min(direction.dot(far.from), direction.dot(far.to))
+    - max(direction.dot(near.from), direction.dot(near.to))
+  lead > 0 and i128(lead) * lead >= i128(gap) * gap * direction.dot(direction)
+}
+
+pub fn Bounds.length(self) -> Int { @right - @left }
+pub fn Bounds.width(self) -> Int { @bottom - @top }
+
+fn Bounds.is_apart_from(self, other: Bounds) -> Bool {
+  @right < other.left or other.right < @left or @bottom < other.top or other.bottom < @top
+}
+
+pub fn Patch.edge(self, index: Size) -> Edge {
+  require index < @corners.size
+
+  next = if index + 1 == @corners.size { 0 } else { index + 1 }
+  Edge { from: @corners[index], to: @corners[next] }
+}
+
+pub fn Patch.edges(self) -> List<Edge> { List.filled_by(@corners.size, index => @edge(index)) }
+
+// Returns the smallest box that holds the patch, margin and all.
+pub fn Patch.bounds(self) -> Bounds {
+  first = @corners[0]
+  var left = first.x, top = first.y, right = first.x, bottom = first.y
+  for corner in @corners {
+    left = min(left, corner.x)
+    top = min(top, corner.y)
+    right = max(right, corner.x)
+    bottom = max(bottom, corner.y)
+  }
+
+  Bounds {
+    left: left - @margin,
+    top: top - @margin,
+    right: right + @margin,
+    bottom: bottom + @margin,
+  }
+}
+
+// Returns twice the polygon's area. Its sign says which way round the corners go.
+pub fn Patch.twice_signed_area(self) -> Int {
+  @edges().sum(edge => edge.from.minus(@corners[0]).cross(edge.vector()))
+}
+
+// Returns true if the polygon has an inside, and its outline never crosses or touches itself.
+pub fn Patch.is_simple(self) -> Bool {
+  edges = @edges()
+  for index, edge in edges {
+    // Neighbors share a corner, and the last edge is a neighbor of the first.
+    end = if index == 0 { edges.size - 1 } else { edges.size }
+    for later in index + 2..end {
+      if not edge.is_clear_of(edges[later], 1) { return false }
+    }
+  }
+
+  @twice_signed_area() != 0
+}
+
+// Returns true if the point is inside the polygon. On the outline, the answer may go either way.
+pub fn Patch.encloses(self, point: Point) -> Bool {
+  crossings = @edges().count(edge => {
+    side = edge.vector().cross(point.minus(edge.from))
+    edge.crosses_level(point.y) and (side > 0) == (edge.to.y > edge.from.y)
+  })
+
+  crossings % 2 == 1
+}
+
+// Returns true if the patches don't overlap. Their margins may touch, but bare outlines may not.
+pub fn Patch.is_clear_of(self, other: Patch) -> Bool {
+  if @bounds().is_apart_from(other.bounds()) { return true }
+
+  gap = max(@margin + other.margin, 1)
+  for ours in 0..@corners.size {
+    for theirs in 0..other.corners.size {
+      if not @edge(ours).is_clear_of(other.edge(theirs), gap) { return false }
+    }
+  }
+
+  // The outlines don't meet, so one corner of each tells whether it's inside the other.
+  not @encloses(other.corners[0]) and not other.encloses(@corners[0])
+}
