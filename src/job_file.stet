@@ -1,0 +1,142 @@
+// Reads a job from the text that README.md describes.
+import ./geometry { Corners, Edge, Patch, Point }
+import ./job { Cloth, Count, Job, Piece }
+import ./job_lines { Line, Mistake }
+
+// A `piece` line, and the lines that describe that piece.
+type Section { heading: Line, lines: List<Line> }
+
+pub fn parse(text: Str) -> Job {
+  lines = job_lines.split(text)
+  sections = piece_sections(lines)
+  cloth = parse_cloth(lines)
+
+  var pieces = List<Piece>()
+  for section in sections {
+    piece = parse_piece(section)
+    if pieces.any(earlier => earlier.name == piece.name) {
+      fail section.heading.mistake("there's already a piece named {piece.name}")
+    }
+
+    pieces.push(piece)
+  }
+
+  if pieces.is_empty() {
+    fail Mistake { line: none, message: "there's no `piece` to cut" }
+  }
+
+  Job { cloth, pieces }
+}
+
+// Gathers each piece's lines, and refuses any keyword that means nothing.
+fn piece_sections(lines: [Line]) -> List<Section> {
+  var sections = List<Section>()
+  for line in lines {
+    match line.keyword {
+      "width" | "two-way" | "reversible" | "flaw" => {}
+      "piece" => sections.push(Section { heading: line, lines: [] })
+      "cut" | "allowance" | "grain" | "outline" => {
+        if sections.is_empty() {
+          fail line.mistake("`{line.keyword}` has to follow a `piece`")
+        }
+
+        sections[sections.size - 1].lines.push(line)
+      }
+      else => fail line.mistake("`{line.keyword}` isn't a keyword")
+    }
+  }
+
+  sections
+}
+
+fn parse_cloth(lines: [Line]) -> Cloth {
+  width_line = job_lines.find(lines, "width")
+    else fail Mistake { line: none, message: "the cloth has no `width`" }
+  [word] = width_line.values else fail width_line.expected("width 1400")
+  width = width_line.positive(word)
+
+  Cloth {
+    width,
+    is_two_way: job_lines.has_flag(lines, "two-way"),
+    is_reversible: job_lines.has_flag(lines, "reversible"),
+    flaws: lines.filter(line => line.keyword == "flaw").map(line => parse_flaw(line, width)),
+  }
+}
+
+fn parse_flaw(line: Line, cloth_width: Int) -> Patch {
+  words = line.values
+  has_margin = words.get(words.size - 2) == "margin"
+  margin = if has_margin { line.margin(words[words.size - 1]) } else { 0 }
+  points =
+    words[..if has_margin { words.size - 2 } else { words.size }].map(word => line.point(word))
+  corners = distinct_corners(points) else fail line.expected("flaw 900,350 margin 20")
+
+  flaw = Patch { corners, margin }
+  if corners.size > 2 and not flaw.is_simple() {
+    fail line.mistake("the flaw's outline crosses or touches itself")
+  }
+
+  // This is most likely a slip, and then the real flaw would end up in the gown.
+  bounds = flaw.bounds()
+  if bounds.right < 0 or bounds.bottom < 0 or bounds.top > cloth_width {
+    fail line.mistake("the flaw is off the cloth (a point is ALONG,ACROSS)")
+  }
+
+  flaw
+}
+
+fn parse_piece(section: Section) -> Piece {
+  [name] = section.heading.values else fail section.heading.expected("piece bodice-front")
+  if name.chars.any(char => char == '.' or char.is_unsafe_to_print()) {
+    fail section.heading.mistake("a name can't have a dot or a control character")
+  }
+
+  allowance_line = section.required("allowance")
+  [allowance] = allowance_line.values else fail allowance_line.expected("allowance 15")
+  shape = Patch { corners: parse_outline(section), margin: allowance_line.margin(allowance) }
+  if not shape.is_simple() {
+    fail section.heading.mistake("the outline has no inside, or it crosses or touches itself")
+  }
+
+  (count, is_pair) = parse_cut(section.required("cut"))
+  Piece { name, shape, grain: parse_grain(section.required("grain")), count, is_pair }
+}
+
+fn Section.required(self, keyword: Str) -> Line {
+  job_lines.find(@lines, keyword) else fail @heading.mistake("this piece has no `{keyword}`")
+}
+
+fn parse_outline(section: Section) -> Corners {
+  points = section.lines
+    .filter(line => line.keyword == "outline")
+    .flat_map(line => line.values.map(word => line.point(word)))
+  distinct_corners(points) else fail section.heading.mistake("this piece has no `outline`")
+}
+
+// Drawing programs often repeat a point, or end an outline where it began.
+fn distinct_corners(take points: List<Point>) -> Corners? {
+  points.dedup()
+  if points.size > 1 and points[0] == points[points.size - 1] { _ = points.pop() }
+  Corners.of(points)
+}
+
+fn parse_cut(line: Line) -> (Count, Bool) {
+  (word, is_pair) = match line.values {
+    [number] => (number, false)
+    [number, "pair" | "pairs"] => (number, true)
+    else => fail line.mistake("expected a line like `cut 1` or `cut 1 pair`")
+  }
+
+  count = Count.of(word.to_int() else 0) else fail line.mistake("the count has to be 1 to 999")
+  (count, is_pair)
+}
+
+fn parse_grain(line: Line) -> Edge {
+  [tail, head] = line.values else fail line.expected("grain 50,0 50,200")
+  arrow = Edge { from: line.point(tail), to: line.point(head) }
+  if arrow.from == arrow.to {
+    fail line.mistake("the grain arrow needs two different points")
+  }
+
+  arrow
+}

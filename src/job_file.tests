@@ -1,0 +1,81 @@
+const sample = """
+  # A small job
+  width 1000.5
+  two-way
+  flaw 300,40 margin 5
+
+  piece cuff
+    cut 2 pairs  # One is the lining.
+    allowance 10
+    grain 0,0 0,1
+    outline 0,0 80,0 80,0
+    outline 0,60.25 0,0
+  """
+
+fn mistake_in(text: Str) -> Text {
+  _ = parse(text) catch mistake { return "{mistake.line else 0}: {mistake.message}" }
+  "none"
+}
+
+fn mistake_with(before: Str, after: Str) -> Text { mistake_in(sample.replace(before, after)) }
+
+test "a job is read in hundredths of a millimeter" {
+  origin = Point { x: 0, y: 0 }
+  flaw = Patch { corners: [Point { x: 30_000, y: 4000 }], margin: 500 }
+  cuff = Piece {
+    name: "cuff",
+    shape: Patch {
+      corners: [origin, Point { x: 8000, y: 0 }, Point { x: 0, y: 6025 }],
+      margin: 1000,
+    },
+    grain: Edge { from: origin, to: Point { x: 0, y: 100 } },
+    count: 2,
+    is_pair: true,
+  }
+
+  expect parse(sample)
+    == Job { cloth: Cloth { width: 100_050, is_two_way: true, flaws: [flaw] }, pieces: [cuff] }
+}
+
+expect parse("\u{feff}" + sample.replace("\n", "\r\n")) == parse(sample)
+
+test "a mistake in the cloth is reported with its line" {
+  expect mistake_in("") == "0: the cloth has no `width`"
+  expect mistake_in("width 9") == "0: there's no `piece` to cut"
+  expect mistake_with("1000.5", "0") == "2: `width` has to be more than 0"
+  expect mistake_with("1000.5", "140 cm") == "2: expected a line like `width 1400`"
+  expect mistake_with("1000.5", "1.234").starts_with("2: `1.234` isn't a number of millimeters")
+  expect mistake_with("two-way", "width 9") == "3: `width` is given twice"
+  expect mistake_with("two-way", "two-way no") == "3: expected a line like `two-way`"
+  expect mistake_with("two-way", "twoway") == "3: `twoway` isn't a keyword"
+  expect mistake_with("two-way", "cut 1") == "3: `cut` has to follow a `piece`"
+}
+
+test "a flaw that can't be what was meant is refused" {
+  expect mistake_with("300,40 ", "") == "4: expected a line like `flaw 900,350 margin 20`"
+  expect mistake_with("300,40", "300, 40") == "4: a point has no space at its comma"
+  expect mistake_with("margin 5", "margin -5") == "4: `-5` can't be negative"
+  expect mistake_with("300,40", "40,3000")
+    == "4: the flaw is off the cloth (a point is ALONG,ACROSS)"
+  expect mistake_with("300,40", "0,0 9,0 0,9 9,9")
+    == "4: the flaw's outline crosses or touches itself"
+}
+
+test "a mistake in a piece is reported with its line" {
+  expect mistake_with("cuff", "cuff.a") == "6: a name can't have a dot or a control character"
+  expect mistake_with("allowance 10", "") == "6: this piece has no `allowance`"
+  expect mistake_with("outline", "#") == "6: this piece has no `outline`"
+  expect mistake_with("0,60.25", "40,0")
+    == "6: the outline has no inside, or it crosses or touches itself"
+  expect mistake_with("2 pairs", each("0", "1000", "pair")) == "7: the count has to be 1 to 999"
+  expect mistake_with("0,0 0,1", "0,0 0,0") == "9: the grain arrow needs two different points"
+  expect mistake_in(sample + "\npiece cuff\ncut 1\nallowance 0\ngrain 0,0 1,0\noutline 0,0 1,0 0,1")
+    == "12: there's already a piece named cuff"
+}
+
+test "a damaged file is read or refused, and never panics" (position: u16, new_byte: u8?) {
+  var bytes = copy sample.bytes
+  index = Int(position) % bytes.size
+  if new_byte is some(byte) { bytes[index] = byte } else { bytes.truncate(index) }
+  _ = mistake_in(bytes.utf8_lossy())
+}

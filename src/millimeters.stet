@@ -1,0 +1,23 @@
+// Converts between the millimeters that people write and the hundredths that the program counts.
+
+type Millimeters = Decimal(2)
+
+pub const one = 100
+
+// No number in a job is further from zero than 100 meters, which keeps the geometry's products
+// from overflowing.
+pub const largest = 100_000 * one
+
+// Returns none if the text isn't a number, has more than two decimals or is too large.
+pub fn read(text: Str) -> Int? {
+  claim if result is some(length) { -largest <= length <= largest }
+
+  length = (try Millimeters.read(text)).units
+  if -largest <= length <= largest { length } else { none }
+}
+
+pub fn show(length: Int) -> Text { Millimeters.units(length).text().without_trailing_zeros() }
+
+expect read("63.5") == 6350 and read("-0.01") == -1 and read("100000") == largest
+expect read(each("", "1.005", "12mm", "100000.01", "-1e9", "nan")) is none
+expect show(6350) == "63.5" and show(100_000) == "1000" and show(-1) == "-0.01" and show(0) == "0"
