@@ -1,0 +1,63 @@
+// A layout that's safe to cut. However it was found, it has to pass the check here, which works on
+// the exact outlines and shares none of the search's grid.
+import ./geometry { Patch }
+import ./job { Cloth, Job }
+import ./placement { Placement }
+
+pub type Fault = wrong_pieces | off_grain | wrongly_mirrored | off_cloth | on_flaw | overlap
+
+pub type Layout {
+  pub readonly job: Job,
+  pub readonly placements: List<Placement>,
+  pub readonly patches: List<Patch>,  // The cloth that each placement takes up.
+  pub readonly length: Int,           // The length to unroll.
+}
+
+pub fn Layout.check(job: Job, placements: [Placement], length: Int) -> Layout {
+  if not has_each_piece(job, placements) { fail Fault.wrong_pieces }
+  if not placements.all(laid => follows_grain(job, laid)) { fail Fault.off_grain }
+  if not placements.all(laid => has_proper_side(job, laid)) { fail Fault.wrongly_mirrored }
+
+  patches = placements.map(laid => laid.patch(job))
+  if not patches.all(patch => is_on_cloth(patch, job.cloth, length)) { fail Fault.off_cloth }
+  if not patches.all(patch => is_clear_of_all(patch, job.cloth.flaws)) { fail Fault.on_flaw }
+  for index, patch in patches {
+    if not is_clear_of_all(patch, patches[..index]) { fail Fault.overlap }
+  }
+
+  Layout { job, placements, patches, length }
+}
+
+fn has_each_piece(job: Job, placements: [Placement]) -> Bool {
+  for index, piece in job.pieces {
+    plain = placements.count(laid => laid.piece == index and not laid.facing.is_mirrored)
+    mirrored = placements.count(laid => laid.piece == index and laid.facing.is_mirrored)
+    if piece.is_pair and (plain != piece.count or mirrored != piece.count) { return false }
+    if not piece.is_pair and plain + mirrored != piece.count { return false }
+  }
+
+  placements.all(laid => laid.piece < job.pieces.size)
+}
+
+fn follows_grain(job: Job, laid: Placement) -> Bool {
+  grain = job.pieces[laid.piece].grain
+  tail = laid.locate(job, grain.from)
+  head = laid.locate(job, grain.to)
+  head.y == tail.y and (head.x > tail.x or (head.x < tail.x and job.cloth.is_two_way))
+}
+
+// A single piece that's cut mirrored has to be turned over, and then shows the cloth's other side.
+fn has_proper_side(job: Job, laid: Placement) -> Bool {
+  not laid.facing.is_mirrored or job.pieces[laid.piece].is_pair or job.cloth.is_reversible
+}
+
+fn is_on_cloth(patch: Patch, cloth: Cloth, length: Int) -> Bool {
+  patch.corners.all(corner => {
+    patch.margin <= corner.x <= length - patch.margin
+      and patch.margin <= corner.y <= cloth.width - patch.margin
+  })
+}
+
+fn is_clear_of_all(patch: Patch, others: [Patch]) -> Bool {
+  others.all(other => patch.is_clear_of(other))
+}

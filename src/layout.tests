@@ -1,0 +1,57 @@
+import ./geometry { Point }
+import ./placement { Facing }
+import ./samples
+
+const plain = Facing {}
+const turned = Facing { is_turned: true }
+const mirrored = Facing { is_mirrored: true }
+
+// Lays the first piece with its anchor at this place, in hundredths of a millimeter.
+fn at(x: Int, y: Int, facing: Facing = plain) -> Placement {
+  Placement { piece: 0, facing, anchor: Point { x, y } }
+}
+
+// Checks flags that are laid on 200 mm of cloth.
+fn fault(cloth: Str, cut: Str, placements: [Placement]) -> Fault? {
+  _ = Layout.check(samples.job(cloth, samples.flag("a", cut)), placements, 20_000) catch found {
+    return found
+  }
+
+  none
+}
+
+test "a piece has to be on the cloth, allowance and all" {
+  expect fault("width 100", "1", [each(at(500, 500), at(15_500, 6500))]) is none
+  outside = each(at(499, 500), at(500, 499), at(15_501, 500), at(500, 6501))
+  expect fault("width 100", "1", [outside]) == :off_cloth
+}
+
+test "allowances may not overlap each other or a flaw" {
+  expect fault("width 100", "2", [at(500, 500), at(5500, 500)]) is none
+  expect fault("width 100", "2", [at(500, 500), at(5499, 500)]) == :overlap
+  expect fault("width 100; flaw 52,5 margin 2", "1", [at(500, 500)]) is none
+  expect fault("width 100; flaw 52,5 margin 2.01", "1", [at(500, 500)]) == :on_flaw
+  expect fault("width 100; flaw 15,15", "1", [at(500, 500)]) == :on_flaw
+}
+
+test "a piece is turned or mirrored only on cloth that permits it" {
+  expect fault("width 100; reversible", "1", [at(5000, 5000, turned)]) == :off_grain
+  expect fault("width 100; two-way", "1", [at(5000, 5000, turned)]) is none
+  expect fault("width 100; two-way", "1", [at(5000, 5000, mirrored)]) == :wrongly_mirrored
+  expect fault("width 100; reversible", "1", [at(5000, 5000, mirrored)]) is none
+}
+
+test "a pair is one left and one right" {
+  cloth = each("width 100", "width 100; reversible")
+  expect fault(cloth, "1 pair", [at(500, 5000), at(9000, 5000, mirrored)]) is none
+  expect fault(cloth, "1 pair", [at(500, 5000), at(9000, 5000)]) == :wrong_pieces
+  expect fault(cloth, "1 pair", [at(500, 5000, mirrored), at(9000, 5000, mirrored)])
+    == :wrong_pieces
+}
+
+test "no piece is missing or extra" {
+  expect fault("width 100", "2", [at(500, 500)]) == :wrong_pieces
+  expect fault("width 100", "1", [at(500, 500), at(9000, 500)]) == :wrong_pieces
+  expect fault("width 100", "1", [at(500, 500), Placement { ..at(9000, 500), piece: 1 }])
+    == :wrong_pieces
+}

@@ -1,0 +1,43 @@
+import ./geometry { Edge }
+import ./samples
+
+type Coordinate = Int where -10_000_000 <= it <= 10_000_000
+type Spot = (Coordinate, Coordinate)
+
+fn point(spot: Spot) -> Point { Point { x: spot.0, y: spot.1 } }
+
+fn distance(a: Point, b: Point) -> F64 { F64(a.minus(b).dot(a.minus(b))).sqrt() }
+
+test "a piece that's drawn upright is laid with its arrow along the cloth" {
+  piece = samples.job("width 99", samples.flag("a", "1").replace("0,0 1,0", "0,0 0,5")).pieces[0]
+  expect Facing {}.offset(piece, Point { x: 10, y: 30 }) == Point { x: 30, y: -10 }
+  expect Facing { is_turned: true }.offset(piece, Point { x: 10, y: 30 }) == Point { x: -30, y: 10 }
+  expect Facing { is_mirrored: true }.offset(piece, Point { x: 10, y: 30 })
+    == Point { x: 30, y: 10 }
+}
+
+test "any grain ends up along the cloth, and distances change only by rounding" (
+  tail: Spot,
+  head: Spot,
+  a: Spot,
+  b: Spot,
+  facing: Facing,
+) {
+  if tail == head { return }
+  flag = samples.job("width 99", samples.flag("a", "1")).pieces[0]
+  piece = Piece { ..flag, grain: Edge { from: point(tail), to: point(head) } }
+
+  arrow = facing.offset(piece, point(head))
+  expect arrow.y == 0 and arrow.x.sign() == if facing.is_turned { -1 } else { 1 }
+
+  laid = distance(facing.offset(piece, point(a)), facing.offset(piece, point(b)))
+  expect (laid - distance(point(a), point(b))).abs() < 1.5
+}
+
+test "only a mirror changes which way round the outline goes" (facing: Facing) {
+  grain = each("0,0 1,0", "0,0 0,1", "5,5 -2,9")
+  job = samples.job("width 99", samples.flag("a", "1").replace("0,0 1,0", grain))
+  laid = Placement { piece: 0, facing, anchor: Point { x: 7, y: 9 } }.patch(job)
+  expect (laid.twice_signed_area().sign() != job.pieces[0].shape.twice_signed_area().sign())
+    == facing.is_mirrored
+}

@@ -1,0 +1,17 @@
+// Small jobs for the tests to share.
+import ./job { Job }
+import ./job_file
+
+// The cloth's lines are separated by semicolons.
+pub fn job(cloth: Str, pieces: Str) -> Job {
+  job_file.parse(cloth.replace(";", "\n") + "\n" + pieces) catch mistake {
+    panic("{mistake.message}")
+  }
+}
+
+pub fn piece(name: Str, cut: Str, allowance: Int, outline: Str) -> Text {
+  "piece {name}\ncut {cut}\nallowance {allowance}\ngrain 0,0 1,0\noutline {outline}\n"
+}
+
+// A triangle that's 40 long and 30 wide, with 5 of allowance. No two ways to lay it look alike.
+pub fn flag(name: Str, cut: Str) -> Text { piece(name, cut, 5, "0,0 40,0 0,30") }
