@@ -1,9 +1,10 @@
-// gown JOB
+// gown JOB DRAWING
 //
-// Reads a job file, nests its pieces, and prints the length to unroll.
+// Reads a job file, nests its pieces, saves a drawing of them, and prints the length to unroll.
 import cli
 import io
 import system
+import ./drawing
 import ./job_file
 import ./job_lines { Mistake }
 import ./layout { Layout }
@@ -14,11 +15,12 @@ import ./report
 
 // Nests a gown's pattern pieces on cloth, and says how much to unroll.
 data Options {
-  job: cli.File,     // the cloth and the pieces
-  grid: Grid = 1.0,  // the step that pieces slide by, in millimeters
+  job: cli.File,      // the cloth and the pieces
+  drawing: cli.File,  // where to save the layout, as SVG
+  grid: Grid = 1.0,   // the step that pieces slide by, in millimeters
 }
 
-Options is cli.Cli { job as "JOB", grid as "--grid MM" }
+Options is cli.Cli { job as "JOB", drawing as "DRAWING", grid as "--grid MM" }
 
 type Grid = Decimal(2) where 0.1 <= it <= 100.0
 
@@ -47,7 +49,22 @@ fn lay_out(options: Options) -> Layout {
 }
 
 fn run(options: Options) {
-  layout = lay_out(options)
+  is_same_file = io.is_same_file(options.job.path(), options.drawing.path()) catch e {
+    fail Failure { trouble: :bad_input, message: "{e}" }
+  }
+
+  if is_same_file {
+    fail Failure { trouble: :bad_input, message: "the drawing would replace the job" }
+  }
+
+  publish(lay_out(options), options.drawing.path())
+}
+
+fn publish(layout: Layout, drawing_path: Path) {
+  io.save(drawing_path, drawing.svg(layout)) catch e {
+    fail Failure { trouble: :lost_output, message: "{e}" }
+  }
+
   io.with_stdout(add => add(report.text(layout))) catch e {
     fail Failure { trouble: :lost_output, message: "the output is incomplete: {e}" }
   }

@@ -1,5 +1,5 @@
 // These tests run the real main on a simulated machine.
-import server/scenarios { CommandResult, run_command }
+import server/scenarios { CommandResult, read_file, run_command }
 import ./samples
 
 fn with_job(text: Str, scene: fn()) {
@@ -8,7 +8,7 @@ fn with_job(text: Str, scene: fn()) {
 
 const cuffs = "width 100\n" + samples.piece("cuff", "1 pair", 5, "0,0 40,0 40,40 0,40")
 
-test "it prints the length to unroll, and where each piece lies" with scenarios {
+test "it saves a drawing, and prints the length and where each piece lies" with scenarios {
   expected = """
     Unroll 50 mm of cloth 100 mm wide.
 
@@ -18,23 +18,40 @@ test "it prints the length to unroll, and where each piece lies" with scenarios 
 
     """
   with_job(cuffs, () => {
-    expect run_command("job") == CommandResult { stdout: expected }
+    expect run_command("job out.svg") == CommandResult { stdout: expected }
+    expect read_file("out.svg") is some(picture) and picture.contains(">cuff right<")
   })
 }
 
 test "a piece that can't fit is exit code 1" with scenarios {
   stderr = "gown: cuff needs 50 mm across the grain, and the cloth is narrower\n"
   with_job(cuffs.replace("100", "49"), () => {
-    expect run_command("job") == CommandResult { exit_code: 1, stderr }
+    expect run_command("job out.svg") == CommandResult { exit_code: 1, stderr }
+    expect read_file("out.svg") is none
   })
 }
 
 test "a mistake in the job or the command line is exit code 2" with scenarios {
   with_job(cuffs + "colour ivory", () => {
-    expect run_command("job")
+    expect run_command("job out.svg")
       == CommandResult { exit_code: 2, stderr: "gown: job:7: `colour` isn't a keyword\n" }
-    expect run_command("x")
+    expect run_command("x out.svg")
       == CommandResult { exit_code: 2, stderr: "gown: \"x\": no such file or folder\n" }
-    expect run_command("job --grid 0").stderr.contains("--grid")
+    expect run_command("job out.svg --grid 0").stderr.contains("--grid")
+  })
+}
+
+test "the drawing never replaces the job" with scenarios {
+  with_job(cuffs, () => {
+    expect run_command("job ./job")
+      == CommandResult { exit_code: 2, stderr: "gown: the drawing would replace the job\n" }
+    expect read_file("job") == cuffs
+  })
+}
+
+test "a drawing that can't be saved is exit code 3" with scenarios {
+  with_job(cuffs, () => {
+    result = run_command("job nowhere/out.svg")
+    expect result.exit_code == 3 and result.stdout == ""
   })
 }

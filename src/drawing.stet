@@ -1,0 +1,108 @@
+// Draws a layout as an SVG picture. It prints at full size, with the cut end on the left.
+import markup
+import ./geometry { Edge, Patch, Point }
+import ./job { Job }
+import ./labels
+import ./layout { Layout }
+import ./millimeters { one, show }
+import ./placement { Placement }
+import ./report
+
+const border = 90 * one
+const pen = 150                 // The width of the cutting line.
+const least_length = 900 * one  // The headings need this much.
+
+const fills: List<Text> = [
+  "#f6d5dc", "#d5e5f6", "#d9eed5", "#f8e6bf", "#e4d9f3", "#cdeceb", "#f5d9c4",
+]
+
+pub fn svg(layout: Layout) -> Text {
+  job = layout.job
+  picture_length = show(max(layout.length, least_length) + 2 * border)
+  picture_width = show(job.cloth.width + 3 * border)
+  (left, top) = (show(-border), show(-2 * border))
+  (length, width) = (show(layout.length), show(job.cloth.width))
+  pieces = layout.placements.map(laid => shape(job, laid))
+  markings = layout.placements.map(laid => marking(job, laid))
+
+  picture: Html = """
+    <svg xmlns="http://www.w3.org/2000/svg" width="{picture_length}mm" height="{picture_width}mm"
+      viewBox="{left} {top} {picture_length} {picture_width}"
+      font-family="sans-serif" stroke-linejoin="round" stroke-linecap="round">
+    <rect x="{left}" y="{top}" width="{picture_length}" height="{picture_width}" fill="#ffffff"/>
+    <text x="0" y="-125" font-size="36">{report.headline(layout)}</text>
+    <text x="0" y="-88" font-size="20">Right side up. Cut on the solid lines and sew on the dashed ones. Flaws are red.</text>
+    {ruler(layout.length)}<rect width="{length}" height="{width}" fill="#f4f1ea" stroke="#999999"/>
+    {pieces}<svg width="{length}" height="{width}">
+    {job.cloth.flaws.map(patch => flaw(patch))}</svg>
+    {markings}</svg>
+
+    """
+  picture.text()
+}
+
+fn ruler(length: Int) -> List<Html> {
+  var marks = List<Html>()
+  for x in 0..=length by 100 * one {
+    is_major = x % (500 * one) == 0
+    rise = if is_major { 28 } else { 14 }
+    marks.push("<line x1='{show(x)}' y1='0' x2='{show(x)}' y2='-{rise}' stroke='#555555'/>\n")
+    if is_major {
+      marks.push(
+        "<text x='{show(x)}' y='-36' font-size='22' text-anchor='middle'>{show(x)}</text>\n"
+      )
+    }
+  }
+
+  marks
+}
+
+fn points(corners: [Point]) -> Text {
+  corners.map(corner => "{show(corner.x)},{show(corner.y)}").join(" ")
+}
+
+// A stroke with round joins covers just what's within half its width of the outline.
+fn filled(corners: [Point], reach: Int, color: Str) -> Html {
+  if corners is [center] {
+    return "<circle cx='{show(center.x)}' cy='{show(center.y)}' r='{show(reach)}' fill='{color}'/>\n"
+  }
+
+  "<polygon points='{points(corners)}' fill='{color}' stroke='{color}' stroke-width='{show(2 * reach)}'/>\n"
+}
+
+// Even a pinhole is drawn large enough to see.
+fn flaw(patch: Patch) -> Html { filled(patch.corners, max(patch.margin, pen), "#d62828") }
+
+// The cutting line is the rim that's left when the piece is painted over a slightly larger copy.
+fn shape(job: Job, laid: Placement) -> Html {
+  patch = laid.patch(job)
+  reach = max(patch.margin, pen)
+  rim = filled(patch.corners, reach, "#333333")
+  inside = filled(patch.corners, reach - pen, fills[laid.piece % fills.size])
+  if patch.margin == 0 { return "{rim}{inside}" }
+
+  """
+    {rim}{inside}<polygon points="{points(patch.corners)}" fill="none" stroke="#666666" stroke-dasharray="8 6"/>
+
+    """
+}
+
+fn marking(job: Job, laid: Placement) -> Html {
+  grain = job.pieces[laid.piece].grain
+  line = Edge { from: laid.locate(job, grain.from), to: laid.locate(job, grain.to) }
+  "{arrow(line)}{label(report.label(job, laid), laid.patch(job), line)}"
+}
+
+fn arrow(line: Edge) -> Html {
+  barb = (line.vector().x / 3).clamp(-18 * one, 18 * one)
+  barbs = [-1, 1].map(side => line.to.minus(Point { x: barb, y: side * barb / 2 }))
+  path = points([line.from, line.to, barbs[0], line.to, barbs[1]])
+  "<polyline points='{path}' fill='none' stroke='#333333' stroke-width='2'/>\n"
+}
+
+fn label(name: Str, patch: Patch, arrow_line: Edge) -> Html {
+  room = labels.find_room(patch, arrow_line, 0.6 * F64(name.char_count()))
+  size = (1.6 * room.half_height).to_int_clamped(8 * one, 40 * one)
+  (x, baseline) = (show(room.center.x), show(room.center.y + size / 3))
+  "<text x='{x}' y='{baseline}' font-size='{show(size)}' text-anchor='middle'>{name}</text>\n"
+}
