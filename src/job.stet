@@ -1,5 +1,5 @@
-// What the cutter asks for: a cloth, and the pieces to cut from it.
-import ./geometry { Edge, Patch }
+// What the cutter asks for: a cloth, the pieces to cut from it, and the points that must match.
+import ./geometry { Edge, Patch, Point }
 
 pub type Positive = Int where it > 0
 pub type Count = Int where 1 <= it <= 999
@@ -7,8 +7,10 @@ pub type Count = Int where 1 <= it <= 999
 // The cloth lies right side up. x runs along it from its cut end, and y across from its top edge.
 pub data Cloth {
   width: Positive,
-  is_two_way: Bool = false,     // It looks the same from either end.
-  is_reversible: Bool = false,  // It looks the same on both sides.
+  is_two_way: Bool = false,        // It looks the same from either end.
+  is_reversible: Bool = false,     // It looks the same on both sides.
+  repeat_along: Positive? = none,  // With none, the design doesn't change in that direction.
+  repeat_across: Positive? = none,
   flaws: List<Patch> = [],
 }
 
@@ -21,4 +23,14 @@ pub data Piece {
   is_pair: Bool,
 } where grain.from != grain.to
 
-pub data Job { cloth: Cloth, pieces: List<Piece> }
+// A point on every copy of a piece, or of one hand of a pair.
+pub data SeamPoint {
+  name: Text,   // This is for messages, as in `sleeve.left.cap`.
+  piece: Size,  // This is its position in the job's list.
+  is_right: Bool,
+  point: Point,
+}
+
+pub data Match { first: SeamPoint, second: SeamPoint }
+
+pub data Job { cloth: Cloth, pieces: List<Piece>, matches: List<Match> = [] }

@@ -1,7 +1,8 @@
 // Reads a job from the text that README.md describes.
 import ./geometry { Corners, Edge, Patch, Point }
-import ./job { Cloth, Count, Job, Piece }
+import ./job { Cloth, Count, Job, Match, Piece, Positive }
 import ./job_lines { Line, Mistake }
+import ./match_lines { Points }
 
 // A `piece` line, and the lines that describe that piece.
 type Section { heading: Line, lines: List<Line> }
@@ -11,13 +12,14 @@ pub fn parse(text: Str) -> Job {
   sections = piece_sections(lines)
   cloth = parse_cloth(lines)
 
-  var pieces = List<Piece>()
+  var pieces = List<Piece>(), points = List<Points>()
   for section in sections {
     piece = parse_piece(section)
     if pieces.any(earlier => earlier.name == piece.name) {
       fail section.heading.mistake("there's already a piece named {piece.name}")
     }
 
+    points.push(match_lines.parse_points(section.lines, piece))
     pieces.push(piece)
   }
 
@@ -25,7 +27,16 @@ pub fn parse(text: Str) -> Job {
     fail Mistake { line: none, message: "there's no `piece` to cut" }
   }
 
-  Job { cloth, pieces }
+  var matches = List<Match>()
+  for line in lines.filter(line => line.keyword == "match") {
+    if cloth.repeat_along is none and cloth.repeat_across is none {
+      fail line.mistake("a match needs the cloth's `repeat-along` or `repeat-across`")
+    }
+
+    matches.append(match_lines.parse_match(line, pieces, points))
+  }
+
+  Job { cloth, pieces, matches }
 }
 
 // Gathers each piece's lines, and refuses any keyword that means nothing.
@@ -33,9 +44,9 @@ fn piece_sections(lines: [Line]) -> List<Section> {
   var sections = List<Section>()
   for line in lines {
     match line.keyword {
-      "width" | "two-way" | "reversible" | "flaw" => {}
+      "width" | "two-way" | "reversible" | "repeat-along" | "repeat-across" | "flaw" | "match" => {}
       "piece" => sections.push(Section { heading: line, lines: [] })
-      "cut" | "allowance" | "grain" | "outline" => {
+      "cut" | "allowance" | "grain" | "outline" | "point" => {
         if sections.is_empty() {
           fail line.mistake("`{line.keyword}` has to follow a `piece`")
         }
@@ -50,17 +61,22 @@ fn piece_sections(lines: [Line]) -> List<Section> {
 }
 
 fn parse_cloth(lines: [Line]) -> Cloth {
-  width_line = job_lines.find(lines, "width")
+  width = parse_measure(lines, "width")
     else fail Mistake { line: none, message: "the cloth has no `width`" }
-  [word] = width_line.values else fail width_line.expected("width 1400")
-  width = width_line.positive(word)
-
   Cloth {
     width,
     is_two_way: job_lines.has_flag(lines, "two-way"),
     is_reversible: job_lines.has_flag(lines, "reversible"),
+    repeat_along: parse_measure(lines, "repeat-along"),
+    repeat_across: parse_measure(lines, "repeat-across"),
     flaws: lines.filter(line => line.keyword == "flaw").map(line => parse_flaw(line, width)),
   }
+}
+
+fn parse_measure(lines: [Line], keyword: Str) -> Positive? {
+  line = try job_lines.find(lines, keyword)
+  [word] = line.values else fail line.expected("{keyword} 1400")
+  line.positive(word)
 }
 
 fn parse_flaw(line: Line, cloth_width: Int) -> Patch {
@@ -87,9 +103,7 @@ fn parse_flaw(line: Line, cloth_width: Int) -> Patch {
 
 fn parse_piece(section: Section) -> Piece {
   [name] = section.heading.values else fail section.heading.expected("piece bodice-front")
-  if name.chars.any(char => char == '.' or char.is_unsafe_to_print()) {
-    fail section.heading.mistake("a name can't have a dot or a control character")
-  }
+  section.heading.check_name(name)
 
   allowance_line = section.required("allowance")
   [allowance] = allowance_line.values else fail allowance_line.expected("allowance 15")

@@ -37,6 +37,12 @@ pub fn Line.mistake(self, message: Str) -> Mistake { Mistake { line: @number, me
 
 pub fn Line.expected(self, example: Str) -> Mistake { @mistake("expected a line like `{example}`") }
 
+pub fn Line.check_name(self, name: Str) {
+  if name.chars.any(char => char == '.' or char.is_unsafe_to_print()) {
+    fail @mistake("a name can't have a dot or a control character")
+  }
+}
+
 pub fn Line.length(self, word: Str) -> Int {
   millimeters.read(word) else fail @mistake(
     "`{word}` isn't a number of millimeters, up to 100000 and with at most two decimals"

@@ -1,10 +1,17 @@
 // A layout that's safe to cut. However it was found, it has to pass the check here, which works on
 // the exact outlines and shares none of the search's grid.
-import ./geometry { Patch }
-import ./job { Cloth, Job }
+import ./geometry { Patch, Point }
+import ./job { Cloth, Job, Match, SeamPoint }
 import ./placement { Placement }
 
-pub type Fault = wrong_pieces | off_grain | wrongly_mirrored | off_cloth | on_flaw | overlap
+pub type Fault =
+  | wrong_pieces
+  | off_grain
+  | wrongly_mirrored
+  | off_cloth
+  | on_flaw
+  | overlap
+  | mismatch
 
 pub type Layout {
   pub readonly job: Job,
@@ -17,6 +24,7 @@ pub fn Layout.check(job: Job, placements: [Placement], length: Int) -> Layout {
   if not has_each_piece(job, placements) { fail Fault.wrong_pieces }
   if not placements.all(laid => follows_grain(job, laid)) { fail Fault.off_grain }
   if not placements.all(laid => has_proper_side(job, laid)) { fail Fault.wrongly_mirrored }
+  if not job.matches.all(seam => is_matched(job, seam, placements)) { fail Fault.mismatch }
 
   patches = placements.map(laid => laid.patch(job))
   if not patches.all(patch => is_on_cloth(patch, job.cloth, length)) { fail Fault.off_cloth }
@@ -49,6 +57,36 @@ fn follows_grain(job: Job, laid: Placement) -> Bool {
 // A single piece that's cut mirrored has to be turned over, and then shows the cloth's other side.
 fn has_proper_side(job: Job, laid: Placement) -> Bool {
   not laid.facing.is_mirrored or job.pieces[laid.piece].is_pair or job.cloth.is_reversible
+}
+
+fn is_matched(job: Job, seam: Match, placements: [Placement]) -> Bool {
+  firsts = placements.filter(laid => bears(job, laid, seam.first))
+  seconds = placements.filter(laid => bears(job, laid, seam.second))
+  firsts.all(first => seconds.all(second => meet(job, seam, first, second)))
+}
+
+fn bears(job: Job, laid: Placement, point: SeamPoint) -> Bool {
+  laid.piece == point.piece
+    and (not job.pieces[laid.piece].is_pair or laid.facing.is_mirrored == point.is_right)
+}
+
+// The design carries on across a seam only if both pieces show it the same way round, and neither
+// is turned over.
+fn meet(job: Job, seam: Match, first: Placement, second: Placement) -> Bool {
+  is_same_place(
+    job.cloth,
+    first.locate(job, seam.first.point),
+    second.locate(job, seam.second.point),
+  )
+    and first.facing.is_turned == second.facing.is_turned
+    and first.facing.is_mirrored == seam.first.is_right
+    and second.facing.is_mirrored == seam.second.is_right
+}
+
+fn is_same_place(cloth: Cloth, a: Point, b: Point) -> Bool {
+  if cloth.repeat_along is some(repeat) and (a.x - b.x) % repeat != 0 { return false }
+  if cloth.repeat_across is some(repeat) and (a.y - b.y) % repeat != 0 { return false }
+  true
 }
 
 fn is_on_cloth(patch: Patch, cloth: Cloth, length: Int) -> Bool {

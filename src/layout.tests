@@ -55,3 +55,29 @@ test "no piece is missing or extra" {
   expect fault("width 100", "1", [at(500, 500), Placement { ..at(9000, 500), piece: 1 }])
     == :wrong_pieces
 }
+
+// Checks two flags, where the first one's tip has to match the second one's square corner.
+fn match_fault(cloth: Str, first: Placement, second: Placement) -> Fault? {
+  pieces = samples.flag("a", "1") + "point tip 40,0\n" + samples.flag("b", "1") + "point base 0,0\n"
+  job = samples.job("width 200; two-way; reversible; {cloth}", pieces + "match a.tip b.base")
+  _ = Layout.check(job, [first, Placement { ..second, piece: 1 }], 90_000) catch found {
+    return found
+  }
+
+  none
+}
+
+test "matched points are a whole number of repeats apart" {
+  cloth = "repeat-along 63.5; repeat-across 25"
+  expect match_fault(cloth, at(500, 500), at(4500 + 6350, 500 + 5000)) is none
+  expect match_fault(cloth, at(500, 500), at(4500 + 6351, 500 + 5000)) == :mismatch
+  expect match_fault(cloth, at(500, 500), at(4500 + 6350, 500 + 4999)) == :mismatch
+  expect match_fault("repeat-along 63.5", at(500, 500), at(4500 + 6350, 777)) is none
+}
+
+test "matched pieces lie the same way round, and aren't turned over" {
+  cloth = "repeat-along 100"
+  expect match_fault(cloth, at(5000, 5000, turned), at(21_000, 5000, turned)) is none
+  expect match_fault(cloth, at(5000, 5000), at(29_000, 5000, turned)) == :mismatch
+  expect match_fault(cloth, at(5000, 5000), at(29_000, 5000, mirrored)) == :mismatch
+}

@@ -1,0 +1,71 @@
+// Reads a job file's `point` and `match` lines.
+import ./geometry { Patch, Point }
+import ./job { Match, Piece, SeamPoint }
+import ./job_lines { Line }
+import ./millimeters
+
+// One piece's points, by name.
+pub type Points = Map<Text, Point>
+
+// One side of a `match` line. It has two points if it names a pair and no hand.
+type Side = one(SeamPoint) | both(left: SeamPoint, right: SeamPoint)
+
+pub fn parse_points(lines: [Line], piece: Piece) -> Points {
+  var points = Points()
+  for line in lines.filter(line => line.keyword == "point") {
+    [name, word] = line.values else fail line.expected("point waist 185,400")
+    line.check_name(name)
+    if points.has(name) {
+      fail line.mistake("this piece already has a point named {name}")
+    }
+
+    // A point that's measured on a slanted edge may be a little outside it.
+    point = line.point(word)
+    if piece.shape.is_clear_of(Patch { corners: [point], margin: millimeters.one }) {
+      fail line.mistake("the point isn't on the piece")
+    }
+
+    points[name] = point
+  }
+
+  points
+}
+
+// `points` has an entry for each piece. Two pairs are matched left to left and right to right.
+pub fn parse_match(line: Line, pieces: [Piece], points: [Points]) -> List<Match> {
+  [a, b] = line.values else fail line.expected("match bodice.waist skirt.waist")
+  match (parse_side(line, a, pieces, points), parse_side(line, b, pieces, points)) {
+    (:one(first), :one(second)) => [Match { first, second }]
+    (:both(first_left, first_right), :both(second_left, second_right)) => [
+      Match { first: first_left, second: second_left },
+      Match { first: first_right, second: second_right },
+    ]
+    else => fail line.mistake("say which of the pair is meant, as in `sleeve.left.cap`")
+  }
+}
+
+fn parse_side(line: Line, word: Str, pieces: [Piece], points: [Points]) -> Side {
+  parts = word.split('.').list()
+  if parts is not [_, _] | [_, "left" | "right", _] {
+    fail line.mistake("`{word}` isn't like `bodice.waist` or `sleeve.left.cap`")
+  }
+
+  (piece_name, point_name) = (parts[0], parts[parts.size - 1])
+  piece = pieces.find_where(each_piece => each_piece.name == piece_name)
+    else fail line.mistake("there's no piece named {piece_name}")
+  point = points[piece].get(point_name)
+    else fail line.mistake("{piece_name} has no point named {point_name}")
+
+  if not pieces[piece].is_pair {
+    if parts.size == 3 { fail line.mistake("{piece_name} isn't a pair") }
+    return :one(SeamPoint { name: word, piece, is_right: false, point })
+  }
+
+  left = SeamPoint { name: "{piece_name}.left.{point_name}", piece, is_right: false, point }
+  right = SeamPoint { name: "{piece_name}.right.{point_name}", piece, is_right: true, point }
+  match parts {
+    [_, "left", _] => :one(left)
+    [_, "right", _] => :one(right)
+    else => :both(left, right)
+  }
+}

@@ -1,0 +1,50 @@
+import ./job_file
+import ./samples
+
+const pieces = samples.flag("front", "1")
+  + "point hem 40,0\n"
+  + samples.flag("back", "1 pair")
+  + "point hem 0,30\n"
+  + samples.flag("cuff", "1 pair")
+  + "point top 0,0\n"
+
+// Returns the matches that a last line gives, or its mistake.
+fn read(line: Str, cloth: Str = "repeat-along 50") -> Text {
+  job = job_file.parse("width 100\n{cloth}\n{pieces}{line}") catch mistake {
+    return mistake.message
+  }
+
+  job.matches.map(seam => "{seam.first.name}={seam.second.name}").join(" ")
+}
+
+test "a match names a piece, a hand and a point" {
+  job = samples.job("width 100; repeat-across 9", pieces + "match front.hem back.right.hem")
+  first = SeamPoint { name: "front.hem", piece: 0, is_right: false, point: Point { x: 4000, y: 0 } }
+  second = SeamPoint {
+    name: "back.right.hem",
+    piece: 1,
+    is_right: true,
+    point: Point { x: 0, y: 3000 },
+  }
+
+  expect job.matches == [Match { first, second }]
+  expect job.cloth.repeat_across == 900 and job.cloth.repeat_along is none
+}
+
+expect read("match back.hem cuff.top")
+  == "back.left.hem=cuff.left.top back.right.hem=cuff.right.top"
+
+test "a match that's unclear is refused" {
+  expect read("match front.hem back.hem").starts_with("say which of the pair")
+  expect read("match front.left.hem back.left.hem") == "front isn't a pair"
+  expect read("match front.hem back.up.hem").starts_with("`back.up.hem` isn't like")
+  expect read("match front.hem side.hem") == "there's no piece named side"
+  expect read("match front.hem front.top") == "front has no point named top"
+  expect read("match back.hem cuff.top", cloth: "").starts_with("a match needs the cloth's")
+}
+
+test "a point has its own name, and is on its piece" {
+  expect read("point top 1,1") == "this piece already has a point named top"
+  expect read("point a.b 1,1") == "a name can't have a dot or a control character"
+  expect read("point far 40,30") == "the point isn't on the piece"
+}
