@@ -8,10 +8,11 @@ import ./drawing
 import ./job_file
 import ./job_lines { Mistake }
 import ./layout { Layout }
-import ./marker { TooWide }
 import ./millimeters { show }
 import ./nest
 import ./report
+import ./table { MatchedOffCloth, TooWide }
+import ./ties { Conflict }
 
 // Nests a gown's pattern pieces on cloth, and says how much to unroll.
 data Options {
@@ -42,10 +43,23 @@ fn lay_out(options: Options) -> Layout {
     fail Failure { trouble: :bad_input, message: "{place}: {message}" }
   }
 
-  nest.nest(job, options.grid.units) catch TooWide { piece, width } {
-    message = "{piece} needs {show(width)} mm across the grain, and the cloth is narrower"
+  nest.nest(job, options.grid.units) catch e {
+    message = match e {
+      TooWide(wide) =>
+        "{wide.piece} needs {show(wide.width)} mm across the grain, and the cloth is narrower"
+      MatchedOffCloth(matched) =>
+        "the cloth is too narrow for the matches that involve {matched.piece}"
+      Conflict(conflict) => conflict_message(conflict)
+    }
+
     fail Failure { trouble: :no_layout, message }
   }
+}
+
+fn conflict_message(conflict: Conflict) -> Text {
+  Conflict { seam, miss } = conflict
+  "{seam.first.name} can't match {seam.second.name}: they're bound to miss by"
+    + " {show(miss.x)} mm along the cloth and {show(miss.y)} mm across"
 }
 
 fn run(options: Options) {

@@ -31,6 +31,16 @@ test "a piece that can't fit is exit code 1" with scenarios {
   })
 }
 
+test "matches that can't all hold are exit code 1" with scenarios {
+  seams = "point a 0,0\npoint b 40,0\nrepeat-along 25\nmatch cuff.a cuff.b"
+  stderr =
+    "gown: cuff.left.a can't match cuff.left.b: they're bound to miss by 10 mm along the cloth"
+      + " and 0 mm across\n"
+  with_job(cuffs + seams, () => {
+    expect run_command("job out.svg") == CommandResult { exit_code: 1, stderr }
+  })
+}
+
 test "a mistake in the job or the command line is exit code 2" with scenarios {
   with_job(cuffs + "colour ivory", () => {
     expect run_command("job out.svg")

@@ -1,17 +1,14 @@
 // Nests a job's pieces on its cloth.
-import ./job { Cloth, Job, Positive }
+import ./job { Job, Positive }
 import ./layout { Layout }
-import ./marker { Marker, Table }
+import ./marker { Marker }
 import ./millimeters
-import ./placement { Facing }
-
-// One shape to cut, and the ways that it may face.
-type Cut { piece: Size, facings: List<Facing> }
+import ./table { Cut, Table }
 
 pub fn nest(job: Job, grid: Positive) -> Layout {
   table = Table(job, grid)
   var marker = Marker(table)
-  for cut in largest_first(job) { marker.lay(table, cut.piece, cut.facings) }
+  for cut in largest_first(table) { marker.lay(table, cut) }
 
   length = marker.length.round_up(millimeters.one)
   Layout.check(job, marker.placements(table), length) catch fault {
@@ -19,25 +16,6 @@ pub fn nest(job: Job, grid: Positive) -> Layout {
   }
 }
 
-fn largest_first(job: Job) -> List<Cut> {
-  var cuts = List<Cut>()
-  for index, piece in job.pieces {
-    for _ in 0..piece.count {
-      if piece.is_pair {
-        cuts.push(Cut { piece: index, facings: facings(job.cloth, [false]) })
-        cuts.push(Cut { piece: index, facings: facings(job.cloth, [true]) })
-      } else {
-        mirrorings: List<Bool> = if job.cloth.is_reversible { [false, true] } else { [false] }
-        cuts.push(Cut { piece: index, facings: facings(job.cloth, mirrorings) })
-      }
-    }
-  }
-
-  areas = job.pieces.map(piece => piece.shape.twice_signed_area().abs())
-  cuts.sorted_by(cut => -areas[cut.piece])
-}
-
-fn facings(cloth: Cloth, mirrorings: [Bool]) -> List<Facing> {
-  turns: List<Bool> = if cloth.is_two_way { [false, true] } else { [false] }
-  mirrorings.flat_map(is_mirrored => turns.map(is_turned => Facing { is_turned, is_mirrored }))
+fn largest_first(table: Table) -> List<Cut> {
+  table.cuts.sorted_by(cut => -table.poses[cut[0]].stencil.area)
 }

@@ -1,5 +1,5 @@
-import ./marker { TooWide }
 import ./samples
+import ./table { MatchedOffCloth, TooWide }
 
 // The layout's own check runs in each of these, and panics if a rule is broken.
 fn length_of(cloth: Str, pieces: Str) -> Int {
@@ -47,11 +47,43 @@ test "wedges interlock only on two-way cloth" {
   expect length_of("width 52; two-way", wedges) <= 110
 }
 
+// Two squares, with the first one's top left corner matched to this point of the second.
+fn matched_squares(point: Str) -> Text {
+  squares("1").replace("square", "a")
+    + "point p 0,0\n"
+    + squares("1")
+    + "point p {point}\n"
+    + "match a.p square.p"
+}
+
+test "a match costs only as much cloth as the repeat asks" {
+  expect length_of("width 50; repeat-along 63.5", matched_squares("0,0")) == 114
+  expect length_of("width 100; repeat-along 63.5", matched_squares("0,0")) == 50
+  expect length_of("width 100; repeat-along 63.5; repeat-across 60", matched_squares("0,0")) == 114
+}
+
+test "a match that only fits between the grid's lanes is found" {
+  expect length_of("width 60.25; repeat-across 500", matched_squares("0,10.25")) == 100
+  expect length_of(
+    "width 60.24; repeat-across 500",
+    matched_squares("0,10.25"),
+  ) fails MatchedOffCloth { piece: "a" }
+}
+
 type Coordinate = Int where 0 <= it <= 2500
 type Spot = (Coordinate, Coordinate)
 type Allowance = Int where 0 <= it <= 3
 type Grid = Int where 30 <= it <= 400
-type Sketch { corners: (Spot, Spot, Spot, Spot), grain: Spot, allowance: Allowance, is_pair: Bool }
+type Repeat = Int where 100 <= it <= 4500  // This leaves each piece a place across the cloth.
+
+type Sketch {
+  corners: (Spot, Spot, Spot, Spot),
+  grain: Spot,
+  allowance: Allowance,
+  is_pair: Bool,
+  is_matched: Bool,
+}
+
 type Sketches = List<Sketch> where it.size <= 4
 type Flaws = List<(Spot, Spot, Allowance)> where it.size <= 3
 
@@ -63,8 +95,12 @@ fn Sketch.text(self, name: Str) -> Text {
   (a, b, c, d) = @corners
   outline = "{show(a.0 + 9)},{show(a.1 + 9)} {show(-b.0 - 9)},{show(b.1 + 9)}"
     + " {show(-c.0 - 9)},{show(-c.1 - 9)} {show(d.0 + 9)},{show(-d.1 - 9)}"
-  samples.piece(name, if @is_pair { "1 pair" } else { "1" }, @allowance, outline)
+  piece = samples.piece(name, if @is_pair { "1 pair" } else { "1" }, @allowance, outline)
     .replace("grain 0,0 1,0", "grain -1,5 {spot_text(@grain)}")
+  if not @is_matched { return piece }
+
+  hand = if @is_pair { ".right" } else { "" }
+  "{piece}point p {show(a.0 + 9)},{show(a.1 + 9)}\nmatch {name}{hand}.p flag.p\n"
 }
 
 test "any job whose pieces fit across the cloth gets a layout that passes the check" (
@@ -72,16 +108,19 @@ test "any job whose pieces fit across the cloth gets a layout that passes the ch
   flaws: Flaws,
   is_two_way: Bool,
   is_reversible: Bool,
+  repeat: (Repeat, Repeat?),
   grid: Grid,
 ) {
-  var cloth = "width 80.5", pieces = samples.flag("flag", "1")
+  var cloth = "width 125.5; repeat-along {millimeters.show(repeat.0)}"
+  if repeat.1 is some(across) { cloth += "; repeat-across {millimeters.show(across)}" }
   if is_two_way { cloth += "; two-way" }
   if is_reversible { cloth += "; reversible" }
   for (from, to, margin) in flaws {
     cloth += "; flaw {spot_text(from)} {spot_text(to)} margin {margin}"
   }
 
+  var pieces = samples.flag("flag", "2") + "point p 3.33,7.77\n"
   for index, sketch in sketches { pieces += sketch.text("piece{index}") }
   expect nest(samples.job(cloth, pieces), grid).placements.size
-    == 1 + sketches.size + sketches.count(sketch => sketch.is_pair)
+    == 2 + sketches.size + sketches.count(sketch => sketch.is_pair)
 }

@@ -12,7 +12,7 @@ pub data Placement {
   anchor: Point,  // The tail of the grain arrow lies here.
 }
 
-fn Facing.apply(self, point: Point) -> Point {
+pub fn Facing.apply(self, point: Point) -> Point {
   Point {
     x: if @is_turned { -point.x } else { point.x },
     y: if @is_turned != @is_mirrored { -point.y } else { point.y },

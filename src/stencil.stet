@@ -10,8 +10,10 @@ pub data Stencil {
   facing: Facing,
   length: Int,
   width: Int,
+  area: Int,
   anchor: Point,
   spans: List<Span>,  // These are scattered, so that a collision is found after few looks.
+  loose_spans: List<Span>,
 }
 
 pub fn Stencil.new(job: Job, piece: Size, facing: Facing, grid: Positive) -> Stencil {
@@ -23,9 +25,16 @@ pub fn Stencil.new(job: Job, piece: Size, facing: Facing, grid: Positive) -> Ste
     facing,
     length: bounds.length(),
     width: bounds.width(),
+    area: spans.sum(span => span.end - span.start) * grid,
     anchor,
     spans: scattered(spans),
+    loose_spans: scattered(profile.loosened(spans)),
   }
+}
+
+// A match can put a piece between two lanes, and then it needs its looser profile.
+pub fn Stencil.spans_at(self, y: Int, grid: Positive) -> [Span] {
+  if y % grid == 0 { @spans } else { @loose_spans }
 }
 
 pub fn Stencil.placed_at(self, corner: Point) -> Placement {
