@@ -1,4 +1,4 @@
-# A gown with a gored skirt, cut from lace. All lengths are in millimeters.
+# A gown with a gored skirt, cut from satin. All lengths are in millimeters.
 width 1400
 two-way
 

@@ -9,7 +9,7 @@ import ./job_file
 import ./job_lines { Mistake }
 import ./layout { Layout }
 import ./millimeters { show }
-import ./nest
+import ./nest { Effort }
 import ./report
 import ./table { MatchedOffCloth, TooWide }
 import ./ties { Conflict }
@@ -19,6 +19,8 @@ data Options {
   job: cli.File,      // the cloth and the pieces
   drawing: cli.File,  // where to save the layout, as SVG
   grid: Grid = 1.0,   // the step that pieces slide by, in millimeters
+  tries: Size?,       // how many arrangements to try; the default suits the number of pieces
+  seed: u64 = 1,      // another seed gives another layout
 }
 
 Options is cli.Cli { job as "JOB", drawing as "DRAWING", grid as "--grid MM" }
@@ -43,7 +45,8 @@ fn lay_out(options: Options) -> Layout {
     fail Failure { trouble: :bad_input, message: "{place}: {message}" }
   }
 
-  nest.nest(job, options.grid.units) catch e {
+  effort = Effort { grid: options.grid.units, tries: options.tries, seed: options.seed }
+  nest.nest(job, effort) catch e {
     message = match e {
       TooWide(wide) =>
         "{wide.piece} needs {show(wide.width)} mm across the grain, and the cloth is narrower"

@@ -4,11 +4,21 @@ import ./geometry { Point }
 import ./job { Positive }
 import ./lanes { Lanes }
 import ./placement { Placement }
-import ./table { Pose, Table }
+import ./table { Cut, Pose, Table }
 import ./ties { Tie }
+
+// One piece to lay, and how to choose among its places.
+pub data Step {
+  poses: Cut,  // The one that gets nearest the cut end is taken, and the first wins a tie.
+  takes_first_pose: Bool = false,  // The first that its matches allow is taken, however it does.
+  prefers_bottom: Bool = false,  // A tie goes to the place nearest the bottom edge, not the top.
+}
 
 // A pose, and where the top left corner of its stencil lies.
 type Spot { pose: Size, corner: Point }
+
+// Where a pose's matches let its corner go. With no levels, it may take any of its own.
+type Track { from: Int, stride: Positive, levels: List<Int>? }
 
 // What the first piece of a matched group has settled for the rest.
 type Origin { point: Point, is_turned: Bool }
@@ -17,63 +27,80 @@ pub type Marker {
   lanes: Lanes,
   spots: List<Spot> = [],
   origins: Map<Size, Origin> = Map(),  // The keys are groups.
+  moment: i128 = 0,                    // The sum of each piece's area times the x at which it ends.
   pub readonly length: Int = 0,
 }
 
 pub fn Marker.new(table: Table) -> Marker { Marker { lanes: table.bare_cloth } }
 
-// Lays a piece in whichever of these poses gets nearest the cut end. The first wins a tie.
-pub fn Marker.lay(edit self, table: Table, poses: [Size]) {
+// Returns the marker as it was when it had this many pieces.
+pub fn Marker.first_pieces(self, table: Table, count: Size) -> Marker {
+  var earlier = Marker(table)
+  for spot in @spots[..count] { earlier.occupy(table, spot) }
+  earlier
+}
+
+// This is mostly the length. But most changes leave that alone, so it also rewards a marker whose
+// cloth is used nearer the cut end, as that's the likelier to get shorter next.
+pub fn Marker.cost(self, table: Table) -> Int { @length + Int(@moment / table.area) }
+
+pub fn Marker.lay(edit self, table: Table, step: Step) {
   var best: Spot? = none
-  for pose in poses {
+  for pose in step.poses {
     limit = if best is some(spot) { spot.corner.x - 1 } else { Int.max_value() }
-    corner = @nearest_corner(table, table.poses[pose], limit) else continue
+    corner = @nearest_corner(table, table.poses[pose], step.prefers_bottom, limit) else continue
     best = Spot { pose, corner }
+    if step.takes_first_pose { break }
   }
 
   @occupy(table, best else panic("the cloth is clear past the last flaw and the last piece"))
 }
 
-// Finds the nearest place for a pose that its matches allow, up to a limit on x.
-fn Marker.nearest_corner(self, table: Table, pose: Pose, limit: Int) -> Point? {
-  var from = 0, step = table.grid
-  if pose.tie is some(tie) and @origins.get(tie.group) is some(origin) {
-    if origin.is_turned != pose.stencil.facing.is_turned { return none }
-
-    target = origin.point.plus(tie.shift)
-    if table.cloth.repeat_along is some(repeat) {
-      (from, step) = (target.x.floor_mod(repeat), repeat)
-    }
-
-    if table.cloth.repeat_across is some(repeat) {
-      var levels = List<Int>()
-      for y in target.y.floor_mod(repeat)..=table.last_level(pose) by repeat { levels.push(y) }
-      return @slide_at_levels(table, pose, levels, from, step, limit)
-    }
-  }
-
-  @slide_at_levels(table, pose, pose.levels, from, step, limit)
-}
-
-// Finds the least x at which a pose is clear, and the least y for that x.
-fn Marker.slide_at_levels(
+// Finds the least x, up to a limit, at which a pose is clear, and the preferred y for that x.
+fn Marker.nearest_corner(
   self,
   table: Table,
   pose: Pose,
-  levels: [Int],
-  from: Int,
-  step: Positive,
+  prefers_bottom: Bool,
   limit: Int,
 ) -> Point? {
+  track = try @track(table, pose)
   var best: Point? = none
-  for y in levels {
-    to_beat = if best is some(corner) { corner.x - Int(y > corner.y) } else { limit }
+  for y in track.levels else pose.levels {
+    to_beat = if best is some(corner) {
+      corner.x - Int((y > corner.y) != prefers_bottom)
+    } else {
+      limit
+    }
+
     spans = pose.stencil.spans_at(y, table.grid)
-    x = @lanes.slide(spans, y / table.grid, from, step, to_beat) else continue
+    x = @lanes.slide(spans, y / table.grid, track.from, track.stride, to_beat) else continue
     best = Point { x, y }
   }
 
   best
+}
+
+// Returns none if the pose's group is lying the other way round.
+fn Marker.track(self, table: Table, pose: Pose) -> Track? {
+  var track = Track { from: 0, stride: table.grid, levels: none }
+  tie = pose.tie else return track
+  origin = @origins.get(tie.group) else return track
+  if origin.is_turned != pose.stencil.facing.is_turned { return none }
+
+  target = origin.point.plus(tie.shift)
+  if table.cloth.repeat_along is some(repeat) {
+    track.from = target.x.floor_mod(repeat)
+    track.stride = repeat
+  }
+
+  if table.cloth.repeat_across is some(repeat) {
+    first = target.y.floor_mod(repeat)
+    count = (table.last_level(pose) - first) / repeat + 1
+    track.levels = List.filled_by(count, index => first + index * repeat)
+  }
+
+  track
 }
 
 fn Marker.occupy(edit self, table: Table, spot: Spot) {
@@ -81,6 +108,7 @@ fn Marker.occupy(edit self, table: Table, spot: Spot) {
   Point { x, y } = spot.corner
   @lanes.occupy(stencil.spans_at(y, table.grid), y / table.grid, x)
   @spots.push(spot)
+  @moment += i128(stencil.area) * (x + stencil.length)
   @length = max(@length, x + stencil.length)
   if tie is some(Tie { group, shift }) and not @origins.has(group) {
     @origins[group] = Origin {

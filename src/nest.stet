@@ -1,21 +1,17 @@
 // Nests a job's pieces on its cloth.
 import ./job { Job, Positive }
 import ./layout { Layout }
-import ./marker { Marker }
 import ./millimeters
-import ./table { Cut, Table }
+import ./search
+import ./table { Table }
 
-pub fn nest(job: Job, grid: Positive) -> Layout {
-  table = Table(job, grid)
-  var marker = Marker(table)
-  for cut in largest_first(table) { marker.lay(table, cut) }
+pub data Effort { grid: Positive, tries: Size? = none, seed: u64 = 1 }
 
+pub fn nest(job: Job, effort: Effort) -> Layout {
+  table = Table(job, effort.grid)
+  marker = search.shortest_marker(table, effort.tries else search.usual_tries(table), effort.seed)
   length = marker.length.round_up(millimeters.one)
   Layout.check(job, marker.placements(table), length) catch fault {
     panic("the search broke a rule: {fault.name}")
   }
-}
-
-fn largest_first(table: Table) -> List<Cut> {
-  table.cuts.sorted_by(cut => -table.poses[cut[0]].stencil.area)
 }

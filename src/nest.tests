@@ -2,8 +2,8 @@ import ./samples
 import ./table { MatchedOffCloth, TooWide }
 
 // The layout's own check runs in each of these, and panics if a rule is broken.
-fn length_of(cloth: Str, pieces: Str) -> Int {
-  nest(samples.job(cloth, pieces), millimeters.one).length / millimeters.one
+fn length_of(cloth: Str, pieces: Str, tries: Size = 0) -> Int {
+  nest(samples.job(cloth, pieces), Effort { grid: millimeters.one, tries }).length / millimeters.one
 }
 
 fn squares(cut: Str) -> Text { samples.piece("square", cut, 5, "0,0 40,0 40,40 0,40") }
@@ -45,6 +45,20 @@ test "wedges interlock only on two-way cloth" {
   wedges = samples.piece("wedge", "2", 1, "0,0 100,0 0,50")
   expect length_of("width 52", wedges) == 204
   expect length_of("width 52; two-way", wedges) <= 110
+}
+
+// Largest first puts the two large ones in one row, where a large and two small would fill it.
+test "the search finds a better order than largest first" {
+  large = samples.piece("large", "2", 1, "0,0 48,0 48,38 0,38")
+  small = samples.piece("small", "4", 1, "0,0 48,0 48,28 0,28")
+  expect length_of("width 100", large + small) == 150
+  expect length_of("width 100", large + small, tries: 200) == 100
+}
+
+test "the same seed gives the same layout" {
+  job = samples.job("width 100; two-way", samples.flag("a", "3 pairs"))
+  effort = Effort { grid: 200, tries: 100, seed: 7 }
+  expect nest(job, effort).placements == nest(job, effort).placements
 }
 
 // Two squares, with the first one's top left corner matched to this point of the second.
@@ -110,6 +124,7 @@ test "any job whose pieces fit across the cloth gets a layout that passes the ch
   is_reversible: Bool,
   repeat: (Repeat, Repeat?),
   grid: Grid,
+  seed: u64,
 ) {
   var cloth = "width 125.5; repeat-along {millimeters.show(repeat.0)}"
   if repeat.1 is some(across) { cloth += "; repeat-across {millimeters.show(across)}" }
@@ -121,6 +136,6 @@ test "any job whose pieces fit across the cloth gets a layout that passes the ch
 
   var pieces = samples.flag("flag", "2") + "point p 3.33,7.77\n"
   for index, sketch in sketches { pieces += sketch.text("piece{index}") }
-  expect nest(samples.job(cloth, pieces), grid).placements.size
+  expect nest(samples.job(cloth, pieces), Effort { grid, tries: 32, seed }).placements.size
     == 2 + sketches.size + sketches.count(sketch => sketch.is_pair)
 }

@@ -27,6 +27,7 @@ pub data Table {
   bare_cloth: Lanes,  // Only the flaws are taken.
   poses: List<Pose>,
   cuts: List<Cut>,
+  area: i128 = 0,  // The area of all the cuts together.
 }
 
 pub fn Table.new(job: Job, grid: Positive) -> Table {
@@ -71,6 +72,7 @@ fn Table.add_cuts(edit self, job: Job, hand: Hand, tie: Tie?) {
     }
   }
 
+  @area += i128(@poses[cut[0]].stencil.area) * piece.count
   @cuts.grow_by(piece.count, cut)
 }
 
