@@ -27,11 +27,14 @@ pub type Marker {
   lanes: Lanes,
   spots: List<Spot> = [],
   origins: Map<Size, Origin> = Map(),  // The keys are groups.
-  moment: i128 = 0,                    // The sum of each piece's area times the x at which it ends.
+  floors: List<Int>,  // For each pose, an x below which it's been found to have no room.
+  moment: i128 = 0,  // The sum of each piece's area times the x at which it ends.
   pub readonly length: Int = 0,
 }
 
-pub fn Marker.new(table: Table) -> Marker { Marker { lanes: table.bare_cloth } }
+pub fn Marker.new(table: Table) -> Marker {
+  Marker { lanes: table.bare_cloth, floors: List.filled(table.poses.size, 0) }
+}
 
 // Returns the marker as it was when it had this many pieces.
 pub fn Marker.first_pieces(self, table: Table, count: Size) -> Marker {
@@ -48,8 +51,12 @@ pub fn Marker.lay(edit self, table: Table, step: Step) {
   var best: Spot? = none
   for pose in step.poses {
     limit = if best is some(spot) { spot.corner.x - 1 } else { Int.max_value() }
-    corner = @nearest_corner(table, table.poses[pose], step.prefers_bottom, limit) else continue
-    best = Spot { pose, corner }
+    track = @track(table, pose) else continue
+    found = @nearest_corner(table, table.poses[pose], track, step.prefers_bottom, limit)
+
+    // The cloth only fills up, so the next copy of this piece needn't look further back.
+    @floors[pose] = max(@floors[pose], found?.x else limit)
+    best = Spot { pose, corner: found else continue }
     if step.takes_first_pose { break }
   }
 
@@ -61,10 +68,10 @@ fn Marker.nearest_corner(
   self,
   table: Table,
   pose: Pose,
+  track: Track,
   prefers_bottom: Bool,
   limit: Int,
 ) -> Point? {
-  track = try @track(table, pose)
   var best: Point? = none
   for y in track.levels else pose.levels {
     to_beat = if best is some(corner) {
@@ -82,22 +89,24 @@ fn Marker.nearest_corner(
 }
 
 // Returns none if the pose's group is lying the other way round.
-fn Marker.track(self, table: Table, pose: Pose) -> Track? {
-  var track = Track { from: 0, stride: table.grid, levels: none }
+fn Marker.track(self, table: Table, index: Size) -> Track? {
+  pose = table.poses[index]
+  floor = @floors[index]
+  var track = Track { from: floor.round_up(table.grid), stride: table.grid, levels: none }
   tie = pose.tie else return track
   origin = @origins.get(tie.group) else return track
   if origin.is_turned != pose.stencil.facing.is_turned { return none }
 
   target = origin.point.plus(tie.shift)
   if table.cloth.repeat_along is some(repeat) {
-    track.from = target.x.floor_mod(repeat)
+    track.from = floor + (target.x - floor).floor_mod(repeat)
     track.stride = repeat
   }
 
   if table.cloth.repeat_across is some(repeat) {
     first = target.y.floor_mod(repeat)
     count = (table.last_level(pose) - first) / repeat + 1
-    track.levels = List.filled_by(count, index => first + index * repeat)
+    track.levels = List.filled_by(count, row => first + row * repeat)
   }
 
   track
