@@ -1,5 +1,6 @@
 // Exact plane geometry. Every length is a whole number of hundredths of a millimeter, and as in a
 // drawing program, x runs to the right and y runs down.
+part proofs/geometry
 
 pub data Point { x: Int, y: Int }
 pub data Edge { from: Point, to: Point }
@@ -23,12 +24,36 @@ pub fn Edge.vector(self) -> Point { @to.minus(@from) }
 // number of a polygon's edges.
 pub fn Edge.crosses_level(self, y: Int) -> Bool { (@from.y <= y) != (@to.y <= y) }
 
+// The way from a point of one edge to a point of another, times `steps`. Each edge is divided into
+// that many steps, and the points are `i` and `j` steps along.
+spec fn between(a_from: Int, a_to: Int, b_from: Int, b_to: Int, i: Int, j: Int, steps: Int) -> Int {
+  (b_from * (steps - j) + b_to * j) - (a_from * (steps - i) + a_to * i)
+}
+
+spec fn are_points_apart(a: Edge, b: Edge, gap: Int, i: Int, j: Int, steps: Int) -> Bool {
+  x = between(a.from.x, a.to.x, b.from.x, b.to.x, i, j, steps)
+  y = between(a.from.y, a.to.y, b.from.y, b.to.y, i, j, steps)
+  x * x + y * y >= (gap * steps) * (gap * steps)
+}
+
+// However finely two edges are divided, no point of one is nearer than `gap` to a point of the
+// other.
+pub spec fn are_edges_apart(a: Edge, b: Edge, gap: Int) -> Bool {
+  opaque
+  every steps: Int {
+    every i in 0..=steps {
+      every j in 0..=steps { are_points_apart(a, b, gap, i, j, steps) }
+    }
+  }
+}
+
 // Returns true if every point of this edge is at least `gap` from every point of the other.
 //
 // Their nearest points are either two ends, or an end and the foot of its perpendicular. So if
 // they're far enough apart, one of these directions shows it.
 pub fn Edge.is_clear_of(self, other: Edge, gap: Int) -> Bool {
   require gap > 0
+  claim if result { are_edges_apart(self, other, gap) }
 
   ours = @vector()
   theirs = other.vector()
@@ -43,14 +68,24 @@ pub fn Edge.is_clear_of(self, other: Edge, gap: Int) -> Bool {
     Point { x: theirs.y, y: -theirs.x },
   ]
 
-  directions.any(direction => is_ahead(self, other, direction, gap))
+  for direction in directions {
+    if is_ahead(self, other, direction, gap) { return true }
+  }
+
+  false
 }
 
 // Returns true if, going in this direction, `far` starts at least `gap` after `near` has ended.
 fn is_ahead(near: Edge, far: Edge, direction: Point, gap: Int) -> Bool {
+  require gap > 0
+  claim if result { are_edges_apart(near, far, gap) }
+
   lead = min(direction.dot(far.from), direction.dot(far.to))
     - max(direction.dot(near.from), direction.dot(near.to))
-  lead > 0 and i128(lead) * lead >= i128(gap) * gap * direction.dot(direction)
+  if lead <= 0 or i128(lead) * lead < i128(gap) * gap * direction.dot(direction) { return false }
+
+  proof lead_keeps_apart(near, far, direction.x, direction.y, lead, gap)
+  true
 }
 
 pub fn Bounds.length(self) -> Int { @right - @left }
@@ -69,11 +104,22 @@ pub fn Patch.edge(self, index: Size) -> Edge {
 
 pub fn Patch.edges(self) -> List<Edge> { List.filled_by(@corners.size, index => @edge(index)) }
 
+spec fn is_within(point: Point, margin: Int, bounds: Bounds) -> Bool {
+  bounds.left + margin <= point.x <= bounds.right - margin
+    and bounds.top + margin <= point.y <= bounds.bottom - margin
+}
+
 // Returns the smallest box that holds the patch, margin and all.
 pub fn Patch.bounds(self) -> Bounds {
+  claim every corner in @corners { is_within(corner, @margin, result) }
+
   first = @corners[0]
   var left = first.x, top = first.y, right = first.x, bottom = first.y
-  for corner in @corners {
+  for index, corner in @corners {
+    invariant every done in @corners[..index] {
+      left <= done.x <= right and top <= done.y <= bottom
+    }
+
     left = min(left, corner.x)
     top = min(top, corner.y)
     right = max(right, corner.x)
@@ -117,13 +163,41 @@ pub fn Patch.encloses(self, point: Point) -> Bool {
   crossings % 2 == 1
 }
 
+spec fn side(patch: Patch, index: Int) -> Edge {
+  require 0 <= index < patch.corners.size
+
+  next = if index + 1 == patch.corners.size { 0 } else { index + 1 }
+  Edge { from: patch.corners[index], to: patch.corners[next] }
+}
+
+// Everywhere along their outlines, two patches leave room for both their margins, and never touch.
+pub spec fn are_outlines_apart(a: Patch, b: Patch) -> Bool {
+  every i in 0..a.corners.size {
+    every j in 0..b.corners.size {
+      are_edges_apart(side(a, i), side(b, j), max(a.margin + b.margin, 1))
+    }
+  }
+}
+
 // Returns true if the patches don't overlap. Their margins may touch, but bare outlines may not.
 pub fn Patch.is_clear_of(self, other: Patch) -> Bool {
-  if @bounds().is_apart_from(other.bounds()) { return true }
+  claim if result { are_outlines_apart(self, other) }
+
+  (our_bounds, their_bounds) = (@bounds(), other.bounds())
+  if our_bounds.is_apart_from(their_bounds) {
+    proof boxes_keep_apart(self, other, our_bounds, their_bounds)
+    return true
+  }
 
   gap = max(@margin + other.margin, 1)
   for ours in 0..@corners.size {
+    invariant every i in 0..ours {
+      every j in 0..other.corners.size { are_edges_apart(side(self, i), side(other, j), gap) }
+    }
+
     for theirs in 0..other.corners.size {
+      invariant every j in 0..theirs { are_edges_apart(side(self, ours), side(other, j), gap) }
+
       if not @edge(ours).is_clear_of(other.edge(theirs), gap) { return false }
     }
   }
