@@ -22,8 +22,13 @@ pub fn svg(layout: Layout) -> Text {
   picture_width = show(job.cloth.width + 3 * border)
   (left, top) = (show(-border), show(-2 * border))
   (length, width) = (show(layout.length), show(job.cloth.width))
-  pieces = layout.placements.map(laid => shape(job, laid))
-  markings = layout.placements.map(laid => marking(job, laid))
+
+  // The markings go on top, so that no piece is painted over its neighbor's name.
+  var pieces = List<Html>(), markings = List<Html>()
+  for index, laid in layout.placements {
+    pieces.push(shape(layout.patches[index], fills[laid.piece % fills.size]))
+    markings.push(marking(job, laid, layout.patches[index]))
+  }
 
   picture: Html = """
     <svg xmlns="http://www.w3.org/2000/svg" width="{picture_length}mm" height="{picture_width}mm"
@@ -74,11 +79,10 @@ fn filled(corners: [Point], reach: Int, color: Str) -> Html {
 fn flaw(patch: Patch) -> Html { filled(patch.corners, max(patch.margin, pen), "#d62828") }
 
 // The cutting line is the rim that's left when the piece is painted over a slightly larger copy.
-fn shape(job: Job, laid: Placement) -> Html {
-  patch = laid.patch(job)
+fn shape(patch: Patch, fill: Str) -> Html {
   reach = max(patch.margin, pen)
   rim = filled(patch.corners, reach, "#333333")
-  inside = filled(patch.corners, reach - pen, fills[laid.piece % fills.size])
+  inside = filled(patch.corners, reach - pen, fill)
   if patch.margin == 0 { return "{rim}{inside}" }
 
   """
@@ -87,10 +91,10 @@ fn shape(job: Job, laid: Placement) -> Html {
     """
 }
 
-fn marking(job: Job, laid: Placement) -> Html {
+fn marking(job: Job, laid: Placement, patch: Patch) -> Html {
   grain = job.pieces[laid.piece].grain
   line = Edge { from: laid.locate(job, grain.from), to: laid.locate(job, grain.to) }
-  "{arrow(line)}{label(report.label(job, laid), laid.patch(job), line)}"
+  "{arrow(line)}{label(report.label(job, laid), patch, line)}"
 }
 
 fn arrow(line: Edge) -> Html {

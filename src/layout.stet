@@ -1,7 +1,7 @@
 // A layout that's safe to cut. However it was found, it has to pass the check here, which works on
 // the exact outlines and shares none of the search's grid.
-import ./geometry { Patch, Point }
-import ./job { Cloth, Job, Match, SeamPoint }
+import ./geometry { Patch, Point, are_outlines_apart }
+import ./job { Cloth, Job, Match, Piece, SeamPoint }
 import ./placement { Placement }
 
 pub type Fault =
@@ -18,6 +18,56 @@ pub type Layout {
   pub readonly placements: List<Placement>,
   pub readonly patches: List<Patch>,  // The cloth that each placement takes up.
   pub readonly length: Int,           // The length to unroll.
+}
+  claim every laid in @placements { laid.piece < @job.pieces.size }
+  claim @patches.size == @placements.size
+  claim every index, laid in @placements { @patches[index] == laid.patch(@job) }
+
+  // No piece overlaps another or a flaw, seam allowances included.
+  claim every i, patch in @patches {
+    every j in 0..i {
+      patch.is_clear_of(@patches[j]) and are_outlines_apart(patch, @patches[j])
+    }
+  }
+  claim every patch in @patches {
+    every flaw in @job.cloth.flaws { patch.is_clear_of(flaw) and are_outlines_apart(patch, flaw) }
+  }
+
+  // Every piece lies on the length that's unrolled.
+  claim every patch in @patches {
+    every corner in patch.corners {
+      corner.x - patch.margin >= 0
+        and corner.x + patch.margin <= @length
+        and corner.y - patch.margin >= 0
+        and corner.y + patch.margin <= @job.cloth.width
+    }
+  }
+
+  // Every piece follows its grain, and is turned or mirrored only if the cloth permits it.
+  claim every laid in @placements { follows_grain(@job, laid) and has_proper_side(@job, laid) }
+
+  // Each piece is cut as often as was asked, and a pair as often mirrored as not.
+  claim every index, piece in @job.pieces { is_cut_as_asked(piece, index, @placements) }
+
+  // Matched points fall at the same place in the repeat.
+  claim every seam in @job.matches {
+    every first in @placements {
+      every second in @placements {
+        if bears(@job, first, seam.first) and bears(@job, second, seam.second) {
+          meet(@job, seam, first, second)
+        }
+      }
+    }
+  }
+
+spec fn is_cut_as_asked(piece: Piece, index: Int, placements: [Placement]) -> Bool {
+  plain = placements.count(laid => laid.piece == index and not laid.facing.is_mirrored)
+  mirrored = placements.count(laid => laid.piece == index and laid.facing.is_mirrored)
+  if piece.is_pair {
+    plain == piece.count and mirrored == piece.count
+  } else {
+    plain + mirrored == piece.count
+  }
 }
 
 pub fn Layout.check(job: Job, placements: [Placement], length: Int) -> Layout {
@@ -37,7 +87,13 @@ pub fn Layout.check(job: Job, placements: [Placement], length: Int) -> Layout {
 }
 
 fn has_each_piece(job: Job, placements: [Placement]) -> Bool {
+  claim if result {
+    every index, piece in job.pieces { is_cut_as_asked(piece, index, placements) }
+  }
+
   for index, piece in job.pieces {
+    invariant every done in 0..index { is_cut_as_asked(job.pieces[done], done, placements) }
+
     plain = placements.count(laid => laid.piece == index and not laid.facing.is_mirrored)
     mirrored = placements.count(laid => laid.piece == index and laid.facing.is_mirrored)
     if piece.is_pair and (plain != piece.count or mirrored != piece.count) { return false }

@@ -19,6 +19,13 @@ pub fn Facing.apply(self, point: Point) -> Point {
   }
 }
 
+// No facing changes a piece's size or shape, and only a mirror makes a left into a right.
+pub proof fn facing_keeps_shape(facing: Facing, a: Point, b: Point) {
+  claim facing.apply(a).dot(facing.apply(b)) == a.dot(b)
+  claim facing.apply(a).cross(facing.apply(b))
+    == if facing.is_mirrored { -a.cross(b) } else { a.cross(b) }
+}
+
 // Returns the way from a piece's anchor to a point of its drawing, once it's laid on the cloth.
 pub fn Facing.offset(self, piece: Piece, point: Point) -> Point {
   arrow = piece.grain.vector()
