@@ -9,8 +9,8 @@ import ./placement { Placement }
 import ./report
 
 const border = 90 * one
-const pen = 150                 // The width of the cutting line.
-const least_length = 900 * one  // The headings need this much.
+const pen = 150                  // The width of the cutting line.
+const least_length = 1100 * one  // The headings need this much.
 
 const fills: List<Text> = [
   "#f6d5dc", "#d5e5f6", "#d9eed5", "#f8e6bf", "#e4d9f3", "#cdeceb", "#f5d9c4",
@@ -36,7 +36,7 @@ pub fn svg(layout: Layout) -> Text {
       font-family="sans-serif" stroke-linejoin="round" stroke-linecap="round">
     <rect x="{left}" y="{top}" width="{picture_length}" height="{picture_width}" fill="#ffffff"/>
     <text x="0" y="-125" font-size="36">{report.headline(layout)}</text>
-    <text x="0" y="-88" font-size="20">Right side up. Cut on the solid lines and sew on the dashed ones. Flaws are red.</text>
+    <text x="0" y="-88" font-size="20">Right side up. Cut on the solid lines and sew on the dashed ones. Flaws are red, and matched points blue.</text>
     {ruler(layout.length)}<rect width="{length}" height="{width}" fill="#f4f1ea" stroke="#999999"/>
     {pieces}<svg width="{length}" height="{width}">
     {job.cloth.flaws.map(patch => flaw(patch))}</svg>
@@ -94,7 +94,16 @@ fn shape(patch: Patch, fill: Str) -> Html {
 fn marking(job: Job, laid: Placement, patch: Patch) -> Html {
   grain = job.pieces[laid.piece].grain
   line = Edge { from: laid.locate(job, grain.from), to: laid.locate(job, grain.to) }
-  "{arrow(line)}{label(report.label(job, laid), patch, line)}"
+  "{arrow(line)}{label(report.label(job, laid), patch, line)}{matched_points(job, laid)}"
+}
+
+fn matched_points(job: Job, laid: Placement) -> List<Html> {
+  var centers = List<Point>()
+  for seam_point in job.matches.flat_map(seam => [seam.first, seam.second]) {
+    if laid.bears(job, seam_point) { centers.push_unique(laid.locate(job, seam_point.point)) }
+  }
+
+  centers.map(center => filled([center], 6 * one, "#1d4ed8"))
 }
 
 fn arrow(line: Edge) -> Html {

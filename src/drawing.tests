@@ -1,8 +1,8 @@
 import ./placement { Facing }
 import ./samples
 
-fn drawn(name: Str) -> Text {
-  job = samples.job("width 100; flaw 60,90 margin 3", samples.flag(name, "1 pair"))
+fn drawn(name: Str, more_lines: Str = "") -> Text {
+  job = samples.job("width 100; flaw 60,90 margin 3", samples.flag(name, "1 pair") + more_lines)
   left = Placement { piece: 0, facing: Facing {}, anchor: Point { x: 500, y: 500 } }
   right = Placement {
     piece: 0,
@@ -30,3 +30,9 @@ test "a flaw is drawn with its margin" {
 }
 
 expect drawn("<b>&").contains(">&lt;b&gt;&amp; left<")
+
+test "matched points are marked" {
+  picture = drawn("a", "point tip 40,0\nrepeat-along 55\nmatch a.left.tip a.right.tip")
+  expect picture.count("#1d4ed8") == 2
+  expect picture.contains("<circle cx='45' cy='5'") and picture.contains("<circle cx='100' cy='50'")
+}

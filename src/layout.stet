@@ -1,7 +1,7 @@
 // A layout that's safe to cut. However it was found, it has to pass the check here, which works on
 // the exact outlines and shares none of the search's grid.
 import ./geometry { Patch, Point, are_outlines_apart }
-import ./job { Cloth, Job, Match, Piece, SeamPoint }
+import ./job { Cloth, Job, Match, Piece }
 import ./placement { Placement }
 
 pub type Fault =
@@ -53,7 +53,7 @@ pub type Layout {
   claim every seam in @job.matches {
     every first in @placements {
       every second in @placements {
-        if bears(@job, first, seam.first) and bears(@job, second, seam.second) {
+        if first.bears(@job, seam.first) and second.bears(@job, seam.second) {
           meet(@job, seam, first, second)
         }
       }
@@ -116,14 +116,9 @@ fn has_proper_side(job: Job, laid: Placement) -> Bool {
 }
 
 fn is_matched(job: Job, seam: Match, placements: [Placement]) -> Bool {
-  firsts = placements.filter(laid => bears(job, laid, seam.first))
-  seconds = placements.filter(laid => bears(job, laid, seam.second))
+  firsts = placements.filter(laid => laid.bears(job, seam.first))
+  seconds = placements.filter(laid => laid.bears(job, seam.second))
   firsts.all(first => seconds.all(second => meet(job, seam, first, second)))
-}
-
-fn bears(job: Job, laid: Placement, point: SeamPoint) -> Bool {
-  laid.piece == point.piece
-    and (not job.pieces[laid.piece].is_pair or laid.facing.is_mirrored == point.is_right)
 }
 
 // The design carries on across a seam only if both pieces show it the same way round, and neither

@@ -1,6 +1,6 @@
 // Where a piece lies on the cloth, and which way it faces.
 import ./geometry { Patch, Point }
-import ./job { Job, Piece }
+import ./job { Job, Piece, SeamPoint }
 
 // The four ways to lay a piece without leaving its grain: a half turn points its arrow back at the
 // cut end, and a mirror flips it over its arrow.
@@ -43,6 +43,11 @@ fn nearest(length: F64) -> Int {
 // Returns where a point of the piece's drawing falls on the cloth.
 pub fn Placement.locate(self, job: Job, point: Point) -> Point {
   @anchor.plus(@facing.offset(job.pieces[@piece], point))
+}
+
+pub fn Placement.bears(self, job: Job, point: SeamPoint) -> Bool {
+  @piece == point.piece
+    and (not job.pieces[@piece].is_pair or @facing.is_mirrored == point.is_right)
 }
 
 // Returns the cloth that the piece takes up.
