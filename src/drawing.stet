@@ -75,8 +75,11 @@ fn filled(corners: [Point], reach: Int, color: Str) -> Html {
   "<polygon points='{points(corners)}' fill='{color}' stroke='{color}' stroke-width='{show(2 * reach)}'/>\n"
 }
 
-// Even a pinhole is drawn large enough to see.
-fn flaw(patch: Patch) -> Html { filled(patch.corners, max(patch.margin, pen), "#d62828") }
+// A pinhole or a hairline is drawn thick enough to see, and any other flaw at its true size.
+fn flaw(patch: Patch) -> Html {
+  reach = if patch.corners.size > 2 { patch.margin } else { max(patch.margin, pen) }
+  filled(patch.corners, reach, "#d62828")
+}
 
 // The cutting line is the rim that's left when the piece is painted over a slightly larger copy.
 fn shape(patch: Patch, fill: Str) -> Html {
