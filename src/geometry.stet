@@ -80,8 +80,9 @@ fn is_ahead(near: Edge, far: Edge, direction: Point, gap: Int) -> Bool {
   require gap > 0
   claim if result { are_edges_apart(near, far, gap) }
 
-  lead = min(direction.dot(far.from), direction.dot(far.to))
-    - max(direction.dot(near.from), direction.dot(near.to))
+  // Measuring from `near` keeps the products small, however far along the cloth it is.
+  lead = min(direction.dot(far.from.minus(near.from)), direction.dot(far.to.minus(near.from)))
+    - max(0, direction.dot(near.vector()))
   if lead <= 0 or i128(lead) * lead < i128(gap) * gap * direction.dot(direction) { return false }
 
   proof lead_keeps_apart(near, far, direction.x, direction.y, lead, gap)

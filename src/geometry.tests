@@ -77,3 +77,10 @@ test "an outline that crosses itself, doubles back or is flat isn't simple" {
 }
 
 expect square(0, 5, 10, 2).bounds() == Bounds { left: -2, top: 3, right: 12, bottom: 17 }
+
+test "the largest patches can be compared at any distance along the cloth" {
+  (x, side) = (1 << 50, 20_000_000)
+  expect not square(x, 0, side, 10_000_000)
+    .is_clear_of(square(x + 2 * side - 1, 0, side, 10_000_000))
+  expect square(x, 0, side, 10_000_000).is_clear_of(square(x + 2 * side, 0, side, 10_000_000))
+}
