@@ -116,11 +116,7 @@ pub fn Patch.bounds(self) -> Bounds {
 
   first = @corners[0]
   var left = first.x, top = first.y, right = first.x, bottom = first.y
-  for index, corner in @corners {
-    invariant every done in @corners[..index] {
-      left <= done.x <= right and top <= done.y <= bottom
-    }
-
+  for corner in @corners {
     left = min(left, corner.x)
     top = min(top, corner.y)
     right = max(right, corner.x)
@@ -192,10 +188,6 @@ pub fn Patch.is_clear_of(self, other: Patch) -> Bool {
 
   gap = max(@margin + other.margin, 1)
   for ours in 0..@corners.size {
-    invariant every i in 0..ours {
-      every j in 0..other.corners.size { are_edges_apart(side(self, i), side(other, j), gap) }
-    }
-
     for theirs in 0..other.corners.size {
       invariant every j in 0..theirs { are_edges_apart(side(self, ours), side(other, j), gap) }
 

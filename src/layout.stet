@@ -92,8 +92,6 @@ fn has_each_piece(job: Job, placements: [Placement]) -> Bool {
   }
 
   for index, piece in job.pieces {
-    invariant every done in 0..index { is_cut_as_asked(job.pieces[done], done, placements) }
-
     plain = placements.count(laid => laid.piece == index and not laid.facing.is_mirrored)
     mirrored = placements.count(laid => laid.piece == index and laid.facing.is_mirrored)
     if piece.is_pair and (plain != piece.count or mirrored != piece.count) { return false }

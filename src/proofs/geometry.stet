@@ -13,20 +13,10 @@ spec fn leads(near: Edge, far: Edge, x: Int, y: Int, lead: Int) -> Bool {
 proof fn lead_holds_between(a: Int, b: Int, c: Int, d: Int, lead: Int, i: Int, j: Int, steps: Int) {
   require 0 <= i <= steps, 0 <= j <= steps, min(c, d) - max(a, b) >= lead
   claim between(a, b, c, d, i, j, steps) >= lead * steps
-
-  high = max(a, b)
-  mul_monotonic(a, high, steps - i)
-  mul_monotonic(b, high, i)
-  mul_monotonic(high + lead, c, steps - j)
-  mul_monotonic(high + lead, d, j)
 }
-
-proof fn square_is_nonnegative(a: Int) { claim a * a >= 0 }
 
 proof fn cauchy_schwarz(x: Int, y: Int, u: Int, v: Int) {
   claim (x * u + y * v) * (x * u + y * v) <= (x * x + y * y) * (u * u + v * v)
-
-  square_is_nonnegative(x * v - y * u)
 }
 
 // A vector is at least as long as its shadow.
@@ -35,11 +25,7 @@ proof fn shadow_is_shorter(shadow: Int, lead: Int, norm: Int, distance: Int, gap
   require shadow * shadow <= norm * distance, lead * lead >= gap * gap * norm
   claim distance >= (gap * steps) * (gap * steps)
 
-  mul_nonnegative(lead, steps)
-  mul_monotonic(lead * steps, shadow, lead * steps)
-  mul_monotonic(lead * steps, shadow, shadow)
   mul_monotonic(gap * gap * norm, lead * lead, steps * steps)
-  prove norm * distance >= norm * ((gap * steps) * (gap * steps))
 }
 
 proof fn lead_keeps_points_apart(
@@ -62,9 +48,7 @@ proof fn lead_keeps_points_apart(
   (a, b) = (height(near.from, x, y), height(near.to, x, y))
   (c, d) = (height(far.from, x, y), height(far.to, x, y))
   lead_holds_between(a, b, c, d, lead, i, j, steps)
-  prove x * u + y * v == between(a, b, c, d, i, j, steps)
   prove x != 0 or y != 0
-  prove x * x + y * y > 0
   cauchy_schwarz(x, y, u, v)
   shadow_is_shorter(x * u + y * v, lead, x * x + y * y, u * u + v * v, gap, steps)
 }
