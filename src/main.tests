@@ -65,3 +65,18 @@ test "a drawing that can't be saved is exit code 3" with scenarios {
     expect result.exit_code == 3 and result.stdout == ""
   })
 }
+
+test "a single piece isn't mirrored to miss a flaw on one-sided cloth" with scenarios {
+  flawed = "width 40\nflaw 45,5 margin 3\n" + samples.flag("flag", "1")
+  with_job(flawed, () => {
+    printed = run_command("job out.svg").stdout
+    expect printed.starts_with("Unroll 98 mm") and not printed.contains("turn over")
+  })
+}
+
+test "a single piece is mirrored to miss a flaw on reversible cloth, and says so" with scenarios {
+  with_job("width 40\nreversible\nflaw 45,5 margin 3\n" + samples.flag("flag", "1"), () => {
+    printed = run_command("job out.svg").stdout
+    expect printed.starts_with("Unroll 50 mm") and printed.contains("flag (turn over)")
+  })
+}
