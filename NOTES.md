@@ -15,3 +15,22 @@
 3. Every piece follows its grain arrow, and is turned or mirrored only if my cloth permits it.
 4. I get just the pieces that I asked for, and each pair is one left and one right.
 5. Matched points fall at the same place in the repeat.
+
+## Other rules
+- A pair is cut as two mirror images even on reversible cloth.
+- Allowances may touch. Shapes with no allowance or margin may not, so two such pieces that would
+  exactly fill the width don't go side by side.
+- A piece is rotated onto its grain to the nearest 0.01 mm, and the rules hold exactly for that
+  outline. A match is exact to that 0.01 mm too, so a matched piece may lie off the grid.
+- A match holds for every copy of the pieces that it names.
+- Matches that contradict each other, as a ring of seams may, are refused with how far they miss.
+  None is dropped or loosened.
+- The length to unroll is rounded up to a whole millimeter.
+- The same job and options always give the same layout.
+- A number in a job is at most 100 m either side of zero, and a `cut` is 1 to 999.
+- These are refused as likely slips: an outline that crosses or touches itself, a flaw that's wholly
+  off the cloth, a point that's 1 mm or more outside its piece's allowance, and a match with no
+  repeat. So is a name with a dot in it.
+- The drawing replaces any file of its name, unless that's the job. If there's no layout, that file
+  is left as it was.
+- The drawing thickens a spot, a streak or an allowance of under 1.5 mm to that, so that it shows.
