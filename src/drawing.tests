@@ -36,3 +36,34 @@ test "matched points are marked" {
   expect picture.count("#1d4ed8") == 2
   expect picture.contains("<circle cx='45' cy='5'") and picture.contains("<circle cx='100' cy='50'")
 }
+
+// Draws one flag, whose arrow runs 30 mm from its square corner, with that corner at 50,50.
+fn drawn_alone(cloth: Str, facing: Facing = Facing {}, allowance: Int = 5) -> Text {
+  flag = samples.piece("a", "1", allowance, "0,0 40,0 0,30").replace("0,0 1,0", "0,0 30,0")
+  laid = Placement { piece: 0, facing, anchor: Point { x: 5000, y: 5000 } }
+  svg(Layout.check(samples.job("width 100; {cloth}", flag), [laid], 20_000))
+}
+
+test "an arrow points to the bolt unless its piece is turned, and its barbs trail its head" {
+  is_mirrored = each(false, true)
+  cloth = "two-way; reversible"
+  expect drawn_alone(cloth, Facing { is_mirrored })
+    .contains("<polyline points='50,50 80,50 70,55 80,50 70,45'")
+  expect drawn_alone(cloth, Facing { is_turned: true, is_mirrored })
+    .contains("<polyline points='50,50 20,50 30,45 20,50 30,55'")
+}
+
+test "a single piece is marked to be turned over just when it's mirrored" {
+  facing = Facing { is_turned: each(false, true), is_mirrored: each(false, true) }
+  expect drawn_alone("two-way; reversible", facing)
+    .contains(if facing.is_mirrored { ">a (turn over)<" } else { ">a<" })
+}
+
+test "a spot, a streak or an allowance is thickened to show, and a flaw's outline isn't" {
+  picture = drawn_alone("flaw 9,9; flaw 9,20 30,20; flaw 9,70 30,70 9,90 margin 0.5", allowance: 0)
+  expect picture.contains("<circle cx='9' cy='9' r='1.5' fill='#d62828'/>")
+  expect picture.contains("'9,20 30,20' fill='#d62828' stroke='#d62828' stroke-width='3'")
+  expect picture.contains("'9,70 30,70 9,90' fill='#d62828' stroke='#d62828' stroke-width='1'")
+  expect picture.contains("'50,50 90,50 50,80' fill='#333333' stroke='#333333' stroke-width='3'")
+  expect not picture.contains("stroke-dasharray")
+}
