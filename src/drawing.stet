@@ -43,7 +43,7 @@ pub fn svg(layout: Layout) -> Text {
     {markings}</svg>
 
     """
-  picture.text()
+  picture.xml()
 }
 
 fn ruler(length: Int) -> List<Html> {

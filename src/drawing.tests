@@ -67,3 +67,6 @@ test "a spot, a streak or an allowance is thickened to show, and a flaw's outlin
   expect picture.contains("'50,50 90,50 50,80' fill='#333333' stroke='#333333' stroke-width='3'")
   expect not picture.contains("stroke-dasharray")
 }
+
+// A viewer shows nothing at all of a file that has a character which XML forbids.
+expect drawn(each("a\u{fffe}", "a\u{ffff}")).contains(">a\u{fffd} left<")
