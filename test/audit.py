@@ -1,0 +1,235 @@
+"""Runs the built program, and holds its printed table and its drawing against each other and
+against the job. This reads the job for itself, and shares no code with the program. A point is a
+complex number, in millimeters."""
+import collections
+import itertools
+import math
+import os
+import pathlib
+import re
+import subprocess
+import types
+import xml.etree.ElementTree as xml
+
+INK, RED, BLUE = "#333333", "#d62828", "#1d4ed8"
+PEN = 1.5
+EPSILON = 1e-6
+
+# A row of the table. Its mark is "", "left", "right" or "(turn over)".
+Row = collections.namedtuple("Row", "name mark tail is_turned")
+
+
+def point(word):
+    return complex(*map(float, word.split(",")))
+
+
+def points(node):
+    return [point(word) for word in node.get("points").split()]
+
+
+def read_job(text):
+    job = types.SimpleNamespace(cloth={}, flaws=[], pieces={}, matches=[])
+    for line in text.splitlines():
+        match line.partition("#")[0].split():
+            case ["piece", name]:
+                piece = job.pieces[name] = types.SimpleNamespace(outline=[], points={})
+            case ["cut", count, *pairs]:
+                piece.count, piece.is_pair = int(count), bool(pairs)
+            case ["allowance", allowance]:
+                piece.allowance = float(allowance)
+            case ["grain", tail, head]:
+                piece.tail, piece.head = point(tail), point(head)
+            case ["outline", *words]:
+                piece.outline += map(point, words)
+            case ["point", name, word]:
+                piece.points[name] = point(word)
+            case ["flaw", *words, "margin", margin]:
+                job.flaws.append(([point(word) for word in words], float(margin)))
+            case ["flaw", *words]:
+                job.flaws.append(([point(word) for word in words], 0))
+            case ["match", first, second]:
+                job.matches.append((first.split("."), second.split(".")))
+            case [keyword, *value]:
+                job.cloth[keyword] = float(value[0]) if value else True
+    return job
+
+
+def read_row(line):
+    label, tail, way = re.split("  +", line.rstrip())
+    name, _, mark = label.partition(" ")
+    return Row(name, mark, point(tail), {"to the bolt": False, "to the cut end": True}[way])
+
+
+def locate(job, row, spot):
+    """Returns where a cutter who follows the row would find a point of the pattern, to 0.01 mm."""
+    piece = job.pieces[row.name]
+    arrow = piece.head - piece.tail
+    offset = (spot - piece.tail) * abs(arrow) / arrow
+    if row.mark in ("right", "(turn over)"):
+        offset = offset.conjugate()
+    found = row.tail - offset if row.is_turned else row.tail + offset
+    return complex(round(found.real, 2), round(found.imag, 2))
+
+
+def laid_shape(job, row):
+    piece = job.pieces[row.name]
+    return [locate(job, row, corner) for corner in piece.outline], piece.allowance
+
+
+def shapes(picture, color):
+    """Returns each shape of this color, as its corners and how far its paint reaches past them."""
+    found = []
+    for node in picture.iter():
+        if node.get("fill") == color and node.tag.endswith("circle"):
+            found.append(([complex(float(node.get("cx")), float(node.get("cy")))], float(node.get("r"))))
+        elif node.get("fill") == color:
+            found.append((points(node), float(node.get("stroke-width")) / 2))
+    return found
+
+
+def edges(corners):
+    return list(zip(corners, corners[1:] + corners[:1]))
+
+
+def cross(a, b):
+    return (a.conjugate() * b).imag
+
+
+def distance(spot, a, b):
+    along = 0 if a == b else min(1, max(0, ((spot - a) / (b - a)).real))
+    return abs(a + along * (b - a) - spot)
+
+
+def is_inside(spot, corners):
+    turns = [(a - spot).conjugate() * (b - spot) for a, b in edges(corners)]
+    return abs(sum(math.atan2(turn.imag, turn.real) for turn in turns)) > math.pi
+
+
+def straddles(a, b, c, d):
+    return cross(b - a, c - a) * cross(b - a, d - a) < -EPSILON
+
+
+def check_apart(first, second):
+    for (ours, _), (theirs, _) in [(first, second), (second, first)]:
+        assert not is_inside(ours[0], theirs)
+        for (a, b), (c, d) in itertools.product(edges(ours), edges(theirs)):
+            assert distance(a, c, d) >= first[1] + second[1] - EPSILON
+            assert not (straddles(a, b, c, d) and straddles(c, d, a, b))
+
+
+def check_room(job, rows, length):
+    """Rules 1 and 2 of NOTES.md."""
+    pieces = [laid_shape(job, row) for row in rows]
+    for corners, reach in pieces:
+        for corner in corners:
+            assert reach - EPSILON <= corner.real <= length - reach + EPSILON
+            assert reach - EPSILON <= corner.imag <= job.cloth["width"] - reach + EPSILON
+
+    def extent(shape):
+        corners, reach = shape
+        return min(c.real for c in corners) - reach, max(c.real for c in corners) + reach, shape
+
+    laid, flaws = list(map(extent, pieces)), list(map(extent, job.flaws))
+    neighbors = itertools.chain(itertools.combinations(laid, 2), itertools.product(laid, flaws))
+    for (a_start, a_end, a), (b_start, b_end, b) in neighbors:
+        if a_start <= b_end and b_start <= a_end:
+            check_apart(a, b)
+
+    assert length == math.ceil(max(end for _, end, _ in laid) - EPSILON)
+
+
+def check_pieces(job, rows):
+    """Rules 3 and 4."""
+    assert "two-way" in job.cloth or not any(row.is_turned for row in rows)
+    for name, piece in job.pieces.items():
+        marks = [row.mark for row in rows if row.name == name]
+        if piece.is_pair:
+            assert sorted(marks) == ["left"] * piece.count + ["right"] * piece.count
+        else:
+            assert len(marks) == piece.count
+            assert set(marks) <= ({"", "(turn over)"} if "reversible" in job.cloth else {""})
+
+
+def check_matches(job, rows):
+    """Rule 5. Returns the matched points."""
+
+    def bearers(side):
+        name, *hand, spot = side
+        return [
+            (row, locate(job, row, job.pieces[name].points[spot]))
+            for row in rows
+            if row.name == name and hand in ([], [row.mark])
+        ]
+
+    found = set()
+    for first, second in job.matches:
+        for (a, a_spot), (b, b_spot) in itertools.product(bearers(first), bearers(second)):
+            assert "(turn over)" not in (a.mark, b.mark)
+            if len(first) == len(second) == 2 and a.mark != b.mark:
+                continue  # Two pairs match left to left and right to right.
+            assert a.is_turned == b.is_turned
+            gap = a_spot - b_spot
+            for keyword, miss in [("repeat-along", gap.real), ("repeat-across", gap.imag)]:
+                if keyword in job.cloth:
+                    assert round(miss * 100) % round(job.cloth[keyword] * 100) == 0
+            found |= {a_spot, b_spot}
+    return found
+
+
+def check_drawn_pieces(job, rows, picture):
+    """Each row of the table is drawn just once, with its own outline, arrow and name."""
+    nodes = list(picture)
+    markings = [pair for pair in itertools.pairwise(nodes) if pair[0].tag.endswith("polyline")]
+    seam_lines = [points(node) for node in nodes if node.get("stroke-dasharray")]
+    drawn = []
+    for (corners, reach), (arrow, label) in zip(shapes(picture, INK), markings, strict=True):
+        tail, head, *barbs = points(arrow)
+        name, _, mark = label.text.partition(" ")
+        row = Row(name, mark, tail, head.real < tail.real)
+        drawn.append(row)
+
+        outline, allowance = laid_shape(job, row)
+        assert (corners, reach) == (outline, max(allowance, PEN))
+        assert (outline in seam_lines) == (allowance > 0)
+        assert head == locate(job, row, job.pieces[name].head) and head.imag == tail.imag
+        assert [0 < ((barb - tail) / (head - tail)).real < 1 for barb in barbs] == [True, False, True]
+
+        middle = complex(float(label.get("x")), float(label.get("y")) - float(label.get("font-size")) / 3)
+        assert is_inside(middle, corners)
+    assert collections.Counter(drawn) == collections.Counter(rows)
+
+
+def check_drawn_cloth(job, length, picture):
+    """The drawing is full size, and shows all the cloth and every flaw."""
+    left, top, long, wide = map(float, picture.get("viewBox").split())
+    assert [float(picture.get(side).removesuffix("mm")) for side in ("width", "height")] == [long, wide]
+    assert left <= 0 and top <= 0 and left + long >= length and top + wide >= job.cloth["width"]
+
+    # The cloth, and the window that trims the flaws to it.
+    for node in picture.findall("{*}rect")[1], picture.find("{*}svg"):
+        box = [float(node.get(key, 0)) for key in ("x", "y", "width", "height")]
+        assert box == [0, 0, length, job.cloth["width"]]
+
+    assert shapes(picture, RED) == [
+        (corners, margin if len(corners) > 2 else max(margin, PEN)) for corners, margin in job.flaws
+    ]
+
+
+def nest(text, *options):
+    """Lays out a job and checks all that comes of it. Returns the length, the rows and the drawing."""
+    pathlib.Path("job.txt").write_text(text)
+    command = [os.environ["PROGRAM"], "job.txt", "out.svg", *map(str, options)]
+    printed = subprocess.run(command, check=True, stdout=subprocess.PIPE, text=True).stdout
+    headline, _, _, *lines = printed.splitlines()
+    length, width = map(float, re.fullmatch(r"Unroll (.+) mm of cloth (.+) mm wide\.", headline).groups())
+    job, rows, picture = read_job(text), list(map(read_row, lines)), xml.parse("out.svg").getroot()
+
+    check_room(job, rows, length)
+    check_pieces(job, rows)
+    matched = check_matches(job, rows)
+
+    check_drawn_pieces(job, rows, picture)
+    check_drawn_cloth(job, length, picture)
+    assert {center for [center], _ in shapes(picture, BLUE)} == matched
+    assert width == job.cloth["width"] and picture.find("{*}text").text == headline
+    return length, rows, picture
