@@ -1,5 +1,5 @@
 // Where a piece lies on the cloth, and which way it faces.
-import ./geometry { Patch, Point }
+import ./geometry { Edge, Patch, Point }
 import ./job { Job, Piece, SeamPoint }
 
 // The four ways to lay a piece without leaving its grain: a half turn points its arrow back at the
@@ -26,22 +26,65 @@ pub proof fn facing_keeps_shape(facing: Facing, a: Point, b: Point) {
     == if facing.is_mirrored { -a.cross(b) } else { a.cross(b) }
 }
 
+// Squaring this way keeps numbers in order, so it can compare them with a square root.
+spec fn signed_square(number: Int) -> Int {
+  if number < 0 { -number * number } else { number * number }
+}
+
+// `whole` is within a half of `scaled / sqrt(square)`.
+spec fn is_nearest(whole: Int, scaled: Int, square: Int) -> Bool {
+  signed_square(2 * whole - 1) * square
+    <= signed_square(2 * scaled)
+    <= signed_square(2 * whole + 1) * square
+}
+
+// A point of a piece's drawing falls at `spot` on the cloth, to the nearest unit each way. It's as
+// far along the laid arrow, and as far to the side of it, as it was drawn. It's on the same side of
+// the arrow unless the piece is mirrored.
+pub spec fn falls_at(grain: Edge, laid: Placement, point: Point, spot: Point) -> Bool {
+  opaque
+  (run, rise) = (grain.to.x - grain.from.x, grain.to.y - grain.from.y)
+  (x, y) = (point.x - grain.from.x, point.y - grain.from.y)
+  (along, across) = (spot.x - laid.anchor.x, spot.y - laid.anchor.y)
+  (ahead, aside) = if laid.facing.is_turned { (-along, -across) } else { (along, across) }
+  square = run * run + rise * rise
+  is_nearest(ahead, run * x + rise * y, square)
+    and is_nearest(if laid.facing.is_mirrored { -aside } else { aside }, run * y - rise * x, square)
+}
+
+// The patch is the piece's outline, corner for corner, with the piece's allowance.
+pub spec fn is_laid_as(piece: Piece, laid: Placement, patch: Patch) -> Bool {
+  patch.margin == piece.shape.margin
+    and patch.corners.size == piece.shape.corners.size
+    and every index, corner in piece.shape.corners {
+      falls_at(piece.grain, laid, corner, patch.corners[index])
+    }
+}
+
 // Returns the way from a piece's anchor to a point of its drawing, once it's laid on the cloth.
 pub fn Facing.offset(self, piece: Piece, point: Point) -> Point {
   arrow = piece.grain.vector()
   from_tail = point.minus(piece.grain.from)
-  scale = F64(arrow.dot(arrow)).sqrt()
-  along = nearest(F64(arrow.dot(from_tail)) / scale)
-  across = nearest(F64(arrow.cross(from_tail)) / scale)
+  square = arrow.dot(arrow)
+  along = divide_by_root(arrow.dot(from_tail), square)
+  across = divide_by_root(arrow.cross(from_tail), square)
   @apply(Point { x: along, y: across })
 }
 
-fn nearest(length: F64) -> Int {
-  length.round().to_int() else panic("a grain arrow has a length, and a piece is of a finite size")
+// Returns the whole number that's nearest to `scaled / sqrt(square)`. Floats can miss it by one.
+fn divide_by_root(scaled: Int, square: Int) -> Int {
+  require square > 0
+  claim is_nearest(result, scaled, square)
+
+  halves = Int(4 * i128(scaled) * scaled / square).isqrt()
+  size = (halves + 1) / 2
+  if scaled < 0 { -size } else { size }
 }
 
 // Returns where a point of the piece's drawing falls on the cloth.
 pub fn Placement.locate(self, job: Job, point: Point) -> Point {
+  claim falls_at(job.pieces[@piece].grain, self, point, result)
+
   @anchor.plus(@facing.offset(job.pieces[@piece], point))
 }
 
@@ -52,6 +95,8 @@ pub fn Placement.bears(self, job: Job, point: SeamPoint) -> Bool {
 
 // Returns the cloth that the piece takes up.
 pub fn Placement.patch(self, job: Job) -> Patch {
+  claim is_laid_as(job.pieces[@piece], self, result)
+
   shape = job.pieces[@piece].shape
   Patch { corners: shape.corners.map(corner => @locate(job, corner)), margin: shape.margin }
 }

@@ -1,4 +1,3 @@
-import ./geometry { Edge }
 import ./samples
 
 type Coordinate = Int where -10_000_000 <= it <= 10_000_000
@@ -40,4 +39,11 @@ test "only a mirror changes which way round the outline goes" (facing: Facing) {
   laid = Placement { piece: 0, facing, anchor: Point { x: 7, y: 9 } }.patch(job)
   expect (laid.twice_signed_area().sign() != job.pieces[0].shape.twice_signed_area().sign())
     == facing.is_mirrored
+}
+
+// This point is a hair less than 9,000,001.5 along the arrow, which a float can't tell from that.
+test "a point that's nearly halfway between two units goes to the nearer" {
+  flag = samples.flag("a", "1").replace("0,0 1,0", "0,0 90000.01,0.01")
+  piece = samples.job("width 99", flag).pieces[0]
+  expect Facing {}.offset(piece, Point { x: 9_000_001, y: 4_500_001 }).x == 9_000_001
 }
