@@ -1,5 +1,7 @@
 // Where a piece lies on the cloth, and which way it faces.
-import ./geometry { Edge, Patch, Point }
+part proofs/placement
+
+import ./geometry { Edge, Patch, Point, cauchy_schwarz }
 import ./job { Job, Piece, SeamPoint }
 
 // The four ways to lay a piece without leaving its grain: a half turn points its arrow back at the
@@ -26,6 +28,10 @@ pub proof fn facing_keeps_shape(facing: Facing, a: Point, b: Point) {
     == if facing.is_mirrored { -a.cross(b) } else { a.cross(b) }
 }
 
+spec fn squared_distance(a: Point, b: Point) -> Int {
+  (a.x - b.x) * (a.x - b.x) + (a.y - b.y) * (a.y - b.y)
+}
+
 // Squaring this way keeps numbers in order, so it can compare them with a square root.
 spec fn signed_square(number: Int) -> Int {
   if number < 0 { -number * number } else { number * number }
@@ -38,18 +44,27 @@ spec fn is_nearest(whole: Int, scaled: Int, square: Int) -> Bool {
     <= signed_square(2 * whole + 1) * square
 }
 
-// A point of a piece's drawing falls at `spot` on the cloth, to the nearest unit each way. It's as
-// far along the laid arrow, and as far to the side of it, as it was drawn. It's on the same side of
-// the arrow unless the piece is mirrored.
-pub spec fn falls_at(grain: Edge, laid: Placement, point: Point, spot: Point) -> Bool {
-  opaque
+// How far a spot on the cloth is along a laid arrow, and how far to its side. The two sides of the
+// arrow change places if the piece is mirrored.
+spec fn from_laid_arrow(laid: Placement, spot: Point) -> (Int, Int) {
+  (x, y) = (spot.x - laid.anchor.x, spot.y - laid.anchor.y)
+  (along, aside) = if laid.facing.is_turned { (-x, -y) } else { (x, y) }
+  (along, if laid.facing.is_mirrored { -aside } else { aside })
+}
+
+// The same for a point of a piece's drawing, times the length of its arrow.
+spec fn from_drawn_arrow(grain: Edge, point: Point) -> (Int, Int) {
   (run, rise) = (grain.to.x - grain.from.x, grain.to.y - grain.from.y)
   (x, y) = (point.x - grain.from.x, point.y - grain.from.y)
-  (along, across) = (spot.x - laid.anchor.x, spot.y - laid.anchor.y)
-  (ahead, aside) = if laid.facing.is_turned { (-along, -across) } else { (along, across) }
-  square = run * run + rise * rise
-  is_nearest(ahead, run * x + rise * y, square)
-    and is_nearest(if laid.facing.is_mirrored { -aside } else { aside }, run * y - rise * x, square)
+  (run * x + rise * y, run * y - rise * x)
+}
+
+// A point of a piece's drawing falls at `spot` on the cloth, to the nearest unit each way.
+pub spec fn falls_at(grain: Edge, laid: Placement, point: Point, spot: Point) -> Bool {
+  opaque
+  (on_cloth, drawn) = (from_laid_arrow(laid, spot), from_drawn_arrow(grain, point))
+  square = squared_distance(grain.from, grain.to)
+  is_nearest(on_cloth.0, drawn.0, square) and is_nearest(on_cloth.1, drawn.1, square)
 }
 
 // The patch is the piece's outline, corner for corner, with the piece's allowance.
@@ -59,6 +74,25 @@ pub spec fn is_laid_as(piece: Piece, laid: Placement, patch: Patch) -> Bool {
     and every index, corner in piece.shape.corners {
       falls_at(piece.grain, laid, corner, patch.corners[index])
     }
+}
+
+// Two lengths, which are given as their squares, differ by at most the diagonal of one unit. This
+// is `|sqrt(a) - sqrt(b)| <= sqrt(2)`, squared until it has no roots.
+spec fn differ_only_by_rounding(a: Int, b: Int) -> Bool { signed_square(a + b - 2) <= 4 * a * b }
+
+// Whatever its grain and however it's laid, a piece is never stretched, shrunk or skewed.
+pub proof fn laying_keeps_distances(piece: Piece, laid: Placement, patch: Patch) {
+  require is_laid_as(piece, laid, patch)
+  claim every i, a in piece.shape.corners {
+    every j, b in piece.shape.corners {
+      differ_only_by_rounding(
+        squared_distance(a, b),
+        squared_distance(patch.corners[i], patch.corners[j]),
+      )
+    }
+  } by {
+    two_points_keep_their_distance(piece.grain, laid, a, b, patch.corners[i], patch.corners[j])
+  }
 }
 
 // Returns the way from a piece's anchor to a point of its drawing, once it's laid on the cloth.

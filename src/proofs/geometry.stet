@@ -15,7 +15,7 @@ proof fn lead_holds_between(a: Int, b: Int, c: Int, d: Int, lead: Int, i: Int, j
   claim between(a, b, c, d, i, j, steps) >= lead * steps
 }
 
-proof fn cauchy_schwarz(x: Int, y: Int, u: Int, v: Int) {
+pub proof fn cauchy_schwarz(x: Int, y: Int, u: Int, v: Int) {
   claim (x * u + y * v) * (x * u + y * v) <= (x * x + y * y) * (u * u + v * v)
 }
 
