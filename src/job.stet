@@ -34,3 +34,11 @@ pub data SeamPoint {
 pub data Match { first: SeamPoint, second: SeamPoint }
 
 pub data Job { cloth: Cloth, pieces: List<Piece>, matches: List<Match> = [] }
+  where every seam in matches {
+    seam.first.is_on_one_of(pieces) and seam.second.is_on_one_of(pieces)
+  }
+
+// A match that named no piece would hold for any layout.
+fn SeamPoint.is_on_one_of(self, pieces: [Piece]) -> Bool {
+  @piece < pieces.size and (pieces[@piece].is_pair or not @is_right)
+}

@@ -1,8 +1,8 @@
 // A layout that's safe to cut. However it was found, it has to pass the check here, which works on
 // the exact outlines and shares none of the search's grid.
 import ./geometry { Patch, Point, are_outlines_apart }
-import ./job { Cloth, Job, Match, Piece }
-import ./placement { Placement }
+import ./job { Cloth, Job, Match, Piece, SeamPoint }
+import ./placement { Placement, falls_at, is_laid_as }
 
 pub type Fault =
   | wrong_pieces
@@ -21,7 +21,11 @@ pub type Layout {
 }
   claim every laid in @placements { laid.piece < @job.pieces.size }
   claim @patches.size == @placements.size
-  claim every index, laid in @placements { @patches[index] == laid.patch(@job) }
+
+  // Each piece has the size and shape that the job gave it, and lies as its placement says.
+  claim every index, laid in @placements {
+    is_laid_as(@job.pieces[laid.piece], laid, @patches[index])
+  }
 
   // No piece overlaps another or a flaw, seam allowances included.
   claim every i, patch in @patches {
@@ -44,21 +48,82 @@ pub type Layout {
   }
 
   // Every piece follows its grain, and is turned or mirrored only if the cloth permits it.
-  claim every laid in @placements { follows_grain(@job, laid) and has_proper_side(@job, laid) }
+  claim every laid in @placements {
+    is_on_grain(@job, laid)
+      and (@job.cloth.is_two_way or not laid.facing.is_turned)
+      and (@job.cloth.is_reversible or not is_turned_over(@job, laid))
+  }
 
   // Each piece is cut as often as was asked, and a pair as often mirrored as not.
   claim every index, piece in @job.pieces { is_cut_as_asked(piece, index, @placements) }
 
   // Matched points fall at the same place in the repeat.
-  claim every seam in @job.matches {
-    every first in @placements {
-      every second in @placements {
-        if first.bears(@job, seam.first) and second.bears(@job, seam.second) {
-          meet(@job, seam, first, second)
-        }
+  claim every seam in @job.matches { holds_for_every_copy(@job, seam, @placements) }
+
+// The arrow's head is level with its tail. It points to the bolt, unless the piece is turned.
+spec fn is_on_grain(job: Job, laid: Placement) -> Bool {
+  opaque
+
+  require laid.piece < job.pieces.size
+
+  grain = job.pieces[laid.piece].grain
+  falls_at(grain, laid, grain.from, laid.anchor) and any head: Point {
+    falls_at(grain, laid, grain.to, head)
+      and head.y == laid.anchor.y
+      and if laid.facing.is_turned { head.x < laid.anchor.x } else { head.x > laid.anchor.x }
+  }
+}
+
+// The piece is cut the wrong way about, so the cloth's other side has to face out in the gown.
+spec fn is_turned_over(job: Job, laid: Placement) -> Bool {
+  require laid.piece < job.pieces.size
+
+  laid.facing.is_mirrored and not job.pieces[laid.piece].is_pair
+}
+
+// A match is about every copy of a single piece, or every copy of one hand of a pair.
+spec fn is_named(job: Job, laid: Placement, point: SeamPoint) -> Bool {
+  require laid.piece < job.pieces.size
+
+  laid.piece == point.piece
+    and if job.pieces[laid.piece].is_pair { laid.facing.is_mirrored == point.is_right }
+}
+
+spec fn is_whole_repeats(distance: Int, repeat: Int?) -> Bool {
+  if repeat is some(period) { period > 0 and distance % period == 0 } else { true }
+}
+
+spec fn design_carries_on(job: Job, seam: Match, first: Placement, second: Placement) -> Bool {
+  opaque
+
+  require first.piece < job.pieces.size, second.piece < job.pieces.size
+
+  first.facing.is_turned == second.facing.is_turned
+    and not is_turned_over(job, first)
+    and not is_turned_over(job, second)
+    and any a: Point {
+      any b: Point {
+        falls_at(job.pieces[first.piece].grain, first, seam.first.point, a)
+          and falls_at(job.pieces[second.piece].grain, second, seam.second.point, b)
+          and is_whole_repeats(a.x - b.x, job.cloth.repeat_along)
+          and is_whole_repeats(a.y - b.y, job.cloth.repeat_across)
+      }
+    }
+}
+
+spec fn holds_for_every_copy(job: Job, seam: Match, placements: [Placement]) -> Bool {
+  opaque
+
+  require every laid in placements { laid.piece < job.pieces.size }
+
+  every first in placements {
+    every second in placements {
+      if is_named(job, first, seam.first) and is_named(job, second, seam.second) {
+        design_carries_on(job, seam, first, second)
       }
     }
   }
+}
 
 spec fn is_cut_as_asked(piece: Piece, index: Int, placements: [Placement]) -> Bool {
   plain = placements.count(laid => laid.piece == index and not laid.facing.is_mirrored)
@@ -71,6 +136,10 @@ spec fn is_cut_as_asked(piece: Piece, index: Int, placements: [Placement]) -> Bo
 }
 
 pub fn Layout.check(job: Job, placements: [Placement], length: Int) -> Layout {
+  claim if succeeds {
+    result.job == job and result.placements == placements and result.length == length
+  }
+
   if not has_each_piece(job, placements) { fail Fault.wrong_pieces }
   if not placements.all(laid => follows_grain(job, laid)) { fail Fault.off_grain }
   if not placements.all(laid => has_proper_side(job, laid)) { fail Fault.wrongly_mirrored }
@@ -102,9 +171,15 @@ fn has_each_piece(job: Job, placements: [Placement]) -> Bool {
 }
 
 fn follows_grain(job: Job, laid: Placement) -> Bool {
+  require laid.piece < job.pieces.size
+  claim if result {
+    is_on_grain(job, laid) and (job.cloth.is_two_way or not laid.facing.is_turned)
+  }
+
   grain = job.pieces[laid.piece].grain
   tail = laid.locate(job, grain.from)
   head = laid.locate(job, grain.to)
+  prove tail == laid.anchor
   head.y == tail.y and (head.x > tail.x or (head.x < tail.x and job.cloth.is_two_way))
 }
 
@@ -114,6 +189,9 @@ fn has_proper_side(job: Job, laid: Placement) -> Bool {
 }
 
 fn is_matched(job: Job, seam: Match, placements: [Placement]) -> Bool {
+  require job.matches.has(seam), every laid in placements { laid.piece < job.pieces.size }
+  claim if result { holds_for_every_copy(job, seam, placements) }
+
   firsts = placements.filter(laid => laid.bears(job, seam.first))
   seconds = placements.filter(laid => laid.bears(job, seam.second))
   firsts.all(first => seconds.all(second => meet(job, seam, first, second)))
@@ -122,11 +200,15 @@ fn is_matched(job: Job, seam: Match, placements: [Placement]) -> Bool {
 // The design carries on across a seam only if both pieces show it the same way round, and neither
 // is turned over.
 fn meet(job: Job, seam: Match, first: Placement, second: Placement) -> Bool {
-  is_same_place(
-    job.cloth,
-    first.locate(job, seam.first.point),
-    second.locate(job, seam.second.point),
-  )
+  require first.piece < job.pieces.size, second.piece < job.pieces.size
+  claim if result
+      and (job.pieces[first.piece].is_pair or not seam.first.is_right)
+      and (job.pieces[second.piece].is_pair or not seam.second.is_right) {
+    design_carries_on(job, seam, first, second)
+  }
+
+  (a, b) = (first.locate(job, seam.first.point), second.locate(job, seam.second.point))
+  is_same_place(job.cloth, a, b)
     and first.facing.is_turned == second.facing.is_turned
     and first.facing.is_mirrored == seam.first.is_right
     and second.facing.is_mirrored == seam.second.is_right

@@ -81,3 +81,17 @@ test "matched pieces lie the same way round, and aren't turned over" {
   expect match_fault(cloth, at(5000, 5000), at(29_000, 5000, turned)) == :mismatch
   expect match_fault(cloth, at(5000, 5000), at(29_000, 5000, mirrored)) == :mismatch
 }
+
+test "neither side of a match is turned over, even if the points meet" {
+  cloth = "repeat-along 100"
+  expect match_fault(cloth, at(5000, 5000), at(29_000, 5000)) is none
+  expect match_fault(cloth, at(5000, 5000, mirrored), at(29_000, 5000)) == :mismatch
+  expect match_fault(cloth, at(5000, 5000, mirrored), at(29_000, 5000, mirrored)) == :mismatch
+}
+
+test "a match holds for every copy of the hand that it names, and not for the other hand" {
+  lines = "2 pairs\npoint base 0,0\nrepeat-along 50\nmatch a.left.base a.left.base"
+  rights = [at(1234, 13_500, mirrored), at(9876, 13_500, mirrored)]
+  expect fault("width 200", lines, rights + [at(500, 500), at(5500, 500)]) is none
+  expect fault("width 200", lines, rights + [at(500, 500), at(5501, 500)]) == :mismatch
+}

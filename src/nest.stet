@@ -8,6 +8,9 @@ import ./table { Table }
 pub data Effort { grid: Positive, tries: Size? = none, seed: u64 = 1 }
 
 pub fn nest(job: Job, effort: Effort) -> Layout {
+  // The layout is for the whole job, so no piece, flaw or match is dropped on the way.
+  claim if succeeds { result.job == job }
+
   table = Table(job, effort.grid)
   marker = search.shortest_marker(table, effort.tries else search.usual_tries(table), effort.seed)
   length = marker.length.round_up(millimeters.one)
