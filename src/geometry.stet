@@ -1,6 +1,6 @@
 // Exact plane geometry. Every length is a whole number of hundredths of a millimeter, and as in a
 // drawing program, x runs to the right and y runs down.
-part proofs/geometry
+part overlap, proofs/geometry
 
 pub data Point { x: Int, y: Int }
 pub data Edge { from: Point, to: Point }
@@ -103,7 +103,11 @@ pub fn Patch.edge(self, index: Size) -> Edge {
   Edge { from: @corners[index], to: @corners[next] }
 }
 
-pub fn Patch.edges(self) -> List<Edge> { List.filled_by(@corners.size, index => @edge(index)) }
+pub fn Patch.edges(self) -> List<Edge> {
+  claim result == sides(self)
+
+  List.filled_by(@corners.size, index => @edge(index))
+}
 
 spec fn is_within(point: Point, margin: Int, bounds: Bounds) -> Bool {
   bounds.left + margin <= point.x <= bounds.right - margin
@@ -152,12 +156,19 @@ pub fn Patch.is_simple(self) -> Bool {
 
 // Returns true if the point is inside the polygon. On the outline, the answer may go either way.
 pub fn Patch.encloses(self, point: Point) -> Bool {
-  crossings = @edges().count(edge => {
-    side = edge.vector().cross(point.minus(edge.from))
-    edge.crosses_level(point.y) and (side > 0) == (edge.to.y > edge.from.y)
-  })
+  claim result == is_inside(self, spot_at(point))
 
+  edges = @edges()
+  crossings = edges.count(edge => edge.crosses_ray(point))
+  prove crossings == edges.count(edge => ray_crosses(spot_at(point), edge))
   crossings % 2 == 1
+}
+
+// Returns true if this edge crosses the ray that runs right from the point.
+fn Edge.crosses_ray(self, point: Point) -> Bool {
+  claim result == ray_crosses(spot_at(point), self)
+
+  @crosses_level(point.y) and (@vector().cross(point.minus(@from)) > 0) == (@to.y > @from.y)
 }
 
 spec fn side(patch: Patch, index: Int) -> Edge {

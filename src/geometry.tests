@@ -84,3 +84,26 @@ test "the largest patches can be compared at any distance along the cloth" {
     .is_clear_of(square(x + 2 * side - 1, 0, side, 10_000_000))
   expect square(x, 0, side, 10_000_000).is_clear_of(square(x + 2 * side, 0, side, 10_000_000))
 }
+
+type Outline = List<(Small, Small)> where 1 <= it.size <= 8
+
+// This is another way to tell: follow the outline with your eyes, and see how often you turn round.
+test "a point is inside just when the outline winds round it an odd number of times" (
+  outline: Outline,
+) {
+  polygon = Patch { corners: outline.map(((x, y)) => Point { x, y }), margin: 0 }
+  edges = polygon.edges()
+  for x in -9..=9 {
+    for y in -9..=9 {
+      point = Point { x, y }
+      ways = edges.map(edge => (edge.from.minus(point), edge.to.minus(point)))
+
+      // It's on the outline.
+      if ways.any(((a, b)) => a.cross(b) == 0 and a.dot(b) <= 0) { continue }
+
+      var angle = 0.0
+      for (a, b) in ways { angle += F64(a.cross(b)).atan2(F64(a.dot(b))) }
+      expect polygon.encloses(point) == ((angle / 2.0).cos() < 0.0)
+    }
+  }
+}
