@@ -1,6 +1,6 @@
 // Exact plane geometry. Every length is a whole number of hundredths of a millimeter, and as in a
 // drawing program, x runs to the right and y runs down.
-part overlap, proofs/geometry
+part overlap, proofs/geometry, proofs/overlap
 
 pub data Point { x: Int, y: Int }
 pub data Edge { from: Point, to: Point }
@@ -53,7 +53,9 @@ pub spec fn are_edges_apart(a: Edge, b: Edge, gap: Int) -> Bool {
 // they're far enough apart, one of these directions shows it.
 pub fn Edge.is_clear_of(self, other: Edge, gap: Int) -> Bool {
   require gap > 0
-  claim if result { are_edges_apart(self, other, gap) }
+  claim if result {
+    are_edges_apart(self, other, gap) and are_separated(self, other, gap)
+  }
 
   ours = @vector()
   theirs = other.vector()
@@ -78,7 +80,9 @@ pub fn Edge.is_clear_of(self, other: Edge, gap: Int) -> Bool {
 // Returns true if, going in this direction, `far` starts at least `gap` after `near` has ended.
 fn is_ahead(near: Edge, far: Edge, direction: Point, gap: Int) -> Bool {
   require gap > 0
-  claim if result { are_edges_apart(near, far, gap) }
+  claim if result {
+    are_edges_apart(near, far, gap) and are_separated(near, far, gap)
+  }
 
   // Measuring from `near` keeps the products small, however far along the cloth it is.
   lead = min(direction.dot(far.from.minus(near.from)), direction.dot(far.to.minus(near.from)))
@@ -190,6 +194,9 @@ pub spec fn are_outlines_apart(a: Patch, b: Patch) -> Bool {
 // Returns true if the patches don't overlap. Their margins may touch, but bare outlines may not.
 pub fn Patch.is_clear_of(self, other: Patch) -> Bool {
   claim if result { are_outlines_apart(self, other) }
+  claim if result {
+    border_is_outside(self, other) and border_is_outside(other, self)
+  }
 
   (our_bounds, their_bounds) = (@bounds(), other.bounds())
   if our_bounds.is_apart_from(their_bounds) {
@@ -199,13 +206,21 @@ pub fn Patch.is_clear_of(self, other: Patch) -> Bool {
 
   gap = max(@margin + other.margin, 1)
   for ours in 0..@corners.size {
+    invariant every i in 0..ours {
+      every j in 0..other.corners.size { are_separated(side(self, i), side(other, j), gap) }
+    }
+
     for theirs in 0..other.corners.size {
       invariant every j in 0..theirs { are_edges_apart(side(self, ours), side(other, j), gap) }
+      invariant every j in 0..theirs { are_separated(side(self, ours), side(other, j), gap) }
 
       if not @edge(ours).is_clear_of(other.edge(theirs), gap) { return false }
     }
   }
 
   // The outlines don't meet, so one corner of each tells whether it's inside the other.
-  not @encloses(other.corners[0]) and not other.encloses(@corners[0])
+  if @encloses(other.corners[0]) or other.encloses(@corners[0]) { return false }
+
+  proof patches_share_nothing(self, other)
+  true
 }

@@ -40,3 +40,39 @@ spec fn is_inside(patch: Patch, spot: Spot) -> Bool {
 
   sides(patch).count(edge => ray_crosses(spot, edge)) % 2 == 1
 }
+
+spec data Fraction { part: Int, whole: Int } where 0 <= part <= whole and whole > 0
+
+// The way from a spot to the point that's partway along an edge, times the scale and the whole.
+spec fn way_along(spot: Spot, edge: Edge, along: Fraction) -> Vector {
+  (a, b) = (way(spot, edge.from), way(spot, edge.to))
+  Vector {
+    x: a.x * (along.whole - along.part) + b.x * along.part,
+    y: a.y * (along.whole - along.part) + b.y * along.part,
+  }
+}
+
+// The spot is on that point of the edge, or less than the margin from it.
+spec fn is_near_point(spot: Spot, edge: Edge, along: Fraction, margin: Int) -> Bool {
+  Vector { x, y } = way_along(spot, edge, along)
+  reach = margin * spot.scale * along.whole
+  (x == 0 and y == 0) or x * x + y * y < reach * reach
+}
+
+spec fn is_near(spot: Spot, edge: Edge, margin: Int) -> Bool {
+  opaque
+
+  any along: Fraction { is_near_point(spot, edge, along, margin) }
+}
+
+// The spot is on the patch's outline, or within its margin on either side of that.
+spec fn is_on_border(patch: Patch, spot: Spot) -> Bool {
+  any edge in sides(patch) { is_near(spot, edge, patch.margin) }
+}
+
+// No part of the first patch's outline or margin is inside the second patch.
+spec fn border_is_outside(a: Patch, b: Patch) -> Bool {
+  opaque
+
+  every spot: Spot { not (is_on_border(a, spot) and is_inside(b, spot)) }
+}

@@ -55,8 +55,9 @@ proof fn lead_keeps_points_apart(
 
 proof fn lead_keeps_apart(near: Edge, far: Edge, x: Int, y: Int, lead: Int, gap: Int) {
   require lead > 0, leads(near, far, x, y, lead), lead * lead >= gap * gap * (x * x + y * y)
-  claim are_edges_apart(near, far, gap)
+  claim are_edges_apart(near, far, gap), are_separated(near, far, gap)
 
+  separate(near, far, Vector { x, y }, gap)
   prove every steps: Int {
     every i in 0..=steps {
       every j in 0..=steps { are_points_apart(near, far, gap, i, j, steps) }
@@ -71,7 +72,7 @@ proof fn boxes_keep_apart(a: Patch, b: Patch, a_box: Bounds, b_box: Bounds) {
   require every corner in a.corners { is_within(corner, a.margin, a_box) }
   require every corner in b.corners { is_within(corner, b.margin, b_box) }
   require a_box.is_apart_from(b_box)
-  claim are_outlines_apart(a, b)
+  claim are_outlines_apart(a, b), border_is_outside(a, b), border_is_outside(b, a)
 
   gap = max(a.margin + b.margin, 1)
   (x, y) = if a_box.right < b_box.left {
@@ -85,8 +86,14 @@ proof fn boxes_keep_apart(a: Patch, b: Patch, a_box: Bounds, b_box: Bounds) {
   }
 
   prove every i in 0..a.corners.size {
-    every j in 0..b.corners.size { are_edges_apart(side(a, i), side(b, j), gap) }
+    every j in 0..b.corners.size {
+      are_edges_apart(side(a, i), side(b, j), gap) and are_separated(side(a, i), side(b, j), gap)
+    }
   } by {
     lead_keeps_apart(side(a, i), side(b, j), x, y, gap, gap)
   }
+
+  spot_behind_is_outside(b, spot_at(a.corners[0]), Vector { x, y })
+  spot_behind_is_outside(a, spot_at(b.corners[0]), Vector { x: -x, y: -y })
+  patches_share_nothing(a, b)
 }
