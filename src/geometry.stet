@@ -193,9 +193,8 @@ pub spec fn are_outlines_apart(a: Patch, b: Patch) -> Bool {
 
 // Returns true if the patches don't overlap. Their margins may touch, but bare outlines may not.
 pub fn Patch.is_clear_of(self, other: Patch) -> Bool {
-  claim if result { are_outlines_apart(self, other) }
   claim if result {
-    border_is_outside(self, other) and border_is_outside(other, self)
+    share_no_cloth(self, other) and are_outlines_apart(self, other)
   }
 
   (our_bounds, their_bounds) = (@bounds(), other.bounds())

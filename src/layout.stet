@@ -1,6 +1,6 @@
 // A layout that's safe to cut. However it was found, it has to pass the check here, which works on
 // the exact outlines and shares none of the search's grid.
-import ./geometry { Patch, Point, are_outlines_apart }
+import ./geometry { Patch, Point, are_outlines_apart, share_no_cloth }
 import ./job { Cloth, Job, Match, Piece, SeamPoint }
 import ./placement { Placement, falls_at, is_laid_as }
 
@@ -13,6 +13,7 @@ pub type Fault =
   | overlap
   | mismatch
 
+// These claims call none of the program's code, so that a slip in the check can't change them too.
 pub type Layout {
   pub readonly job: Job,
   pub readonly placements: List<Placement>,
@@ -30,11 +31,13 @@ pub type Layout {
   // No piece overlaps another or a flaw, seam allowances included.
   claim every i, patch in @patches {
     every j in 0..i {
-      patch.is_clear_of(@patches[j]) and are_outlines_apart(patch, @patches[j])
+      share_no_cloth(patch, @patches[j]) and are_outlines_apart(patch, @patches[j])
     }
   }
   claim every patch in @patches {
-    every flaw in @job.cloth.flaws { patch.is_clear_of(flaw) and are_outlines_apart(patch, flaw) }
+    every flaw in @job.cloth.flaws {
+      share_no_cloth(patch, flaw) and are_outlines_apart(patch, flaw)
+    }
   }
 
   // Every piece lies on the length that's unrolled.

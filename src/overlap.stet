@@ -70,9 +70,25 @@ spec fn is_on_border(patch: Patch, spot: Spot) -> Bool {
   any edge in sides(patch) { is_near(spot, edge, patch.margin) }
 }
 
-// No part of the first patch's outline or margin is inside the second patch.
-spec fn border_is_outside(a: Patch, b: Patch) -> Bool {
+spec fn takes_up(patch: Patch, spot: Spot) -> Bool {
+  is_inside(patch, spot) or is_on_border(patch, spot)
+}
+
+pub spec fn share_no_cloth(a: Patch, b: Patch) -> Bool {
   opaque
 
-  every spot: Spot { not (is_on_border(a, spot) and is_inside(b, spot)) }
+  every spot: Spot { not (takes_up(a, spot) and takes_up(b, spot)) }
+}
+
+// This tries the definitions on a shape whose cloth is plain to see, since a patch that took up
+// nothing would share nothing.
+pub proof fn a_rectangle_takes_up_its_inside(patch: Patch, spot: Spot) {
+  require patch.corners is [a, b, c, d] and a.y == b.y and b.x == c.x and c.y == d.y and d.x == a.x
+  require way(spot, patch.corners[0]).x < 0 < way(spot, patch.corners[2]).x
+  require way(spot, patch.corners[0]).y < 0 < way(spot, patch.corners[2]).y
+  claim takes_up(patch, spot)
+
+  prove sides(patch) == [side(patch, 0), side(patch, 1), side(patch, 2), side(patch, 3)]
+  prove not ray_crosses(spot, side(patch, 0)) and not ray_crosses(spot, side(patch, 2))
+  prove ray_crosses(spot, side(patch, 1)) and not ray_crosses(spot, side(patch, 3))
 }

@@ -72,7 +72,7 @@ proof fn boxes_keep_apart(a: Patch, b: Patch, a_box: Bounds, b_box: Bounds) {
   require every corner in a.corners { is_within(corner, a.margin, a_box) }
   require every corner in b.corners { is_within(corner, b.margin, b_box) }
   require a_box.is_apart_from(b_box)
-  claim are_outlines_apart(a, b), border_is_outside(a, b), border_is_outside(b, a)
+  claim are_outlines_apart(a, b), share_no_cloth(a, b)
 
   gap = max(a.margin + b.margin, 1)
   (x, y) = if a_box.right < b_box.left {

@@ -278,6 +278,13 @@ proof fn corners_agree(a: Patch, b: Patch, gap: Int, index: Int) {
   }
 }
 
+// No part of the first patch's outline or margin is inside the second patch.
+spec fn border_is_outside(a: Patch, b: Patch) -> Bool {
+  opaque
+
+  every spot: Spot { not (is_on_border(a, spot) and is_inside(b, spot)) }
+}
+
 proof fn one_corner_tells(a: Patch, b: Patch, gap: Int) {
   require are_all_separated(a, b, gap), gap > 0, gap >= a.margin
   require not is_inside(b, spot_at(a.corners[0]))
@@ -314,13 +321,248 @@ proof fn spot_behind_is_outside(patch: Patch, spot: Spot, direction: Vector) {
   )
 }
 
+proof fn borders_never_meet(a: Patch, b: Patch, gap: Int, spot: Spot) {
+  require are_all_separated(a, b, gap), gap > 0, gap >= a.margin + b.margin
+  claim not (is_on_border(a, spot) and is_on_border(b, spot))
+
+  prove every near in sides(a) {
+    every far in sides(b) {
+      not (is_near(spot, near, a.margin) and is_near(spot, far, b.margin))
+    }
+  } by {
+    prove every direction: Vector {
+      if is_separated_along(near, far, direction, gap) {
+        not (is_near(spot, near, a.margin) and is_near(spot, far, b.margin))
+      }
+    } by {
+      if is_near(spot, near, a.margin) and is_near(spot, far, b.margin) {
+        lead = lead_of(near, far, direction)
+        back = Vector { x: -direction.x, y: -direction.y }
+        margin_keeps_to_its_share(spot, near, a.margin, direction, lead, gap)
+        margin_keeps_to_its_share(spot, far, b.margin, back, lead, gap)
+        lead_from_spot(spot, near, far, direction)
+        shares_fall_short(
+          overhang(spot, near, direction),
+          overhang(spot, far, back),
+          a.margin,
+          b.margin,
+          lead * spot.scale,
+          gap,
+        )
+      }
+    }
+  }
+}
+
+proof fn shares_fall_short(a: Int, b: Int, a_margin: Int, b_margin: Int, strip: Int, gap: Int) {
+  require a_margin >= 0, b_margin >= 0, gap >= a_margin + b_margin, gap > 0, strip > 0
+  require a <= 0 or a * gap < strip * a_margin, b <= 0 or b * gap < strip * b_margin
+  claim a + b < strip
+}
+
+// The spot that's `shift / times` of the scale further right.
+spec fn moved_right(spot: Spot, shift: Int, times: Int) -> Spot {
+  require times > 0
+
+  Spot { x: spot.x * times + shift, y: spot.y * times, scale: spot.scale * times }
+}
+
+// A ray that starts further right is at the same level, and crosses nothing new.
+proof fn ray_only_shortens(spot: Spot, shift: Int, times: Int, edge: Edge) {
+  require shift >= 0, times > 0
+
+  spec moved = moved_right(spot, shift, times)
+  claim changes_level(way(moved, edge.from), way(moved, edge.to))
+    == changes_level(way(spot, edge.from), way(spot, edge.to))
+  claim if ray_crosses(moved, edge) { ray_crosses(spot, edge) }
+
+  (a, b) = (way(spot, edge.from), way(spot, edge.to))
+  prove way(moved, edge.from) == Vector { x: a.x * times - shift, y: a.y * times }
+  prove way(moved, edge.to) == Vector { x: b.x * times - shift, y: b.y * times }
+  line_moves_left(a, b, shift, times)
+}
+
+proof fn line_moves_left(a: Vector, b: Vector, shift: Int, times: Int) {
+  require shift >= 0, times > 0
+
+  spec c = Vector { x: a.x * times - shift, y: a.y * times }
+  spec d = Vector { x: b.x * times - shift, y: b.y * times }
+  claim changes_level(c, d) == changes_level(a, b)
+  claim if passes_right(c, d) { passes_right(a, b) }
+
+  prove (c.y > 0) == (a.y > 0) and (d.y > 0) == (b.y > 0)
+  prove c.x * d.y - c.y * d.x == times * (times * (a.x * b.y - a.y * b.x) - shift * (b.y - a.y))
+}
+
+// Where the ray from a spot crosses an edge, if it does.
+spec fn crossing(spot: Spot, edge: Edge) -> Spot {
+  (a, b) = (way(spot, edge.from), way(spot, edge.to))
+  if a.y == b.y {
+    spot
+  } else {
+    moved_right(spot, (a.x * b.y - a.y * b.x).abs(), (b.y - a.y).abs())
+  }
+}
+
+proof fn crossing_is_on_edge(spot: Spot, edge: Edge, margin: Int) {
+  require ray_crosses(spot, edge)
+  claim is_near(crossing(spot, edge), edge, margin)
+
+  (a, b) = (way(spot, edge.from), way(spot, edge.to))
+  prove changes_level(a, b) and (a.x * b.y > a.y * b.x) == (b.y > 0)
+  along = Fraction { part: a.y.abs(), whole: (b.y - a.y).abs() }
+  prove way_along(crossing(spot, edge), edge, along) == Vector { x: 0, y: 0 }
+  prove is_near_point(crossing(spot, edge), edge, along, margin)
+}
+
+// The ray from the spot crosses both edges, in this order.
+spec fn crosses_in_order(spot: Spot, first: Edge, second: Edge) -> Bool {
+  opaque
+
+  ray_crosses(spot, first) and ray_crosses(crossing(spot, first), second)
+}
+
+proof fn order_follows_direction(spot: Spot, near: Edge, far: Edge, direction: Vector, gap: Int) {
+  require is_separated_along(near, far, direction, gap), gap > 0
+  claim crosses_in_order(spot, near, far)
+    == (ray_crosses(spot, near) and ray_crosses(spot, far) and direction.x > 0)
+  claim if ray_crosses(spot, near) and ray_crosses(spot, far) { direction.x != 0 }
+
+  if ray_crosses(spot, near) {
+    (a, b) = (way(spot, near.from), way(spot, near.to))
+    met = crossing(spot, near)
+    crossing_is_on_edge(spot, near, 0)
+    ray_only_shortens(spot, (a.x * b.y - a.y * b.x).abs(), (b.y - a.y).abs(), far)
+    border_stays_behind(met, near, far, 0, direction, gap)
+    passes_on_the_side_ahead(way(met, far.from), way(met, far.to), direction)
+  }
+}
+
+proof fn one_comes_first(spot: Spot, a: Edge, b: Edge, gap: Int) {
+  require are_separated(a, b, gap), gap > 0
+
+  spec is_ordered = Int(crosses_in_order(spot, a, b)) + Int(crosses_in_order(spot, b, a))
+    == Int(ray_crosses(spot, a) and ray_crosses(spot, b))
+  claim is_ordered
+
+  prove every direction: Vector {
+    if is_separated_along(a, b, direction, gap) { is_ordered }
+  } by {
+    order_follows_direction(spot, a, b, direction, gap)
+    order_follows_direction(spot, b, a, Vector { x: -direction.x, y: -direction.y }, gap)
+  }
+}
+
+// Of the pairs of crossings with one from each list, how many have the one from `firsts` first.
+spec fn pairs_in_order(spot: Spot, firsts: [Edge], seconds: [Edge]) -> Int {
+  firsts.sum(first => seconds.count(second => crosses_in_order(spot, first, second)))
+}
+
+proof fn sum_of_evens(edges: [Edge], f: fn(Edge) -> Int) {
+  require every edge in edges { f(edge) % 2 == 0 }
+  claim edges.sum(f) % 2 == 0
+}
+
+// Each crossing of the first outline is outside the second, so an even number come after it.
+proof fn pairs_are_even(a: Patch, b: Patch, spot: Spot) {
+  require border_is_outside(a, b)
+  claim pairs_in_order(spot, sides(a), sides(b)) % 2 == 0
+
+  prove every first in sides(a) {
+    sides(b).count(second => crosses_in_order(spot, first, second)) % 2 == 0
+  } by {
+    if ray_crosses(spot, first) {
+      met = crossing(spot, first)
+      crossing_is_on_edge(spot, first, a.margin)
+      prove is_on_border(a, met)
+      prove not is_inside(b, met)
+      count_same(
+        sides(b),
+        second => crosses_in_order(spot, first, second),
+        second => ray_crosses(met, second),
+      )
+    } else {
+      count_range(sides(b), second => crosses_in_order(spot, first, second))
+    }
+  }
+
+  sum_of_evens(sides(a), first => sides(b).count(second => crosses_in_order(spot, first, second)))
+}
+
+proof fn pairs_add_up(spot: Spot, ours: [Edge], theirs: [Edge], gap: Int) {
+  require every a in ours {
+    every b in theirs { are_separated(a, b, gap) }
+  },
+    gap > 0
+  claim pairs_in_order(spot, ours, theirs) + pairs_in_order(spot, theirs, ours)
+    == ours.count(edge => ray_crosses(spot, edge)) * theirs.count(edge => ray_crosses(spot, edge))
+
+  sum_by_rows_or_columns(
+    ours,
+    theirs,
+    (a, b) => Int(crosses_in_order(spot, b, a)),
+    a => theirs.count(b => crosses_in_order(spot, b, a)),
+    b => ours.count(a => crosses_in_order(spot, b, a)),
+  )
+
+  total = theirs.count(edge => ray_crosses(spot, edge))
+  prove every a in ours {
+    theirs.count(b => crosses_in_order(spot, a, b))
+        + theirs.count(b => crosses_in_order(spot, b, a))
+      == total * Int(ray_crosses(spot, a))
+  } by {
+    prove every b in theirs {
+      Int(crosses_in_order(spot, a, b)) + Int(crosses_in_order(spot, b, a))
+        == Int(ray_crosses(spot, a) and ray_crosses(spot, b))
+    } by {
+      one_comes_first(spot, a, b, gap)
+    }
+  }
+
+  sum_scaled(
+    ours,
+    total,
+    a => Int(ray_crosses(spot, a)),
+    a => theirs.count(b => crosses_in_order(spot, a, b))
+      + theirs.count(b => crosses_in_order(spot, b, a)),
+  )
+}
+
+proof fn odd_product(a: Int, b: Int) {
+  require a % 2 == 1, b % 2 == 1
+  claim (a * b) % 2 == 1
+
+  prove a * b == 2 * (a / 2 * b + b / 2) + 1
+}
+
+// From inside both, a ray would cross each outline an odd number of times, which makes an odd
+// number of pairs of crossings. But there's an even number in either order.
+proof fn insides_never_meet(a: Patch, b: Patch, gap: Int, spot: Spot) {
+  require are_all_separated(a, b, gap), gap > 0, border_is_outside(a, b), border_is_outside(b, a)
+  claim not (is_inside(a, spot) and is_inside(b, spot))
+
+  pairs_are_even(a, b, spot)
+  pairs_are_even(b, a, spot)
+  pairs_add_up(spot, sides(a), sides(b), gap)
+  if is_inside(a, spot) and is_inside(b, spot) {
+    odd_product(
+      sides(a).count(edge => ray_crosses(spot, edge)),
+      sides(b).count(edge => ray_crosses(spot, edge)),
+    )
+  }
+}
+
 proof fn patches_share_nothing(a: Patch, b: Patch) {
   require are_all_separated(a, b, max(a.margin + b.margin, 1))
   require not is_inside(b, spot_at(a.corners[0])), not is_inside(a, spot_at(b.corners[0]))
-  claim border_is_outside(a, b), border_is_outside(b, a)
+  claim share_no_cloth(a, b)
 
   gap = max(a.margin + b.margin, 1)
   separation_is_mutual(a, b, gap)
   one_corner_tells(a, b, gap)
   one_corner_tells(b, a, gap)
+  prove every spot: Spot { not (takes_up(a, spot) and takes_up(b, spot)) } by {
+    borders_never_meet(a, b, gap, spot)
+    insides_never_meet(a, b, gap, spot)
+  }
 }
