@@ -35,6 +35,12 @@ table Trouble | exit_code: u8 {
 
 type Failure { trouble: Trouble, message: Text }
 
+// No file is touched until there's a layout that has passed the check, and no layout is reported
+// until its drawing is saved.
+claim before io.save(_, _) { Layout.check returned _ }
+claim before report.text(layout) { drawing.svg(layout) returned _ and io.save returned _ }
+claim never uses files except [io.read_text, io.is_same_file, io.save]
+
 fn lay_out(options: Options) -> Layout {
   text = io.read_text(options.job.path()) catch e {
     fail Failure { trouble: :bad_input, message: "{e}" }

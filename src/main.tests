@@ -1,5 +1,5 @@
 // These tests run the real main on a simulated machine.
-import server/scenarios { CommandResult, read_file, run_command }
+import server/scenarios { CommandResult, read_file, run_command, write_file }
 import ./samples
 
 fn with_job(text: Str, scene: fn()) {
@@ -78,5 +78,37 @@ test "a single piece is mirrored to miss a flaw on reversible cloth, and says so
   with_job("width 40\nreversible\nflaw 45,5 margin 3\n" + samples.flag("flag", "1"), () => {
     printed = run_command("job out.svg").stdout
     expect printed.starts_with("Unroll 50 mm") and printed.contains("flag (turn over)")
+  })
+}
+
+test "an old drawing is replaced, but only if there's a layout" with scenarios {
+  with_job(cuffs, () => {
+    write_file("out.svg", "old")
+    write_file("narrow", cuffs.replace("100", "49"))
+    write_file("empty", "width 100")
+    expect run_command("narrow out.svg").exit_code == 1
+    expect run_command("empty out.svg")
+      == CommandResult { exit_code: 2, stderr: "gown: empty: there's no `piece` to cut\n" }
+    expect read_file("out.svg") == "old"
+
+    expect run_command("job out.svg").exit_code == 0
+    expect read_file("out.svg") is some(picture) and picture.starts_with("<svg")
+  })
+}
+
+test "matches that leave a piece off the cloth are exit code 1" with scenarios {
+  seams = "point a 0,0\nrepeat-across 500\nmatch cuff.left.a cuff.right.a"
+  stderr = "gown: the cloth is too narrow for the matches that involve cuff\n"
+  with_job(cuffs.replace("100", "89.99") + seams, () => {
+    expect run_command("job out.svg") == CommandResult { exit_code: 1, stderr }
+  })
+}
+
+test "the length is rounded up to a whole millimeter, and pieces slide by the grid" with scenarios {
+  strips = "width 10\n" + samples.piece("strip", "2", 1, "0,0 8.01,0 8.01,8 0,8")
+  with_job(strips, () => {
+    expect run_command("job out.svg").stdout.starts_with("Unroll 22 mm")
+    expect run_command("job out.svg --grid 0.1").stdout.starts_with("Unroll 21 mm")
+    expect run_command("job out.svg --grid 25").stdout.starts_with("Unroll 36 mm")
   })
 }
