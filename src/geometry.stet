@@ -164,6 +164,8 @@ pub fn Patch.encloses(self, point: Point) -> Bool {
 
   edges = @edges()
   crossings = edges.count(edge => edge.crosses_ray(point))
+
+  // Without this step, the proof takes a long search.
   prove crossings == edges.count(edge => ray_crosses(spot_at(point), edge))
   crossings % 2 == 1
 }
@@ -205,10 +207,6 @@ pub fn Patch.is_clear_of(self, other: Patch) -> Bool {
 
   gap = max(@margin + other.margin, 1)
   for ours in 0..@corners.size {
-    invariant every i in 0..ours {
-      every j in 0..other.corners.size { are_separated(side(self, i), side(other, j), gap) }
-    }
-
     for theirs in 0..other.corners.size {
       invariant every j in 0..theirs { are_edges_apart(side(self, ours), side(other, j), gap) }
       invariant every j in 0..theirs { are_separated(side(self, ours), side(other, j), gap) }

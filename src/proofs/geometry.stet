@@ -49,7 +49,7 @@ proof fn lead_keeps_points_apart(
   (c, d) = (height(far.from, x, y), height(far.to, x, y))
   lead_holds_between(a, b, c, d, lead, i, j, steps)
   prove x != 0 or y != 0
-  cauchy_schwarz(x, y, u, v)
+  cauchy_schwarz(x, y, u, v)  // This bounds the shadow of (u, v) on the direction.
   shadow_is_shorter(x * u + y * v, lead, x * x + y * y, u * u + v * v, gap, steps)
 }
 
@@ -57,7 +57,7 @@ proof fn lead_keeps_apart(near: Edge, far: Edge, x: Int, y: Int, lead: Int, gap:
   require lead > 0, leads(near, far, x, y, lead), lead * lead >= gap * gap * (x * x + y * y)
   claim are_edges_apart(near, far, gap), are_separated(near, far, gap)
 
-  separate(near, far, Vector { x, y }, gap)
+  separate(near, far, Vector { x, y }, gap)  // The strip runs across this direction.
   prove every steps: Int {
     every i in 0..=steps {
       every j in 0..=steps { are_points_apart(near, far, gap, i, j, steps) }

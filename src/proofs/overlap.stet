@@ -62,9 +62,6 @@ proof fn passes_on_the_side_ahead(a: Vector, b: Vector, direction: Vector) {
 
   lean = direction.x * (a.x * b.y - a.y * b.x)
   prove lean == dot(direction, a) * b.y - dot(direction, b) * a.y
-  prove if changes_level(a, b) {
-    if b.y > 0 { lean > 0 } else { lean < 0 }
-  }
 }
 
 // Going round an outline, whatever is true of a corner turns on as often as it turns off.
@@ -81,10 +78,7 @@ proof fn flips_are_even(
     mark(patch.corners[0]) != mark(patch.corners[if done == patch.corners.size { 0 } else { done }])
   )
 
-  if done > 0 {
-    flips_are_even(patch, done - 1, f, g, mark)
-    prove sides(patch)[..done] == sides(patch)[..done - 1] + [side(patch, done - 1)]
-  }
+  if done > 0 { flips_are_even(patch, done - 1, f, g, mark) }
 }
 
 // The ray sweeps over this point as its start walks from one spot to the other.
@@ -141,14 +135,11 @@ proof fn share_of_lead(
   require lead * lead >= gap * gap * norm
   claim over * gap < lead * size
 
-  prove shadow > 0
-  prove norm > 0
   prove (over * whole) * (over * whole) <= shadow * shadow
   prove norm * distance < norm * ((size * whole) * (size * whole))
   prove over * over < norm * size * size
 
   mul_monotonic(gap * gap * norm, lead * lead, size * size)
-  prove (over * gap) * (over * gap) < (lead * size) * (lead * size)
 }
 
 // A margin takes up less than its share of the strip between two edges.
@@ -199,10 +190,6 @@ proof fn lead_from_spot(spot: Spot, near: Edge, far: Edge, direction: Vector) {
     == lead_of(near, far, direction) * spot.scale
 
   Vector { x, y } = direction
-  level = x * spot.x + y * spot.y
-  prove every point: Point {
-    dot(direction, way(spot, point)) == height(point, x, y) * spot.scale - level
-  }
 
   scale_lead(
     height(near.from, x, y),
@@ -236,8 +223,6 @@ proof fn border_stays_behind(
   margin_keeps_to_its_share(spot, near, margin, direction, lead, gap)
   lead_from_spot(spot, near, far, direction)
   prove lead * spot.scale > 0
-  mul_monotonic(margin, gap, lead * spot.scale)
-  prove overhang(spot, near, direction) < lead * spot.scale
 }
 
 proof fn ends_are_near(edge: Edge, margin: Int) {
@@ -378,7 +363,6 @@ proof fn ray_only_shortens(spot: Spot, shift: Int, times: Int, edge: Edge) {
 
   (a, b) = (way(spot, edge.from), way(spot, edge.to))
   prove way(moved, edge.from) == Vector { x: a.x * times - shift, y: a.y * times }
-  prove way(moved, edge.to) == Vector { x: b.x * times - shift, y: b.y * times }
   line_moves_left(a, b, shift, times)
 }
 
@@ -389,9 +373,6 @@ proof fn line_moves_left(a: Vector, b: Vector, shift: Int, times: Int) {
   spec d = Vector { x: b.x * times - shift, y: b.y * times }
   claim changes_level(c, d) == changes_level(a, b)
   claim if passes_right(c, d) { passes_right(a, b) }
-
-  prove (c.y > 0) == (a.y > 0) and (d.y > 0) == (b.y > 0)
-  prove c.x * d.y - c.y * d.x == times * (times * (a.x * b.y - a.y * b.x) - shift * (b.y - a.y))
 }
 
 // Where the ray from a spot crosses an edge, if it does.
@@ -412,7 +393,6 @@ proof fn crossing_is_on_edge(spot: Spot, edge: Edge, margin: Int) {
   prove changes_level(a, b) and (a.x * b.y > a.y * b.x) == (b.y > 0)
   along = Fraction { part: a.y.abs(), whole: (b.y - a.y).abs() }
   prove way_along(crossing(spot, edge), edge, along) == Vector { x: 0, y: 0 }
-  prove is_near_point(crossing(spot, edge), edge, along, margin)
 }
 
 // The ray from the spot crosses both edges, in this order.
@@ -474,15 +454,13 @@ proof fn pairs_are_even(a: Patch, b: Patch, spot: Spot) {
     if ray_crosses(spot, first) {
       met = crossing(spot, first)
       crossing_is_on_edge(spot, first, a.margin)
-      prove is_on_border(a, met)
+      prove is_on_border(a, met)  // That's why it's outside b.
       prove not is_inside(b, met)
       count_same(
         sides(b),
         second => crosses_in_order(spot, first, second),
         second => ray_crosses(met, second),
       )
-    } else {
-      count_range(sides(b), second => crosses_in_order(spot, first, second))
     }
   }
 
@@ -531,8 +509,6 @@ proof fn pairs_add_up(spot: Spot, ours: [Edge], theirs: [Edge], gap: Int) {
 proof fn odd_product(a: Int, b: Int) {
   require a % 2 == 1, b % 2 == 1
   claim (a * b) % 2 == 1
-
-  prove a * b == 2 * (a / 2 * b + b / 2) + 1
 }
 
 // From inside both, a ray would cross each outline an odd number of times, which makes an odd
@@ -560,7 +536,7 @@ proof fn patches_share_nothing(a: Patch, b: Patch) {
   gap = max(a.margin + b.margin, 1)
   separation_is_mutual(a, b, gap)
   one_corner_tells(a, b, gap)
-  one_corner_tells(b, a, gap)
+  one_corner_tells(b, a, gap)  // Either might have been the one inside.
   prove every spot: Spot { not (takes_up(a, spot) and takes_up(b, spot)) } by {
     borders_never_meet(a, b, gap, spot)
     insides_never_meet(a, b, gap, spot)

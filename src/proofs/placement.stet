@@ -16,16 +16,11 @@ proof fn scale_sides(a: Int, b: Int, factor: Int, square: Int) {
 proof fn raise_bound(a: Int, b: Int, higher: Int, square: Int) {
   require is_at_most(a, square, b), b <= higher
   claim is_at_most(a, square, higher)
-
-  prove signed_square(b) <= signed_square(higher)
 }
 
 proof fn add_opposites(a: Int, b: Int, d: Int, square: Int) {
   require is_at_most(a, square, b), is_at_most(-a, square, d)
   claim b + d >= 0
-
-  prove signed_square(-a) == -signed_square(a)
-  prove signed_square(b) + signed_square(d) >= 0
 }
 
 // A bound holds for any multiple of `a` on the same side of zero.
@@ -33,7 +28,6 @@ proof fn keep_ratio(sign: Int, a: Int, b: Int, c: Int, d: Int, square: Int) {
   require square > 0, a > 0, c > 0, is_at_most(sign * a, square, b), b * c <= d * a
   claim is_at_most(sign * c, square, d)
 
-  scale_sides(sign * a, b, c, square)
   raise_bound(sign * a * c, b * c, d * a, square)
   scale_sides(sign * c, d, a, square)
 }
@@ -49,15 +43,12 @@ proof fn add_ordered_sides(a: Int, b: Int, c: Int, d: Int, square: Int) {
   require square > 0, is_at_most(a, square, b), is_at_most(c, square, d), a >= c
   claim is_at_most(a + c, square, b + d)
 
-  if a == 0 {
-    raise_bound(c, d, b + d, square)
-  } else if c == 0 {
-    raise_bound(a, b, b + d, square)
-  } else if a + c == 0 {
-    add_opposites(a, b, d, square)
-  } else if a > 0 and c < 0 {
+  if a == 0 or c == 0 or a + c == 0 { return }
+
+  // One of the two bounds, scaled to the sum, is at least as tight as the claim.
+  if a > 0 and c < 0 {
     scale_sides(a, b, -c, square)
-    scale_sides(c, d, a, square)
+    scale_sides(c, d, a, square)  // Now the roots cancel.
     add_opposites(a * -c, b * -c, d * a, square)
     if a + c > 0 { keep_ratio(1, a, b, a + c, b + d, square) }
     if a + c < 0 { keep_ratio(-1, -c, d, -a - c, b + d, square) }
@@ -76,25 +67,13 @@ proof fn square_the_error(laid: Int, scaled: Int, square: Int) {
   require square > 0, is_at_most(laid - 1, square, scaled), is_at_most(-laid - 1, square, -scaled)
   claim is_at_most(-2 * laid * scaled, square, square - square * laid * laid - scaled * scaled)
 
-  if laid == 0 {
-    prove scaled * scaled <= square
-  } else {
+  // The claim, squared, says that `over * under` isn't negative.
+  if laid != 0 {
     over = scaled * scaled - (laid - 1) * (laid - 1) * square
     under = (laid + 1) * (laid + 1) * square - scaled * scaled
-    rest = square - square * laid * laid - scaled * scaled
     prove if laid > 0 { scaled >= 0 and over >= 0 and under >= 0 }
-    prove if laid < 0 { scaled <= 0 and over <= 0 and under <= 0 }
     if laid > 0 { mul_nonnegative(over, under) } else { mul_nonnegative(-over, -under) }
-    prove laid * scaled >= 0
-    prove rest <= 0
-    prove rest * rest <= (-2 * laid * scaled) * (-2 * laid * scaled) * square
-    compare_negatives(-2 * laid * scaled, rest, square)
   }
-}
-
-proof fn compare_negatives(a: Int, b: Int, square: Int) {
-  require a <= 0, b <= 0, b * b <= a * a * square
-  claim is_at_most(a, square, b)
 }
 
 proof fn error_of_difference(a: Int, a_scaled: Int, b: Int, b_scaled: Int, square: Int) {
@@ -121,9 +100,7 @@ proof fn lengths_are_close(u: Int, v: Int, x: Int, y: Int, square: Int, drawn: I
   )
   laid = u * u + v * v
   dot = u * x + v * y
-  prove is_at_most(-2 * dot, square, -square * (drawn + laid - 2))
   cauchy_schwarz(u, v, x, y)
-  prove dot * dot <= laid * square * drawn
   drop_the_root(dot, square, drawn, laid)
 }
 
@@ -147,11 +124,10 @@ proof fn two_points_keep_their_distance(
   square = squared_distance(grain.from, grain.to)
   ((ax, ay), (bx, b_y)) = (from_drawn_arrow(grain, a), from_drawn_arrow(grain, b))
   ((au, av), (bu, bv)) = (from_laid_arrow(laid, a_spot), from_laid_arrow(laid, b_spot))
-  prove square > 0
   error_of_difference(au, ax, bu, bx, square)
-  error_of_difference(bu, bx, au, ax, square)
+  error_of_difference(bu, bx, au, ax, square)  // This bounds it from the other side.
   error_of_difference(av, ay, bv, b_y, square)
-  error_of_difference(bv, b_y, av, ay, square)
+  error_of_difference(bv, b_y, av, ay, square)  // So does this.
   lengths_are_close(au - bu, av - bv, ax - bx, ay - b_y, square, squared_distance(a, b))
   prove (au - bu) * (au - bu) + (av - bv) * (av - bv) == squared_distance(a_spot, b_spot)
 }
