@@ -55,7 +55,8 @@ test "a flaw that can't be what was meant is refused" {
   expect mistake_with("300,40 ", "") == "4: expected a line like `flaw 900,350 margin 20`"
   expect mistake_with("300,40", "300, 40") == "4: a point has no space at its comma"
   expect mistake_with("margin 5", "margin -5") == "4: `-5` can't be negative"
-  expect mistake_with("300,40", "40,3000")
+  expect mistake_with("300,40", each("-5,40", "300,-5", "300,1005.5")) == "none"
+  expect mistake_with("300,40", each("40,3000", "-5.01,40", "300,-5.01", "300,1005.51"))
     == "4: the flaw is off the cloth (a point is ALONG,ACROSS)"
   expect mistake_with("300,40", "0,0 9,0 0,9 9,9")
     == "4: the flaw's outline crosses or touches itself"

@@ -112,3 +112,14 @@ test "the length is rounded up to a whole millimeter, and pieces slide by the gr
     expect run_command("job out.svg --grid 25").stdout.starts_with("Unroll 36 mm")
   })
 }
+
+test "--tries and --seed reach the search" with scenarios {
+  large = samples.piece("large", "2", 1, "0,0 48,0 48,38 0,38")
+  small = samples.piece("small", "4", 1, "0,0 48,0 48,28 0,28")
+  with_job("width 100\n" + large + small, () => {
+    expect run_command("job out.svg --tries 0").stdout.starts_with("Unroll 150 mm")
+    printed = [1, 1, 2].map(seed => run_command("job out.svg --tries 200 --seed {seed}").stdout)
+    expect printed[0].starts_with("Unroll 100 mm")
+    expect printed[0] == printed[1] and printed[0] != printed[2]
+  })
+}

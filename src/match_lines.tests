@@ -46,5 +46,6 @@ test "a match that's unclear is refused" {
 test "a point has its own name, and is on its piece" {
   expect read("point top 1,1") == "this piece already has a point named top"
   expect read("point a.b 1,1") == "a name can't have a dot or a control character"
-  expect read("point far 40,30") == "the point isn't on the piece"
+  expect read("point far {each("40,30", "46,0")}") == "the point isn't on the piece"
+  expect read("point near 45.99,0") == ""
 }

@@ -84,6 +84,15 @@ test "a match that only fits between the grid's lanes is found" {
   ) fails MatchedOffCloth { piece: "a" }
 }
 
+test "one group of matched pieces leaves another its own place across the cloth" {
+  other_way = matched_squares("0,10.25")
+    .replace("match a.p square.p", "match d.p c.p")
+    .replace("piece a", "piece c")
+    .replace("piece square", "piece d")
+  expect length_of("width 60.25; repeat-across 500", matched_squares("0,10.25") + "\n" + other_way)
+    == 200
+}
+
 type Coordinate = Int where 0 <= it <= 2500
 type Spot = (Coordinate, Coordinate)
 type Allowance = Int where 0 <= it <= 3

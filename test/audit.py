@@ -198,9 +198,15 @@ def check_drawn_pieces(job, rows, picture):
         assert is_inside(middle, corners)
     assert collections.Counter(drawn) == collections.Counter(rows)
 
+    # The cutting line is the rim of ink that the piece's own color leaves.
+    for ink, paint in itertools.pairwise(nodes):
+        if ink.get("fill") == INK:
+            assert points(paint) == points(ink) and paint.get("stroke") == paint.get("fill") != INK
+            assert math.isclose(float(ink.get("stroke-width")) - float(paint.get("stroke-width")), 2 * PEN)
+
 
 def check_drawn_cloth(job, length, picture):
-    """The drawing is full size, and shows all the cloth and every flaw."""
+    """The drawing is full size, and shows all the cloth, a true ruler and every flaw."""
     left, top, long, wide = map(float, picture.get("viewBox").split())
     assert [float(picture.get(side).removesuffix("mm")) for side in ("width", "height")] == [long, wide]
     assert left <= 0 and top <= 0 and left + long >= length and top + wide >= job.cloth["width"]
@@ -209,6 +215,9 @@ def check_drawn_cloth(job, length, picture):
     for node in picture.findall("{*}rect")[1], picture.find("{*}svg"):
         box = [float(node.get(key, 0)) for key in ("x", "y", "width", "height")]
         assert box == [0, 0, length, job.cloth["width"]]
+
+    ruler = [(node.get("x"), node.text) for node in picture.findall("{*}text[@y='-36']")]
+    assert ruler == [(str(x), str(x)) for x in range(0, int(length) + 1, 500)]
 
     assert shapes(picture, RED) == [
         (corners, margin if len(corners) > 2 else max(margin, PEN)) for corners, margin in job.flaws
