@@ -34,3 +34,5 @@
 - The drawing replaces any file of its name, unless that's the job. If there's no layout, that file
   is left as it was.
 - The drawing thickens a spot, a streak or an allowance of under 1.5 mm to that, so that it shows.
+- A name is drawn inside its piece, or at a corner of a sliver that has no room for it. A character
+  in it that SVG forbids is drawn as U+FFFD.

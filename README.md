@@ -74,19 +74,36 @@ as seen from the right side, with **x to the right and y down**.
 
 ## What you can rely on
 
-**Checked on every run.** Before anything is drawn, the layout is checked on the exact outlines,
-apart from the search and its grid. It's proved that no `Layout` exists without passing this check,
-and the drawing and the report are made from one:
-- No piece overlaps another or a flaw, seam allowances included.
-- Every piece is on the length that you're told to unroll.
-- Every grain arrow lies along the cloth, and a piece is turned or mirrored only as permitted.
+**Checked on every run.** The search isn't proved. So before anything is drawn, its layout is checked
+on the exact outlines, apart from the search and its grid. If that check ever failed, the program
+would stop with exit code 101, and you'd get no layout.
+
+**Proved.** No file is written until a layout of the whole job has passed the check, and this is
+true of any layout that passes:
+- No spot of cloth belongs to two pieces, or to a piece and a flaw, allowances and margins included.
+  So none lies wholly inside another. Their outlines are at least both allowances apart.
+- Each piece has the outline and the allowance that the job gave it. Every corner is rotated onto
+  the grain to the nearest 0.01 mm, and no distance between two corners changes by 0.015 mm or more.
+- Every corner is at least its piece's allowance inside the cloth's edges and the length to unroll.
+- Every grain arrow lies along the cloth. A piece is turned only on two-way cloth, and a single
+  piece is mirrored only on reversible cloth.
 - Each piece is cut as often as you asked, and each pair once as drawn and once mirrored.
-- Matched points are a whole number of repeats apart.
+- Matched points are a whole number of repeats apart, on every copy. Their pieces lie the same way
+  round, and neither is turned over.
 
-**Proved.** When the check passes two shapes, their outlines are at least both their allowances
-apart, at every point of every edge. A half turn or a mirror doesn't change a piece's shape, and only
-a mirror changes its hand.
+These are the claims on `Layout` in src/layout.stet, with `laying_keeps_distances` in
+src/placement.stet. They're stated without any of the check's code.
 
-**Only tested.** Reading the job, rotating a piece onto its grain, noticing that one shape is wholly
-inside another, that the search finds a layout and how short it is, and that the drawing and the
-report show the layout faithfully.
+**Where the proofs stop.** They start from the job as it was read, and end at the layout, before it's
+printed or drawn. They're about the outlines and points after that rounding to 0.01 mm. "Inside" an
+outline means that a ray from there crosses it an odd number of times. They don't say that the check
+accepts a good layout, or that the program never stops with exit code 101.
+
+**Only tested.**
+- Reading the job, and refusing a mistake in it.
+- That the search finds a layout that passes, how short that is, and that a job is refused only if
+  it can't be laid.
+- That the printed table and the drawing show the layout faithfully. test/audit.py reads the job for
+  itself, lays each piece as its printed row says, and checks the rules on that. It then compares the
+  drawing's outlines, arrows, names, flaws and matched points with those. It's run on the examples,
+  on a job of 1,012 pieces and on 120 generated jobs.
