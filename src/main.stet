@@ -42,6 +42,8 @@ claim before report.text(layout) { drawing.svg(layout) returned _ and io.save re
 claim never uses files except [io.read_text, io.is_same_file, io.save]
 
 fn lay_out(options: Options) -> Layout {
+  claim if succeeds { last job_file.parse returned parsed and result.job == parsed }
+
   text = io.read_text(options.job.path()) catch e {
     fail Failure { trouble: :bad_input, message: "{e}" }
   }
