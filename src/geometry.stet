@@ -165,7 +165,7 @@ pub fn Patch.encloses(self, point: Point) -> Bool {
   edges = @edges()
   crossings = edges.count(edge => edge.crosses_ray(point))
 
-  // Without this step, the proof takes a long search.
+  // These are the very edges that `is_inside` counts.
   prove crossings == edges.count(edge => ray_crosses(spot_at(point), edge))
   crossings % 2 == 1
 }
