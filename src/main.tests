@@ -123,3 +123,10 @@ test "--tries and --seed reach the search" with scenarios {
     expect printed[0] == printed[1] and printed[0] != printed[2]
   })
 }
+
+test "a flaw is avoided when the comment before it ends in a bare carriage return" with scenarios {
+  with_job(cuffs + "# From the inspection sheet\rflaw 20,50 margin 30\r", () => {
+    result = run_command("job out.svg")
+    expect result.exit_code == 0 and result.stdout.starts_with("Unroll 100 mm")
+  })
+}
