@@ -80,3 +80,27 @@ test "a damaged file is read or refused, and never panics" (position: u16, new_b
   if new_byte is some(byte) { bytes[index] = byte } else { bytes.truncate(index) }
   _ = mistake_in(bytes.utf8_lossy())
 }
+
+// These are all the line breaks that Unicode has. A job that's pasted together may mix them.
+const line_breaks: List<Text> = [
+  "\n",
+  "\r\n",
+  "\r",
+  "\u{b}",
+  "\u{c}",
+  "\u{85}",
+  "\u{2028}",
+  "\u{2029}",
+]
+
+test "each line is read, under its own number, however the lines before it end" (
+  choices: [u8; 11],
+) {
+  var text = ""
+  for index, line in sample.lines() {
+    text += "{line} # a note{line_breaks[Int(choices[index]) % line_breaks.size]}"
+  }
+
+  expect parse(text) == parse(sample)
+  expect mistake_in(text + "oops") == "12: `oops` isn't a keyword"
+}
