@@ -27,6 +27,7 @@
   None is dropped or loosened.
 - The length to unroll is rounded up to a whole millimeter.
 - The same job and options always give the same layout.
+- A line of a job, and any `#` comment on it, ends at any of Unicode's line breaks, even a bare CR.
 - A number in a job is at most 100 m either side of zero, and a `cut` is 1 to 999.
 - These are refused as likely slips: an outline that crosses or touches itself, a flaw that's wholly
   off the cloth, a point that's 1 mm or more outside its piece's allowance, and a match with no

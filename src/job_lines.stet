@@ -1,4 +1,5 @@
 // The lines of a job file, and the values that can be written on them.
+import unicode
 import ./geometry { Margin, Point }
 import ./job { Positive }
 import ./millimeters
@@ -11,13 +12,18 @@ pub data Line { number: Int, keyword: Str, values: List<Str> }
 // Splits a file into its lines' words, leaving out comments and blank lines.
 pub fn split(text: Str) -> List<Line> {
   var lines = List<Line>()
-  for index, line in text.trim_prefix("\u{feff}").lines() {
+  for index, line in text.lines().flat_map(part => unicode.split_where(part, is_line_break)) {
     words = line.cut('#').0.words().list()
     keyword = words.first() else continue
     lines.push(Line { number: index + 1, keyword, values: words[1..] })
   }
 
   lines
+}
+
+// `lines` only knows LF and CR LF. A comment that ran on past one of these would hide a line.
+fn is_line_break(char: Char) -> Bool {
+  char is '\r' | '\u{b}' | '\u{c}' | '\u{85}' | '\u{2028}' | '\u{2029}'
 }
 
 // Finds the line with a keyword that may only be given once.
