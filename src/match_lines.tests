@@ -49,3 +49,16 @@ test "a point has its own name, and is on its piece" {
   expect read("point far {each("40,30", "46,0")}") == "the point isn't on the piece"
   expect read("point near 45.99,0") == ""
 }
+
+// A cutter who writes the first of these means the center back seam, from the left to the right.
+test "a match of a point with itself is refused, unless there are copies to keep alike" {
+  hint = "this matches a point with itself (for a pair, say `back.left.hem back.right.hem`)"
+  expect read("match {each("back.hem back.hem", "back.right.hem back.right.hem")}") == hint
+  expect read("match front.hem front.hem") == "this matches a point with itself"
+  expect read("point tip 0,0\nmatch cuff.top cuff.tip").starts_with("this matches a point with")
+
+  expect read("match back.left.hem back.right.hem") == "back.left.hem=back.right.hem"
+  expect read("point tip 40,0\nmatch cuff.left.top cuff.left.tip") == "cuff.left.top=cuff.left.tip"
+  expect read(samples.flag("gore", "2") + "point top 0,0\nmatch gore.top gore.top")
+    == "gore.top=gore.top"
+}
