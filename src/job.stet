@@ -35,10 +35,16 @@ pub data Match { first: SeamPoint, second: SeamPoint }
 
 pub data Job { cloth: Cloth, pieces: List<Piece>, matches: List<Match> = [] }
   where every seam in matches {
-    seam.first.is_on_one_of(pieces) and seam.second.is_on_one_of(pieces)
+    seam.first.is_on_one_of(pieces) and seam.second.is_on_one_of(pieces) and seam.joins_two(pieces)
   }
 
 // A match that named no piece would hold for any layout.
 fn SeamPoint.is_on_one_of(self, pieces: [Piece]) -> Bool {
   @piece < pieces.size and (pieces[@piece].is_pair or not @is_right)
+}
+
+// So would a match of one spot of cloth with itself. A point of a piece has a spot on each copy.
+pub fn Match.joins_two(self, pieces: [Piece]) -> Bool {
+  (@first.piece, @first.is_right, @first.point) != (@second.piece, @second.is_right, @second.point)
+    or pieces[@first.piece].count > 1
 }
