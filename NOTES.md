@@ -22,7 +22,8 @@
   exactly fill the width don't go side by side.
 - A piece is rotated onto its grain to the nearest 0.01 mm, and the rules hold exactly for that
   outline. A match is exact to that 0.01 mm too, so a matched piece may lie off the grid.
-- A match holds for every copy of the pieces that it names.
+- A match holds for every copy of the pieces that it names. So a point that's matched with itself
+  keeps the copies alike, and doesn't match a left to a right.
 - Matches that contradict each other, as a ring of seams may, are refused with how far they miss.
   None is dropped or loosened.
 - The length to unroll is rounded up to a whole millimeter.
@@ -30,8 +31,9 @@
 - A line of a job, and any `#` comment on it, ends at any of Unicode's line breaks, even a bare CR.
 - A number in a job is at most 100 m either side of zero, and a `cut` is 1 to 999.
 - These are refused as likely slips: an outline that crosses or touches itself, a flaw that's wholly
-  off the cloth, a point that's 1 mm or more outside its piece's allowance, and a match with no
-  repeat. So is a name with a dot in it.
+  off the cloth, a point that's 1 mm or more outside its piece's allowance, a match with no
+  repeat, and a match of a point with itself on a piece or a pair that's cut once. So is a name with
+  a dot in it.
 - The drawing replaces any file of its name, unless that's the job. If there's no layout, that file
   is left as it was.
 - The drawing thickens a spot, a streak or an allowance of under 1.5 mm to that, so that it shows.

@@ -70,7 +70,7 @@ as seen from the right side, with **x to the right and y down**.
 | `grain TAIL HEAD` | The arrow that has to lie along the cloth. Slant it to cut on the bias. |
 | `outline POINTS` | The seam line, on as many lines as you like. Give a curve as many short edges. |
 | `point NAME POINT` | Names a point on the piece. |
-| `match PIECE.POINT PIECE.POINT` | These fall at the same place in the repeat. Two pairs match left to left and right to right, or name one hand, as in `skirt.left.waist`. |
+| `match PIECE.POINT PIECE.POINT` | These fall at the same place in the repeat. Two pairs match left to left and right to right, or name one hand. A pair's center seam is `match back.left.seam back.right.seam`. |
 
 ## What you can rely on
 

@@ -34,7 +34,8 @@ pub fn parse_points(lines: [Line], piece: Piece) -> Points {
 // `points` has an entry for each piece. Two pairs are matched left to left and right to right.
 pub fn parse_match(line: Line, pieces: [Piece], points: [Points]) -> List<Match> {
   [a, b] = line.values else fail line.expected("match bodice.waist skirt.waist")
-  match (parse_side(line, a, pieces, points), parse_side(line, b, pieces, points)) {
+  sides = (parse_side(line, a, pieces, points), parse_side(line, b, pieces, points))
+  seams: List<Match> = match sides {
     (:one(first), :one(second)) => [Match { first, second }]
     (:both(first_left, first_right), :both(second_left, second_right)) => [
       Match { first: first_left, second: second_left },
@@ -42,6 +43,15 @@ pub fn parse_match(line: Line, pieces: [Piece], points: [Points]) -> List<Match>
     ]
     else => fail line.mistake("say which of the pair is meant, as in `sleeve.left.cap`")
   }
+
+  if seams.first_where(seam => not seam.joins_two(pieces)) is some(seam) {
+    piece = pieces[seam.first.piece]
+    point = a.cut_last('.').1 else panic("a side names a piece and a point")
+    hands = " (for a pair, say `{piece.name}.left.{point} {piece.name}.right.{point}`)"
+    fail line.mistake("this matches a point with itself" + if piece.is_pair { hands } else { "" })
+  }
+
+  seams
 }
 
 fn parse_side(line: Line, word: Str, pieces: [Piece], points: [Points]) -> Side {
