@@ -70,3 +70,10 @@ test "a spot, a streak or an allowance is thickened to show, and a flaw's outlin
 
 // A viewer shows nothing at all of a file that has a character which XML forbids.
 expect drawn(each("a\u{fffe}", "a\u{ffff}")).contains(">a\u{fffd} left<")
+
+test "a piece with no allowance isn't inked over the edge of its neighbor" {
+  job = samples.job("width 40", samples.piece("a", "2", 0, "0,0 39.9,0 39.9,40 0,40"))
+  laid = [0, 4000].map(x => Placement { piece: 0, facing: Facing {}, anchor: Point { x, y: 0 } })
+  expect svg(Layout.check(job, laid, 8000))
+    .contains("'40,0 79.9,0 79.9,40 40,40' fill='#333333' stroke='#333333' stroke-width='0'")
+}
