@@ -189,7 +189,7 @@ def check_drawn_pieces(job, rows, picture):
         drawn.append(row)
 
         outline, allowance = laid_shape(job, row)
-        assert (corners, reach) == (outline, max(allowance, PEN))
+        assert (corners, reach) == (outline, allowance)
         assert (outline in seam_lines) == (allowance > 0)
         assert head == locate(job, row, job.pieces[name].head) and head.imag == tail.imag
         assert [0 < ((barb - tail) / (head - tail)).real < 1 for barb in barbs] == [True, False, True]
@@ -203,6 +203,18 @@ def check_drawn_pieces(job, rows, picture):
         if ink.get("fill") == INK:
             assert points(paint) == points(ink) and paint.get("stroke") == paint.get("fill") != INK
             assert math.isclose(float(ink.get("stroke-width")) - float(paint.get("stroke-width")), 2 * PEN)
+
+
+def check_paint(job, rows, picture):
+    """No paint of a piece falls outside the cloth that it takes up, where a neighbor may lie."""
+    allowances = {tuple(outline): allowance for outline, allowance in (laid_shape(job, row) for row in rows)}
+    clips = {f"url(#{clip.get('id')})": points(clip[0]) for clip in picture.findall("{*}clipPath")}
+    for node in picture.findall("{*}polygon"):
+        allowance = allowances[tuple(points(node))]
+        if node.get("clip-path"):
+            assert clips[node.get("clip-path")] == points(node)
+        else:
+            assert float(node.get("stroke-width", 1)) / 2 <= allowance
 
 
 def check_drawn_cloth(job, length, picture):
@@ -237,6 +249,7 @@ def nest(text, *options):
     check_pieces(job, rows)
     matched = check_matches(job, rows)
 
+    check_paint(job, rows, picture)
     check_drawn_pieces(job, rows, picture)
     check_drawn_cloth(job, length, picture)
     assert {center for [center], _ in shapes(picture, BLUE)} == matched
