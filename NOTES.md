@@ -36,6 +36,7 @@
   a dot in it.
 - The drawing replaces any file of its name, unless that's the job. If there's no layout, that file
   is left as it was.
-- The drawing thickens a spot, a streak or an allowance of under 1.5 mm to that, so that it shows.
+- A cutting line is 1.5 mm thick, and its outer edge is the edge of the piece's allowance.
+- The drawing gives a spot or a streak at least 1.5 mm of margin, so that it shows.
 - A name is drawn inside its piece, or at a corner of a sliver that has no room for it. A character
   in it that SVG forbids is drawn as U+FFFD.

@@ -26,7 +26,7 @@ pub fn svg(layout: Layout) -> Text {
   // The markings go on top, so that no piece is painted over its neighbor's name.
   var pieces = List<Html>(), markings = List<Html>()
   for index, laid in layout.placements {
-    pieces.push(shape(layout.patches[index], fills[laid.piece % fills.size]))
+    pieces.push(shape(layout.patches[index], fills[laid.piece % fills.size], index))
     markings.push(marking(job, laid, layout.patches[index]))
   }
 
@@ -81,17 +81,29 @@ fn flaw(patch: Patch) -> Html {
   filled(patch.corners, reach, "#d62828")
 }
 
-// The cutting line is the rim that's left when the piece is painted over a slightly larger copy.
-fn shape(patch: Patch, fill: Str) -> Html {
-  reach = max(patch.margin, pen)
-  rim = filled(patch.corners, reach, "#333333")
-  inside = filled(patch.corners, reach - pen, fill)
-  if patch.margin == 0 { return "{rim}{inside}" }
+// The cutting line is the rim that's left when the piece's color is painted over its ink. It's all
+// on the piece's own cloth, since a neighbor may touch that.
+fn shape(patch: Patch, fill: Str, number: Int) -> Html {
+  Patch { corners, margin } = patch
+  outline = points(corners)
+  ink = filled(corners, margin, "#333333")
+  if margin >= pen {
+    return "{ink}{filled(corners, margin - pen, fill)}{seam_line(patch)}"
+  }
 
+  // The allowance is too narrow for the line, so the rest of that goes inside the outline.
   """
-    {rim}{inside}<polygon points="{points(patch.corners)}" fill="none" stroke="#666666" stroke-dasharray="8 6"/>
-
+    <clipPath id='piece{number}'><polygon points='{outline}'/></clipPath>
+    {ink}<polygon points='{outline}' fill='{fill}' stroke='#333333' stroke-width='{show(2 * (pen - margin))}' clip-path='url(#piece{number})'/>
+    {seam_line(patch)}
     """
+}
+
+fn seam_line(patch: Patch) -> Html {
+  if patch.margin == 0 { return "" }
+
+  width = show(min(one, 2 * patch.margin))
+  "<polygon points='{points(patch.corners)}' fill='none' stroke='#666666' stroke-width='{width}' stroke-dasharray='8 6'/>\n"
 }
 
 fn marking(job: Job, laid: Placement, patch: Patch) -> Html {

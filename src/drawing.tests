@@ -59,12 +59,12 @@ test "a single piece is marked to be turned over just when it's mirrored" {
     .contains(if facing.is_mirrored { ">a (turn over)<" } else { ">a<" })
 }
 
-test "a spot, a streak or an allowance is thickened to show, and a flaw's outline isn't" {
+test "a spot or a streak is thickened to show, and a flaw's outline or a piece isn't" {
   picture = drawn_alone("flaw 9,9; flaw 9,20 30,20; flaw 9,70 30,70 9,90 margin 0.5", allowance: 0)
   expect picture.contains("<circle cx='9' cy='9' r='1.5' fill='#d62828'/>")
   expect picture.contains("'9,20 30,20' fill='#d62828' stroke='#d62828' stroke-width='3'")
   expect picture.contains("'9,70 30,70 9,90' fill='#d62828' stroke='#d62828' stroke-width='1'")
-  expect picture.contains("'50,50 90,50 50,80' fill='#333333' stroke='#333333' stroke-width='3'")
+  expect picture.contains("'50,50 90,50 50,80' fill='#333333' stroke='#333333' stroke-width='0'")
   expect not picture.contains("stroke-dasharray")
 }
 

@@ -198,11 +198,15 @@ def check_drawn_pieces(job, rows, picture):
         assert is_inside(middle, corners)
     assert collections.Counter(drawn) == collections.Counter(rows)
 
-    # The cutting line is the rim of ink that the piece's own color leaves.
+    # The cutting line is the rim of ink that the piece's own color leaves. Where the allowance is too
+    # narrow for it, the rest is a stroke of ink that's clipped to the inside of the outline.
     for ink, paint in itertools.pairwise(nodes):
         if ink.get("fill") == INK:
-            assert points(paint) == points(ink) and paint.get("stroke") == paint.get("fill") != INK
-            assert math.isclose(float(ink.get("stroke-width")) - float(paint.get("stroke-width")), 2 * PEN)
+            is_clipped = paint.get("clip-path") is not None
+            assert points(paint) == points(ink) and paint.get("fill") != INK
+            assert paint.get("stroke") == (INK if is_clipped else paint.get("fill"))
+            painted = float(paint.get("stroke-width")) * (-1 if is_clipped else 1)
+            assert math.isclose(float(ink.get("stroke-width")) - painted, 2 * PEN)
 
 
 def check_paint(job, rows, picture):
