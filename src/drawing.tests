@@ -77,3 +77,26 @@ test "a piece with no allowance isn't inked over the edge of its neighbor" {
   expect svg(Layout.check(job, laid, 8000))
     .contains("'40,0 79.9,0 79.9,40 40,40' fill='#333333' stroke='#333333' stroke-width='0'")
 }
+
+// Draws one piece at the cloth's corner, and returns where its name is written, and how large.
+fn name_on(name: Str, outline: Str) -> (F64, F64, F64) {
+  job = samples.job("width 600", samples.piece(name, "1", 0, outline))
+  laid = Placement { piece: 0, facing: Facing {}, anchor: Point { x: 0, y: 0 } }
+  line = svg(Layout.check(job, [laid], 60_000)).lines().first_where(text => text.contains(name))
+    else panic("the name is drawn")
+  [x, y, size] = [1, 3, 5].map(part => line.split('\'').get(part)?.to_float() else panic("{line}"))
+    else panic("there are three")
+  (x, y, size)
+}
+
+// A letter is about 0.6 as wide as the font's size.
+test "a long name on a small piece doesn't run onto its neighbors" {
+  (x, _, size) = name_on("modesty-panel-tab", "0,0 40,0 40,25 0,25")
+  reach = 17.0 * 0.6 * size / 2.0
+  expect x - reach >= 0.0 and x + reach <= 40.0
+}
+
+test "a narrow facing that turns a corner has its name on it, at a size that can be read" {
+  (x, y, size) = name_on("facing", "0,0 600,0 600,20 20,20 20,600 0,600")
+  expect x > 20.0 and size <= y <= 20.0 and size >= 8.0
+}
