@@ -1,6 +1,7 @@
 """Runs the built program, and holds its printed table and its drawing against each other and
 against the job. This reads the job for itself, and shares no code with the program. A point is a
 complex number, in millimeters."""
+import cmath
 import collections
 import itertools
 import math
@@ -9,10 +10,12 @@ import pathlib
 import re
 import subprocess
 import types
+import unicodedata
 import xml.etree.ElementTree as xml
 
 INK, RED, BLUE = "#333333", "#d62828", "#1d4ed8"
 PEN = 1.5
+SMALLEST_NAME = 2
 EPSILON = 1e-6
 
 # A row of the table. Its mark is "", "left", "right" or "(turn over)".
@@ -176,6 +179,22 @@ def check_matches(job, rows):
     return found
 
 
+def check_name(label, corners):
+    """All of a name is inside its piece. If it's as small as a name may be, its middle is."""
+    size = float(label.get("font-size"))
+    middle = complex(float(label.get("x")), float(label.get("y")) - size / 3)
+    width = size * sum(1 if unicodedata.east_asian_width(char) in "WF" else 0.6 for char in label.text)
+    box = [middle + complex(x * width, y * size) / 2 for x, y in [(-1, -1), (1, -1), (1, 1), (-1, 1)]]
+    if label.get("transform"):
+        degrees, *pivot = map(float, re.fullmatch(r"rotate\((.+)\)", label.get("transform"))[1].split())
+        box = [complex(*pivot) + (spot - complex(*pivot)) * cmath.rect(1, math.radians(degrees)) for spot in box]
+
+    assert size >= SMALLEST_NAME and is_inside(sum(box) / 4, corners)
+    if size > SMALLEST_NAME:
+        for (a, b), (c, d) in itertools.product(edges(box), edges(corners)):
+            assert is_inside(a, corners) and not (straddles(a, b, c, d) and straddles(c, d, a, b))
+
+
 def check_drawn_pieces(job, rows, picture):
     """Each row of the table is drawn just once, with its own outline, arrow and name."""
     nodes = list(picture)
@@ -193,9 +212,7 @@ def check_drawn_pieces(job, rows, picture):
         assert (outline in seam_lines) == (allowance > 0)
         assert head == locate(job, row, job.pieces[name].head) and head.imag == tail.imag
         assert [0 < ((barb - tail) / (head - tail)).real < 1 for barb in barbs] == [True, False, True]
-
-        middle = complex(float(label.get("x")), float(label.get("y")) - float(label.get("font-size")) / 3)
-        assert is_inside(middle, corners)
+        check_name(label, corners)
     assert collections.Counter(drawn) == collections.Counter(rows)
 
     # The cutting line is the rim of ink that the piece's own color leaves. Where the allowance is too

@@ -1,5 +1,5 @@
 #!/usr/bin/env python3
-"""Audits the built program's layouts of the examples and of a large job."""
+"""Audits the built program's layouts of the examples, of narrow pieces and of a large job."""
 import pathlib
 
 from audit import BLUE, nest, shapes
@@ -20,6 +20,15 @@ places = sorted(
     for [point], _ in shapes(picture, BLUE)
 )
 assert len(places) == 10 and places[::2] == places[1::2], places
+
+# Narrow bands, straight or bent and in every direction, have room for names that are easy to read.
+bands = "width 1400\n"
+for outline in "0,0 600,0 600,20 0,20", "0,0 600,0 600,20 20,20 20,600 0,600":
+    for arrow in "15,10", "10,15":
+        for name in "waist-stay", "腰带":
+            bands += f"piece {name}{len(bands)}\ncut 1 pair\nallowance 5\ngrain 10,10 {arrow}\noutline {outline}\n"
+_, rows, picture = nest(bands + "piece 袖口\ncut 1\nallowance 0\ngrain 1,1 2,1\noutline 0,0 30,0 30,60 0,60", "--tries", 0)
+assert all(float(name.get("font-size")) >= 8 for name in picture.findall("{*}text")[-len(rows) :])
 
 # The most copies that a piece can have.
 _, rows, _ = nest(gown.replace("cut 4", "cut 999"), "--tries", 0)
