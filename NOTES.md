@@ -38,5 +38,6 @@
   is left as it was.
 - A cutting line is 1.5 mm thick, and its outer edge is the edge of the piece's allowance.
 - The drawing gives a spot or a streak at least 1.5 mm of margin, so that it shows.
-- A name is drawn inside its piece, or at a corner of a sliver that has no room for it. A character
-  in it that SVG forbids is drawn as U+FFFD.
+- A name is sized to fit inside its piece, and turned sideways if it would be under 8 mm and that
+  gives it more room. It's never under 2 mm, so it can overhang a tiny piece. A character in it that
+  SVG forbids is drawn as U+FFFD.

@@ -2,7 +2,7 @@
 import markup
 import ./geometry { Edge, Patch, Point }
 import ./job { Job }
-import ./labels
+import ./labels { Label }
 import ./layout { Layout }
 import ./millimeters { one, show }
 import ./placement { Placement }
@@ -129,8 +129,12 @@ fn arrow(line: Edge) -> Html {
 }
 
 fn label(name: Str, patch: Patch, arrow_line: Edge) -> Html {
-  room = labels.find_room(patch, arrow_line, 0.6 * F64(name.char_count()))
-  size = (1.6 * room.half_height).to_int_clamped(8 * one, 40 * one)
-  (x, baseline) = (show(room.center.x), show(room.center.y + size / 3))
-  "<text x='{x}' y='{baseline}' font-size='{show(size)}' text-anchor='middle'>{name}</text>\n"
+  Label { center, font_size, is_sideways } = labels.place(name, patch, arrow_line)
+  (x, baseline, size) = (show(center.x), show(center.y + font_size / 3), show(font_size))
+  if not is_sideways {
+    return "<text x='{x}' y='{baseline}' font-size='{size}' text-anchor='middle'>{name}</text>\n"
+  }
+
+  turn = "rotate(-90 {x} {show(center.y)})"
+  "<text x='{x}' y='{baseline}' font-size='{size}' text-anchor='middle' transform='{turn}'>{name}</text>\n"
 }

@@ -24,6 +24,13 @@ pub fn Edge.vector(self) -> Point { @to.minus(@from) }
 // number of a polygon's edges.
 pub fn Edge.crosses_level(self, y: Int) -> Bool { (@from.y <= y) != (@to.y <= y) }
 
+// Returns where the edge crosses a level, to within a unit.
+pub fn Edge.x_at_level(self, y: Int) -> Int {
+  require @crosses_level(y)
+
+  @from.x + (y - @from.y) * @vector().x / @vector().y
+}
+
 // The way from a point of one edge to a point of another, times `steps`. Each edge is divided into
 // that many steps, and the points are `i` and `j` steps along.
 spec fn between(a_from: Int, a_to: Int, b_from: Int, b_to: Int, i: Int, j: Int, steps: Int) -> Int {

@@ -1,37 +1,89 @@
 // Finds where to write a piece's name, so that it's inside the piece and clear of its lines.
+import unicode
 import ./geometry { Edge, Patch, Point }
+import ./millimeters { one }
 
-// The label's center, and how far it may reach above and below that.
-pub data Room { center: Point, half_height: F64 }
+// A name that's sideways runs across the cloth.
+pub data Label { center: Point, font_size: Int, is_sideways: Bool }
 
-const samples_each_way = 24
+// The label's center, and the font size at which it just fits there.
+type Room { center: Point, height: F64 }
 
-// `aspect` is the label's length divided by its height.
-pub fn find_room(patch: Patch, arrow: Edge, aspect: F64) -> Room {
-  lines = patch.edges() + [arrow]
-  bounds = Patch { ..patch, margin: 0 }.bounds()
+const smallest_font = 2 * one
+const easy_font = 8 * one
+const largest_font = 40 * one
+const sample_rows = 24
+const samples_along_stretch = 12
 
-  // A piece that's too thin for any sample to be inside it is labeled at a corner.
-  var best = Room { center: patch.corners[0], half_height: 0.0 }
-  for row in 1..samples_each_way {
-    for column in 1..samples_each_way {
-      center = Point {
-        x: bounds.left + bounds.length() * column / samples_each_way,
-        y: bounds.top + bounds.width() * row / samples_each_way,
-      }
-
-      var half_height = F64.infinity()
-      for line in lines {
-        half_height = min(half_height, squeezed_distance(center, line, aspect))
-      }
-
-      if half_height > best.half_height and patch.encloses(center) {
-        best = Room { center, half_height }
+pub fn place(name: Str, patch: Patch, arrow: Edge) -> Label {
+  aspect = 0.6 * F64(max(unicode.display_width(name), 1))
+  upright = find_room(patch, arrow, aspect)
+  if upright.height < F64(easy_font) {
+    sideways = find_room(transposed_patch(patch), transposed_edge(arrow), aspect)
+    if sideways.height > upright.height {
+      return Label {
+        center: transposed(sideways.center),
+        font_size: sideways.font_size(),
+        is_sideways: true,
       }
     }
   }
 
+  Label { center: upright.center, font_size: upright.font_size(), is_sideways: false }
+}
+
+fn Room.font_size(self) -> Int { @height.floor().to_int_clamped(smallest_font, largest_font) }
+
+// `aspect` is the label's length divided by its height.
+fn find_room(patch: Patch, arrow: Edge, aspect: F64) -> Room {
+  lines = patch.edges() + [arrow]
+
+  // A piece that's too thin for any sample to be inside it is labeled at a corner.
+  var best = Room { center: patch.corners[0], height: 0.0 }
+  for center in samples(patch) + samples(transposed_patch(patch)).map(point => transposed(point)) {
+    var radius = F64.infinity()
+    for line in lines {
+      radius = min(radius, squeezed_distance(center, line, aspect))
+    }
+
+    // That's the side of a square that fits in a circle.
+    height = 1.4 * radius
+    if height > best.height and patch.encloses(center) { best = Room { center, height } }
+  }
+
   best
+}
+
+// Returns points on evenly spaced rows. They're spread along each stretch of a row that's inside
+// the piece, so that even a narrow band has some.
+fn samples(patch: Patch) -> List<Point> {
+  edges = patch.edges()
+  bounds = Patch { ..patch, margin: 0 }.bounds()
+  var points = List<Point>()
+  for row in 1..sample_rows {
+    y = bounds.top + bounds.width() * row / sample_rows
+    crossings = edges.filter(edge => edge.crosses_level(y)).map(edge => edge.x_at_level(y)).sorted()
+    for stretch in crossings.chunks(2) {
+      for step in 1..samples_along_stretch {
+        points.push(Point {
+          x: stretch[0] + (stretch[1] - stretch[0]) * step / samples_along_stretch,
+          y,
+        })
+      }
+    }
+  }
+
+  points
+}
+
+fn transposed(point: Point) -> Point { Point { x: point.y, y: point.x } }
+
+fn transposed_edge(edge: Edge) -> Edge {
+  Edge { from: transposed(edge.from), to: transposed(edge.to) }
+}
+
+fn transposed_patch(patch: Patch) -> Patch {
+  Patch { ..patch, corners: patch.corners.map(corner => transposed(corner)) }
 }
 
 // Measures in a picture that's squeezed from the sides until the label is square.
@@ -49,5 +101,5 @@ test "a label goes in the roomy part of a piece, beside its arrow" {
   hook = Patch { corners: spots.map(((x, y)) => Point { x, y }), margin: 50 }
   arrow = Edge { from: Point { x: 0, y: 200 }, to: Point { x: 2400, y: 200 } }
   room = find_room(hook, arrow, 4.0)
-  expect room.center.y == 400 and room.half_height == 200.0
+  expect room.center.y == 400 and room.height == 280.0
 }

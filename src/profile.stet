@@ -16,7 +16,7 @@ pub fn trace(patch: Patch, grid: Positive) -> List<Span> {
     bottom = max(edge.from.y, edge.to.y) + reach
     for lane in top.floor_div(grid)..bottom.ceil_div(grid) {
       spans.push(span_near(edge, reach, lane, grid))
-      if edge.crosses_level(lane * grid) { crossings.push((lane, x_at_level(edge, lane * grid))) }
+      if edge.crosses_level(lane * grid) { crossings.push((lane, edge.x_at_level(lane * grid))) }
     }
   }
 
@@ -48,10 +48,6 @@ fn merged(take spans: List<Span>) -> List<Span> {
   }
 
   joined
-}
-
-fn x_at_level(edge: Edge, y: Int) -> Int {
-  edge.from.x + (y - edge.from.y) * edge.vector().x / edge.vector().y
 }
 
 // Returns the stretch of a lane that comes within `reach` of an edge. What's within reach is
