@@ -62,7 +62,7 @@ as seen from the right side, with **x to the right and y down**.
 | `width W` | The cloth's usable width. |
 | `two-way` | The cloth has no nap, so a piece may be turned end for end. |
 | `reversible` | Both sides are alike, so a single piece may be cut mirrored. It's then marked "turn over". |
-| `repeat-along R`, `repeat-across R` | How often the design repeats. Give only one for stripes. For a design that doesn't repeat across, such as a border, give the width. For a half-drop, give the distance to the next motif that's level. |
+| `repeat-along R`, `repeat-across R` | How often the design repeats. Give only one for stripes. For a design that doesn't repeat across, such as a border, give twice the width. For a half-drop, give the distance to the next motif that's level. |
 | `flaw POINTS [margin M]` | A spot, a streak between two points, or an outline, and how far to keep from it. |
 | `piece NAME` | Starts a piece, which needs the next four lines. |
 | `cut N`, `cut N pairs` | How many to cut. A pair's outline is its left, and the right is the mirror image. |

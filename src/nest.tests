@@ -84,6 +84,14 @@ test "a match that only fits between the grid's lanes is found" {
   ) fails MatchedOffCloth { piece: "a" }
 }
 
+// README.md says to give twice the width for a border. Just the width would make its edges alike.
+test "a border's two edges aren't the same place in its design" {
+  hems = samples.piece("skirt", "1 pair", 0, "0,0 40,0 40,60 0,60")
+    + "point hem 0,60\nmatch skirt.left.hem skirt.right.hem"
+  expect length_of("width 100; repeat-across 200", hems) fails MatchedOffCloth { .. }
+  expect length_of("width 100; repeat-across 100", hems) == 81
+}
+
 test "one group of matched pieces leaves another its own place across the cloth" {
   other_way = matched_squares("0,10.25")
     .replace("match a.p square.p", "match d.p c.p")
