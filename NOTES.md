@@ -7,7 +7,17 @@
 - **Can one piece have several allowances?** We take one for each piece, all the way round, with
   rounded corners. A deeper hem has to be drawn into the outline.
 - **Is a match only about its two points?** We take it that the design should carry on across the
-  seam. So matched pieces always lie the same way round, and are never cut to be turned over.
+  seam. So matched pieces' arrows always point the same way, and they're never cut to be turned over.
+- **Which way should a matched pair lie if it's cut across the grain?** The right is mirrored over
+  the arrow. So if that runs along the hem, the two hems face opposite edges of the cloth. The points
+  match, but a design with an up and a down is upside down on one hand, with no warning. For now the
+  right has to be drawn as its own piece. A job could instead say which way is up in the gown.
+- **May a ring of matches miss by a little?** We allow nothing. So a seam that's matched at both
+  ends can be refused for 0.01 mm, even when that's only from rounding a bias piece onto its grain,
+  and moving its arrow changes the answer. For now the cutter has to leave one match out. A
+  tolerance would accept such jobs, but would loosen rule 5.
+- **May the drawing replace a file that isn't a drawing?** It replaces any file of its name except
+  the job, so `gown *.txt` with two jobs destroys the second. It could refuse a file that isn't SVG.
 
 ## Rules that must always hold
 1. No piece overlaps another piece or a flaw, seam allowances included.
@@ -17,6 +27,7 @@
 5. Matched points fall at the same place in the repeat.
 
 ## Other rules
+- `two-way`, `reversible` and `flaw` are about the whole cloth, even if they're written under a piece.
 - A pair is cut as two mirror images even on reversible cloth.
 - Allowances may touch. Shapes with no allowance or margin may not, so two such pieces that would
   exactly fill the width don't go side by side.
@@ -34,8 +45,7 @@
   off the cloth, a point that's 1 mm or more outside its piece's allowance, a match with no
   repeat, and a match of a point with itself on a piece or a pair that's cut once. So is a name with
   a dot in it.
-- The drawing replaces any file of its name, unless that's the job. If there's no layout, that file
-  is left as it was.
+- If there's no layout, an earlier drawing is left as it was.
 - A cutting line is 1.5 mm thick, and its outer edge is the edge of the piece's allowance.
 - The drawing gives a spot or a streak at least 1.5 mm of margin, so that it shows.
 - A name is sized to fit inside its piece, and turned sideways if it would be under 8 mm and that

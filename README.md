@@ -21,10 +21,10 @@ bodice-back left   2928.2,687      to the bolt
 | `--seed N` | Another seed gives another layout. With costly cloth, try a few. |
 | `--grid MM` | The step that pieces slide by, from 0.1 to 100. It's 1 unless you say. |
 
-The example's 17 pieces take about 6 seconds on four cores, and 100 pieces take up to a minute. The
-layout is the shortest that was found, and a shorter one may exist. The exit code is 1 if the pieces
-can't fit or can't match, 2 for a mistake in the job or the options, and 3 if the output can't be
-written.
+The example's 17 pieces take about 6 seconds on four cores, or over a minute with `--grid 0.1`, and
+100 pieces take up to a minute. The layout is the shortest that was found, and a shorter one may
+exist. The exit code is 1 if the pieces can't fit or can't match, 2 for a mistake in the job or the
+options, and 3 if the output can't be written.
 
 ## The job file
 
@@ -88,8 +88,8 @@ true of any layout that passes:
 - Every grain arrow lies along the cloth. A piece is turned only on two-way cloth, and a single
   piece is mirrored only on reversible cloth.
 - Each piece is cut as often as you asked, and each pair once as drawn and once mirrored.
-- Matched points are a whole number of repeats apart, on every copy. Their pieces lie the same way
-  round, and neither is turned over.
+- Matched points are a whole number of repeats apart, on every copy. Their pieces' arrows point the
+  same way, and neither is turned over.
 
 These are the claims on `Layout` in src/layout.stet, with `laying_keeps_distances` in
 src/placement.stet. They're stated without any of the check's code.
@@ -99,11 +99,16 @@ printed or drawn. They're about the outlines and points after that rounding to 0
 outline means that a ray from there crosses it an odd number of times. They don't say that the check
 accepts a good layout, or that the program never stops with exit code 101.
 
+A match is only about its two points, in the directions that have a repeat. It doesn't make the
+design run the same way up on both pieces. If a pair's arrow runs along its hem, draw the right as
+a piece of its own, or its design will be upside down.
+
 **Only tested.**
 - Reading the job, and refusing a mistake in it.
 - That the search finds a layout that passes, how short that is, and that a job is refused only if
-  it can't be laid.
+  it can't be laid. That too is after rounding, so a seam on the bias that's matched at both ends
+  may be refused for a miss of 0.01 mm. Leave one of the two matches out.
 - That the printed table and the drawing show the layout faithfully. test/audit.py reads the job for
   itself, lays each piece as its printed row says, and checks the rules on that. It then compares the
   drawing's outlines, arrows, names, flaws and matched points with those. It's run on the examples,
-  on a job of 1,012 pieces and on 120 generated jobs.
+  on narrow bands, on a job of 1,012 pieces and on 120 generated jobs.
