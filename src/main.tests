@@ -130,3 +130,14 @@ test "a flaw is avoided when the comment before it ends in a bare carriage retur
     expect result.exit_code == 0 and result.stdout.starts_with("Unroll 100 mm")
   })
 }
+
+// This is what `gown *.txt` comes to in a folder with two jobs.
+test "the drawing never replaces another job" with scenarios {
+  stderr = "gown: sash.txt isn't a drawing, so it won't be replaced\n"
+  sash = "width 130\n" + samples.piece("sash", "1", 15, "0,0 300,0 300,100 0,100")
+  with_job(cuffs, () => {
+    write_file("sash.txt", sash)
+    expect run_command("job sash.txt") == CommandResult { exit_code: 2, stderr }
+    expect read_file("sash.txt") == sash
+  })
+}
