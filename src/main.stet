@@ -41,6 +41,24 @@ claim before io.save(_, _) { Layout.check returned _ }
 claim before report.text(layout) { drawing.svg(layout) returned _ and io.save returned _ }
 claim never uses files except [io.read_text, io.is_same_file, io.save]
 
+// A file with anything but a drawing in it is never replaced, even one that came during the search.
+claim before io.save(path, _) {
+  after Layout.check returned _ { has_nothing_to_keep(path) }
+}
+
+spec fn has_nothing_to_keep(path: Path) -> Bool {
+  any io.stat(place) returned found {
+    place == path
+      and if found?.kind == :file {
+        every contents: List<u8> {
+          if io.holds(path.display(), contents) {
+            contents.is_empty() or contents.starts_with("<svg")
+          }
+        }
+      }
+  }
+}
+
 fn lay_out(options: Options) -> Layout {
   claim if succeeds { last job_file.parse returned parsed and result.job == parsed }
 

@@ -1,4 +1,5 @@
 // These tests run the real main on a simulated machine.
+import file_details
 import server/scenarios { CommandResult, read_file, run_command, write_file }
 import ./samples
 
@@ -83,16 +84,16 @@ test "a single piece is mirrored to miss a flaw on reversible cloth, and says so
 
 test "an old drawing is replaced, but only if there's a layout" with scenarios {
   with_job(cuffs, () => {
-    write_file("out.svg", "old")
+    write_file("out.svg", "<svg>old")
     write_file("narrow", cuffs.replace("100", "49"))
     write_file("empty", "width 100")
     expect run_command("narrow out.svg").exit_code == 1
     expect run_command("empty out.svg")
       == CommandResult { exit_code: 2, stderr: "gown: empty: there's no `piece` to cut\n" }
-    expect read_file("out.svg") == "old"
+    expect read_file("out.svg") == "<svg>old"
 
     expect run_command("job out.svg").exit_code == 0
-    expect read_file("out.svg") is some(picture) and picture.starts_with("<svg")
+    expect read_file("out.svg") is some(picture) and picture.starts_with("<svg xmlns")
   })
 }
 
@@ -139,5 +140,48 @@ test "the drawing never replaces another job" with scenarios {
     write_file("sash.txt", sash)
     expect run_command("job sash.txt") == CommandResult { exit_code: 2, stderr }
     expect read_file("sash.txt") == sash
+  })
+}
+
+test "a file is replaced just if it's empty or a drawing, whatever its name" (
+  rest: List<u8>,
+  is_linked: Bool,
+) with scenarios {
+  contents = concat([each("", "<", "<sv", "<svg", "<SVG", " <svg"), rest])
+  name = each("out.svg", "notes")
+  file = if is_linked { "elsewhere" } else { name }
+  with_job(cuffs, () => {
+    write_file(file, contents)
+    if is_linked {
+      scenarios.main_host().run_function(() => file_details.make_symlink("./{file}", "./{name}"))
+    }
+
+    result = run_command("job {name} --tries 0")
+    if contents.is_empty() or contents.starts_with("<svg") {
+      expect result.exit_code == 0
+      expect read_file(file) is some(picture) and picture.contains(">cuff right<")
+    } else {
+      expect result.exit_code == 2 and result.stdout == "" and result.stderr.contains(name)
+      expect scenarios.read_file_bytes(file) == contents
+    }
+  })
+}
+
+// This job has no layout, so a search would end in exit code 1.
+test "a file that has to be kept is refused before the search" with scenarios {
+  with_job(cuffs.replace("100", "49"), () => {
+    write_file("notes", "ivory")
+    expect run_command("job notes").exit_code == 2
+  })
+}
+
+test "a file that can't be read is kept" with scenarios {
+  contents = each("", "<svg>old", "ivory")
+  with_job(cuffs, () => {
+    write_file("out.svg", contents)
+    scenarios.main_host().run_function(() => file_details.chmod("out.svg", 0o200))
+    expect run_command("job out.svg")
+      == CommandResult { exit_code: 2, stderr: "gown: \"out.svg\": access is denied\n" }
+    expect read_file("out.svg") == contents
   })
 }
