@@ -16,8 +16,6 @@
   ends can be refused for 0.01 mm, even when that's only from rounding a bias piece onto its grain,
   and moving its arrow changes the answer. For now the cutter has to leave one match out. A
   tolerance would accept such jobs, but would loosen rule 5.
-- **May the drawing replace a file that isn't a drawing?** It replaces any file of its name except
-  the job, so `gown *.txt` with two jobs destroys the second. It could refuse a file that isn't SVG.
 
 ## Rules that must always hold
 1. No piece overlaps another piece or a flaw, seam allowances included.
@@ -25,6 +23,7 @@
 3. Every piece follows its grain arrow, and is turned or mirrored only if my cloth permits it.
 4. I get just the pieces that I asked for, and each pair is one left and one right.
 5. Matched points fall at the same place in the repeat.
+6. A file with anything but a drawing in it is never replaced.
 
 ## Other rules
 - `two-way`, `reversible` and `flaw` are about the whole cloth, even if they're written under a piece.
@@ -46,6 +45,8 @@
   repeat, and a match of a point with itself on a piece or a pair that's cut once. So is a name with
   a dot in it.
 - If there's no layout, an earlier drawing is left as it was.
+- A file that's saved at DRAWING during the search is refused just as one that was already there.
+- `/dev/stdout` is a link, so if it leads to an ordinary file, that has to be empty or a drawing.
 - A cutting line is 1.5 mm thick, and its outer edge is the edge of the piece's allowance.
 - The drawing gives a spot or a streak at least 1.5 mm of margin, so that it shows.
 - A name is sized to fit inside its piece, and turned sideways if it would be under 8 mm and that

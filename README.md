@@ -26,6 +26,10 @@ The example's 17 pieces take about 6 seconds on four cores, or over a minute wit
 exist. The exit code is 1 if the pieces can't fit or can't match, 2 for a mistake in the job or the
 options, and 3 if the output can't be written.
 
+The drawing replaces an ordinary file only if that's empty or begins with `<svg`, whatever its name.
+A link counts as what it leads to. Any other file, or one that can't be read, is left alone, and the
+run is refused before the search, with exit code 2.
+
 ## The job file
 
 ```text
@@ -94,6 +98,10 @@ true of any layout that passes:
 These are the claims on `Layout` in src/layout.stet, with `laying_keeps_distances` in
 src/placement.stet. They're stated without any of the check's code.
 
+It's also proved, in src/main.stet, that the drawing is saved over an ordinary file only if a look
+after the search found that empty or beginning with `<svg`. A file that another program saves in the
+moment between that look and the save isn't protected.
+
 **Where the proofs stop.** They start from the job as it was read, and end at the layout, before it's
 printed or drawn. They're about the outlines and points after that rounding to 0.01 mm. "Inside" an
 outline means that a ray from there crosses it an odd number of times. They don't say that the check
@@ -105,6 +113,7 @@ a piece of its own, or its design will be upside down.
 
 **Only tested.**
 - Reading the job, and refusing a mistake in it.
+- The exit codes, and that a file which has to be kept is refused before the search.
 - That the search finds a layout that passes, how short that is, and that a job is refused only if
   it can't be laid. That too is after rounding, so a seam on the bias that's matched at both ends
   may be refused for a miss of 0.01 mm. Leave one of the two matches out.

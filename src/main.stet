@@ -35,11 +35,11 @@ table Trouble | exit_code: u8 {
 
 type Failure { trouble: Trouble, message: Text }
 
-// No file is touched until there's a layout that has passed the check, and no layout is reported
+// No file is written until there's a layout that has passed the check, and no layout is reported
 // until its drawing is saved.
 claim before io.save(_, _) { Layout.check returned _ }
 claim before report.text(layout) { drawing.svg(layout) returned _ and io.save returned _ }
-claim never uses files except [io.read_text, io.is_same_file, io.save]
+claim never uses files except [io.read_text, io.is_same_file, check_replaceable, io.save]
 
 // A file with anything but a drawing in it is never replaced, even one that came during the search.
 claim before io.save(path, _) {
@@ -100,7 +100,29 @@ fn run(options: Options) {
     fail Failure { trouble: :bad_input, message: "the drawing would replace the job" }
   }
 
-  publish(lay_out(options), options.drawing.path())
+  drawing_path = options.drawing.path()
+  check_replaceable(drawing_path)
+  layout = lay_out(options)
+  check_replaceable(drawing_path)  // A file may have been saved there during the search.
+  publish(layout, drawing_path)
+}
+
+// Only an ordinary file has anything to lose, and reading a device or a pipe could wait forever.
+fn check_replaceable(path: Path) {
+  claim never uses files except [files.read]
+
+  found = io.stat(path) catch e { fail Failure { trouble: :bad_input, message: "{e}" } }
+  if found?.kind != :file { return }
+
+  var start = [u8(0); 4]
+  size = io.open(path).read_at(0, edit start) catch e {
+    fail Failure { trouble: :bad_input, message: "{e}" }
+  }
+
+  if size > 0 and start[..size] != "<svg".bytes {
+    message = "{path.display()} isn't a drawing, so it won't be replaced"
+    fail Failure { trouble: :bad_input, message }
+  }
 }
 
 fn publish(layout: Layout, drawing_path: Path) {

@@ -153,7 +153,7 @@ test "a file is replaced just if it's empty or a drawing, whatever its name" (
   with_job(cuffs, () => {
     write_file(file, contents)
     if is_linked {
-      scenarios.main_host().run_function(() => file_details.make_symlink("./{file}", "./{name}"))
+      scenarios.main_host().run_function(() => file_details.make_symlink("elsewhere", "./{name}"))
     }
 
     result = run_command("job {name} --tries 0")
