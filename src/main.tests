@@ -185,3 +185,11 @@ test "a file that can't be read is kept" with scenarios {
     expect read_file("out.svg") == contents
   })
 }
+
+test "a drawing whose name is too long is exit code 3" with scenarios {
+  name = "x".repeat(300) + ".svg"
+  stderr = "gown: \"{name}\": the path or the operation is invalid\n"
+  with_job(cuffs, () => {
+    expect run_command("job {name}") == CommandResult { exit_code: 3, stderr }
+  })
+}
