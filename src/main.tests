@@ -193,3 +193,22 @@ test "a drawing whose name is too long is exit code 3" with scenarios {
     expect run_command("job {name}") == CommandResult { exit_code: 3, stderr }
   })
 }
+
+test "a path that leads nowhere is exit code 3 as the drawing, and 2 as the job" with scenarios {
+  long = "x".repeat(256)
+  path = each(long, "{long}/a", "loop", "loop/a", "locked/a", "folder", "folder/a/b", "nowhere/a")
+  with_job(cuffs, () => {
+    write_file("folder/a", "")
+    write_file("locked/a", "")
+    scenarios.main_host().run_function(() => {
+      file_details.make_symlink("back", "loop")
+      file_details.make_symlink("loop", "back")
+      file_details.chmod("locked", 0)
+    })
+
+    for (arguments, exit_code) in [("job {path}", 3), ("{path} out.svg", 2)] {
+      result = run_command(arguments)
+      expect result.exit_code == exit_code and result.stdout == "" and result.stderr.contains(path)
+    }
+  })
+}
