@@ -39,7 +39,7 @@ type Failure { trouble: Trouble, message: Text }
 // until its drawing is saved.
 claim before io.save(_, _) { Layout.check returned _ }
 claim before report.text(layout) { drawing.svg(layout) returned _ and io.save returned _ }
-claim never uses files except [io.read_text, io.is_same_file, check_replaceable, io.save]
+claim never uses files except [io.read_text, check_destination, io.save]
 
 // A file with anything but a drawing in it is never replaced, even one that came during the search.
 claim before io.save(path, _) {
@@ -92,7 +92,19 @@ fn conflict_message(conflict: Conflict) -> Text {
 }
 
 fn run(options: Options) {
-  is_same_file = io.is_same_file(options.job.path(), options.drawing.path()) catch e {
+  check_destination(options)
+  layout = lay_out(options)
+  check_destination(options)  // A file may have been saved there during the search.
+  publish(layout, options.drawing.path())
+}
+
+fn check_destination(options: Options) {
+  claim never uses files except [files.read]
+
+  // This comes first, since a failure to compare two paths doesn't say which is at fault.
+  path = options.drawing.path()
+  found = io.stat(path) catch e { fail Failure { trouble: :lost_output, message: "{e}" } }
+  is_same_file = io.is_same_file(options.job.path(), path) catch e {
     fail Failure { trouble: :bad_input, message: "{e}" }
   }
 
@@ -100,18 +112,7 @@ fn run(options: Options) {
     fail Failure { trouble: :bad_input, message: "the drawing would replace the job" }
   }
 
-  drawing_path = options.drawing.path()
-  check_replaceable(drawing_path)
-  layout = lay_out(options)
-  check_replaceable(drawing_path)  // A file may have been saved there during the search.
-  publish(layout, drawing_path)
-}
-
-// Only an ordinary file has anything to lose, and reading a device or a pipe could wait forever.
-fn check_replaceable(path: Path) {
-  claim never uses files except [files.read]
-
-  found = io.stat(path) catch e { fail Failure { trouble: :bad_input, message: "{e}" } }
+  // Only an ordinary file has anything to lose, and reading a device or a pipe could wait forever.
   if found?.kind != :file { return }
 
   var start = [u8(0); 4]
