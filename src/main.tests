@@ -212,3 +212,54 @@ test "a path that leads nowhere is exit code 3 as the drawing, and 2 as the job"
     }
   })
 }
+
+test "skirts that are cut crosswise both have their hems on the border" with scenarios {
+  job = """
+    width 1080
+    repeat-along 300
+    repeat-across 2160
+    piece skirt
+    cut 1 pair
+    crosswise
+    allowance 15
+    grain 100,900 300,900
+    outline 0,0 200,0 520,1050 0,1050
+    point hem 0,1050
+    match skirt.left.hem skirt.right.hem
+    """
+  stdout = """
+    Unroll 1230 mm of cloth 1080 mm wide.
+
+    piece        arrow's tail  arrow points
+    skirt left   115,915       to the bolt
+    skirt right  915,915       to the bolt
+
+    """
+  with_job(job, () => {
+    expect run_command("job out.svg") == CommandResult { stdout }
+  })
+}
+
+test "a single crosswise piece is turned over end for end" with scenarios {
+  job = """
+    width 130
+    reversible
+    flaw 20,20
+    piece yoke
+    cut 1
+    crosswise
+    allowance 15
+    grain 50,80 150,80
+    outline 0,0 300,100 0,100
+    """
+  stdout = """
+    Unroll 330 mm of cloth 130 mm wide.
+
+    piece             arrow's tail  arrow points
+    yoke (turn over)  165,95        to the bolt
+
+    """
+  with_job(job, () => {
+    expect run_command("job out.svg") == CommandResult { stdout }
+  })
+}
