@@ -21,6 +21,7 @@ pub data Piece {
   grain: Edge,
   count: Count,  // For a pair, this counts pairs.
   is_pair: Bool,
+  is_crosswise: Bool = false,  // Its arrow runs round the body, and not up or down it.
 } where grain.from != grain.to
 
 // A point on every copy of a piece, or of one hand of a pair.

@@ -46,7 +46,7 @@ fn piece_sections(lines: [Line]) -> List<Section> {
     match line.keyword {
       "width" | "two-way" | "reversible" | "repeat-along" | "repeat-across" | "flaw" | "match" => {}
       "piece" => sections.push(Section { heading: line, lines: [] })
-      "cut" | "allowance" | "grain" | "outline" | "point" => {
+      "cut" | "allowance" | "grain" | "crosswise" | "outline" | "point" => {
         if sections.is_empty() {
           fail line.mistake("`{line.keyword}` has to follow a `piece`")
         }
@@ -113,7 +113,9 @@ fn parse_piece(section: Section) -> Piece {
   }
 
   (count, is_pair) = parse_cut(section.required("cut"))
-  Piece { name, shape, grain: parse_grain(section.required("grain")), count, is_pair }
+  grain = parse_grain(section.required("grain"))
+  is_crosswise = job_lines.has_flag(section.lines, "crosswise")
+  Piece { name, shape, grain, count, is_pair, is_crosswise }
 }
 
 fn Section.required(self, keyword: Str) -> Line {

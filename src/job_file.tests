@@ -74,6 +74,15 @@ test "a mistake in a piece is reported with its line" {
     == "12: there's already a piece named cuff"
 }
 
+test "`crosswise` is a line of one piece, with no value" {
+  tab = "\npiece tab\ncut 1\nallowance 0\ngrain 0,0 1,0\noutline 0,0 1,0 0,1"
+  expect parse(sample + "\ncrosswise" + tab).pieces.map(piece => piece.is_crosswise)
+    == [true, false]
+  expect mistake_in(sample + "\ncrosswise yes") == "12: expected a line like `crosswise`"
+  expect mistake_in(sample + "\ncrosswise\ncrosswise") == "13: `crosswise` is given twice"
+  expect mistake_with("two-way", "crosswise") == "3: `crosswise` has to follow a `piece`"
+}
+
 test "a damaged file is read or refused, and never panics" (position: u16, new_byte: u8?) {
   var bytes = copy sample.bytes
   index = Int(position) % bytes.size

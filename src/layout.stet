@@ -2,7 +2,7 @@
 // the exact outlines and shares none of the search's grid.
 import ./geometry { Patch, Point, are_outlines_apart, share_no_cloth }
 import ./job { Cloth, Job, Match, Piece, SeamPoint }
-import ./placement { Placement, falls_at, is_laid_as }
+import ./placement { Placement, falls_at, is_laid_as, is_upright }
 
 pub type Fault =
   | wrong_pieces
@@ -55,6 +55,12 @@ pub type Layout {
     is_on_grain(@job, laid)
       and (@job.cloth.is_two_way or not laid.facing.is_turned)
       and (@job.cloth.is_reversible or not is_turned_over(@job, laid))
+  }
+
+  // A crosswise piece's hem faces the edge that its arrow's direction says, mirrored or not.
+  claim every index, laid in @placements {
+    piece = @job.pieces[laid.piece]
+    if piece.is_crosswise { is_upright(piece, laid, @patches[index]) }
   }
 
   // Each piece is cut as often as was asked, and a pair as often mirrored as not.

@@ -76,6 +76,19 @@ pub spec fn is_laid_as(piece: Piece, laid: Placement, patch: Patch) -> Bool {
     }
 }
 
+// Every corner is as far to the side of the laid arrow as it is in the drawing, and on the same
+// side. Whether the piece is mirrored doesn't come into it.
+pub spec fn is_upright(piece: Piece, laid: Placement, patch: Patch) -> Bool {
+  patch.corners.size == piece.shape.corners.size and every index, corner in piece.shape.corners {
+    drop = patch.corners[index].y - laid.anchor.y
+    is_nearest(
+      if laid.facing.is_turned { -drop } else { drop },
+      from_drawn_arrow(piece.grain, corner).1,
+      squared_distance(piece.grain.from, piece.grain.to),
+    )
+  }
+}
+
 // Two lengths, which are given as their squares, differ by at most the diagonal of one unit. This
 // is `|sqrt(a) - sqrt(b)| <= sqrt(2)`, squared until it has no roots.
 spec fn differ_only_by_rounding(a: Int, b: Int) -> Bool { signed_square(a + b - 2) <= 4 * a * b }

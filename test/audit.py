@@ -35,13 +35,15 @@ def read_job(text):
     for line in text.splitlines():
         match line.partition("#")[0].split():
             case ["piece", name]:
-                piece = job.pieces[name] = types.SimpleNamespace(outline=[], points={})
+                piece = job.pieces[name] = types.SimpleNamespace(outline=[], points={}, is_crosswise=False)
             case ["cut", count, *pairs]:
                 piece.count, piece.is_pair = int(count), bool(pairs)
             case ["allowance", allowance]:
                 piece.allowance = float(allowance)
             case ["grain", tail, head]:
                 piece.tail, piece.head = point(tail), point(head)
+            case ["crosswise"]:
+                piece.is_crosswise = True
             case ["outline", *words]:
                 piece.outline += map(point, words)
             case ["point", name, word]:
@@ -63,13 +65,23 @@ def read_row(line):
     return Row(name, mark, point(tail), {"to the bolt": False, "to the cut end": True}[way])
 
 
+def is_mirrored(row):
+    return row.mark in ("right", "(turn over)")
+
+
+def arrow_ends(job, row):
+    """Returns the points of the pattern that are the tail and the head of the row's arrow."""
+    piece = job.pieces[row.name]
+    return (piece.head, piece.tail) if piece.is_crosswise and is_mirrored(row) else (piece.tail, piece.head)
+
+
 def locate(job, row, spot):
     """Returns where a cutter who follows the row would find a point of the pattern, to 0.01 mm."""
-    piece = job.pieces[row.name]
-    arrow = piece.head - piece.tail
-    offset = (spot - piece.tail) * abs(arrow) / arrow
-    if row.mark in ("right", "(turn over)"):
-        offset = offset.conjugate()
+    tail, head = arrow_ends(job, row)
+    if is_mirrored(row):
+        tail, head, spot = tail.conjugate(), head.conjugate(), spot.conjugate()
+    arrow = head - tail
+    offset = (spot - tail) * abs(arrow) / arrow
     found = row.tail - offset if row.is_turned else row.tail + offset
     return complex(round(found.real, 2), round(found.imag, 2))
 
@@ -210,7 +222,7 @@ def check_drawn_pieces(job, rows, picture):
         outline, allowance = laid_shape(job, row)
         assert (corners, reach) == (outline, allowance)
         assert (outline in seam_lines) == (allowance > 0)
-        assert head == locate(job, row, job.pieces[name].head) and head.imag == tail.imag
+        assert head == locate(job, row, arrow_ends(job, row)[1]) and head.imag == tail.imag
         assert [0 < ((barb - tail) / (head - tail)).real < 1 for barb in barbs] == [True, False, True]
         check_name(label, corners)
     assert collections.Counter(drawn) == collections.Counter(rows)

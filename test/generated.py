@@ -6,7 +6,7 @@ import math
 import random
 import sys
 
-from audit import nest
+from audit import nest, read_job
 
 FARTHEST = 80  # No corner of a piece is further than this from its middle.
 
@@ -31,6 +31,7 @@ def piece_lines(rng, name, is_pair):
         f"cut {rng.choice([1, 1, 2, 3])} {'pairs' if is_pair else ''}",
         f"allowance {rng.choice([0, 0.01, 1, 4.75, 10])}",
         f"grain {word(middle)} {word(middle + arrow)}",
+        rng.choice(["", "crosswise"]),
         f"outline {' '.join(map(word, outline))}",
         *(f"point {spot} {word(rng.choice(outline))}" for spot in "ab"),
     ]
@@ -78,6 +79,6 @@ for seed in range(*map(int, sys.argv[1:] or [120])):
     except Exception:
         print("This job failed, with", *options, "\n" + text, file=sys.stderr)
         raise
-    seen |= {(row.mark, row.is_turned) for row in rows}
+    seen |= {(row.mark, row.is_turned, read_job(text).pieces[row.name].is_crosswise) for row in rows}
 
-assert len(seen) == 8, f"some kind of row was never audited, only {seen}"
+assert len(seen) == 16, f"some kind of row was never audited, only {seen}"
