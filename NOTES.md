@@ -8,10 +8,6 @@
   rounded corners. A deeper hem has to be drawn into the outline.
 - **Is a match only about its two points?** We take it that the design should carry on across the
   seam. So matched pieces' arrows always point the same way, and they're never cut to be turned over.
-- **Which way should a matched pair lie if it's cut across the grain?** The right is mirrored over
-  the arrow. So if that runs along the hem, the two hems face opposite edges of the cloth. The points
-  match, but a design with an up and a down is upside down on one hand, with no warning. For now the
-  right has to be drawn as its own piece. A job could instead say which way is up in the gown.
 - **May a ring of matches miss by a little?** We allow nothing. So a seam that's matched at both
   ends can be refused for 0.01 mm, even when that's only from rounding a bias piece onto its grain,
   and moving its arrow changes the answer. For now the cutter has to leave one match out. A
@@ -24,6 +20,7 @@
 4. I get just the pieces that I asked for, and each pair is one left and one right.
 5. Matched points fall at the same place in the repeat.
 6. A file with anything but a drawing in it is never replaced.
+7. A crosswise pair's hems face the same edge whenever their arrows point the same way.
 
 ## Other rules
 - `two-way`, `reversible` and `flaw` are about the whole cloth, even if they're written under a piece.

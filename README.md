@@ -73,8 +73,15 @@ as seen from the right side, with **x to the right and y down**.
 | `allowance A` | The seam allowance, all the way round. |
 | `grain TAIL HEAD` | The arrow that has to lie along the cloth. Slant it to cut on the bias. |
 | `outline POINTS` | The seam line, on as many lines as you like. Give a curve as many short edges. |
+| `crosswise` | The piece's arrow runs round the body, as along a hem. See below. |
 | `point NAME POINT` | Names a point on the piece. |
 | `match PIECE.POINT PIECE.POINT` | These fall at the same place in the repeat. Two pairs match left to left and right to right, or name one hand. A pair's center seam is `match back.left.seam back.right.seam`. |
+
+**Write `crosswise` under any piece whose arrow runs round the body,** as on a skirt that's cut with
+its hem along a border. A pair's right, or a single piece that's turned over, is then mirrored end
+for end, and its row and the drawing show its arrow with the tail and the head swapped. So when both
+arrows point to the bolt, both hems face the same edge, and the cloth needn't be `two-way`. Without
+the line, a piece is mirrored over its arrow, which would put one hand's lace upside down.
 
 ## What you can rely on
 
@@ -92,6 +99,8 @@ true of any layout that passes:
 - Every grain arrow lies along the cloth. A piece is turned only on two-way cloth, and a single
   piece is mirrored only on reversible cloth.
 - Each piece is cut as often as you asked, and each pair once as drawn and once mirrored.
+- A crosswise piece's corners lie on the same side of its arrow as they were drawn, mirrored or not.
+  So its hems face the same edge whenever their arrows point the same way.
 - Matched points are a whole number of repeats apart, on every copy. Their pieces' arrows point the
   same way, and neither is turned over.
 
@@ -108,8 +117,7 @@ outline means that a ray from there crosses it an odd number of times. They don'
 accepts a good layout, or that the program never stops with exit code 101.
 
 A match is only about its two points, in the directions that have a repeat. It doesn't make the
-design run the same way up on both pieces. If a pair's arrow runs along its hem, draw the right as
-a piece of its own, or its design will be upside down.
+design run the same way up on both pieces. That's up to the arrows that you draw, and to `crosswise`.
 
 **Only tested.**
 - Reading the job, and refusing a mistake in it.

@@ -107,7 +107,7 @@ fn seam_line(patch: Patch) -> Html {
 }
 
 fn marking(job: Job, laid: Placement, patch: Patch) -> Html {
-  grain = job.pieces[laid.piece].grain
+  grain = laid.facing.arrow(job.pieces[laid.piece])
   line = Edge { from: laid.locate(job, grain.from), to: laid.locate(job, grain.to) }
   "{arrow(line)}{label(report.label(job, laid), patch, line)}{matched_points(job, laid)}"
 }

@@ -2,7 +2,7 @@
 // the exact outlines and shares none of the search's grid.
 import ./geometry { Patch, Point, are_outlines_apart, share_no_cloth }
 import ./job { Cloth, Job, Match, Piece, SeamPoint }
-import ./placement { Placement, falls_at, is_laid_as, is_upright }
+import ./placement { Placement, falls_at, grain_of, is_laid_as, is_upright }
 
 pub type Fault =
   | wrong_pieces
@@ -57,7 +57,7 @@ pub type Layout {
       and (@job.cloth.is_reversible or not is_turned_over(@job, laid))
   }
 
-  // A crosswise piece's hem faces the edge that its arrow's direction says, mirrored or not.
+  // A crosswise piece's hems face the same edge on all its copies whose arrows point the same way.
   claim every index, laid in @placements {
     piece = @job.pieces[laid.piece]
     if piece.is_crosswise { is_upright(piece, laid, @patches[index]) }
@@ -75,7 +75,7 @@ spec fn is_on_grain(job: Job, laid: Placement) -> Bool {
 
   require laid.piece < job.pieces.size
 
-  grain = job.pieces[laid.piece].grain
+  grain = grain_of(job.pieces[laid.piece], laid)
   falls_at(grain, laid, grain.from, laid.anchor) and any head: Point {
     falls_at(grain, laid, grain.to, head)
       and head.y == laid.anchor.y
@@ -112,8 +112,8 @@ spec fn design_carries_on(job: Job, seam: Match, first: Placement, second: Place
     and not is_turned_over(job, second)
     and any a: Point {
       any b: Point {
-        falls_at(job.pieces[first.piece].grain, first, seam.first.point, a)
-          and falls_at(job.pieces[second.piece].grain, second, seam.second.point, b)
+        falls_at(grain_of(job.pieces[first.piece], first), first, seam.first.point, a)
+          and falls_at(grain_of(job.pieces[second.piece], second), second, seam.second.point, b)
           and is_whole_repeats(a.x - b.x, job.cloth.repeat_along)
           and is_whole_repeats(a.y - b.y, job.cloth.repeat_across)
       }
@@ -185,7 +185,7 @@ fn follows_grain(job: Job, laid: Placement) -> Bool {
     is_on_grain(job, laid) and (job.cloth.is_two_way or not laid.facing.is_turned)
   }
 
-  grain = job.pieces[laid.piece].grain
+  grain = laid.facing.arrow(job.pieces[laid.piece])
   tail = laid.locate(job, grain.from)
   head = laid.locate(job, grain.to)
   prove tail == laid.anchor

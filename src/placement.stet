@@ -5,7 +5,7 @@ import ./geometry { Edge, Patch, Point, cauchy_schwarz }
 import ./job { Job, Piece, SeamPoint }
 
 // The four ways to lay a piece without leaving its grain: a half turn points its arrow back at the
-// cut end, and a mirror flips it over its arrow.
+// cut end, and a mirror flips it over its arrow. That's the arrow that `Facing.arrow` gives.
 pub data Facing { is_turned: Bool = false, is_mirrored: Bool = false }
 
 pub data Placement {
@@ -59,6 +59,15 @@ spec fn from_drawn_arrow(grain: Edge, point: Point) -> (Int, Int) {
   (run * x + rise * y, run * y - rise * x)
 }
 
+// The arrow that a laid piece goes by, in the piece's drawing.
+pub spec fn grain_of(piece: Piece, laid: Placement) -> Edge {
+  if piece.is_crosswise and laid.facing.is_mirrored {
+    Edge { from: piece.grain.to, to: piece.grain.from }
+  } else {
+    piece.grain
+  }
+}
+
 // A point of a piece's drawing falls at `spot` on the cloth, to the nearest unit each way.
 pub spec fn falls_at(grain: Edge, laid: Placement, point: Point, spot: Point) -> Bool {
   opaque
@@ -72,11 +81,11 @@ pub spec fn is_laid_as(piece: Piece, laid: Placement, patch: Patch) -> Bool {
   patch.margin == piece.shape.margin
     and patch.corners.size == piece.shape.corners.size
     and every index, corner in piece.shape.corners {
-      falls_at(piece.grain, laid, corner, patch.corners[index])
+      falls_at(grain_of(piece, laid), laid, corner, patch.corners[index])
     }
 }
 
-// Every corner is as far to the side of the laid arrow as it is in the drawing, and on the same
+// Every corner is as far to the side of the laid arrow as it is of the drawn one, and on the same
 // side. Whether the piece is mirrored doesn't come into it.
 pub spec fn is_upright(piece: Piece, laid: Placement, patch: Patch) -> Bool {
   patch.corners.size == piece.shape.corners.size and every index, corner in piece.shape.corners {
@@ -104,14 +113,29 @@ pub proof fn laying_keeps_distances(piece: Piece, laid: Placement, patch: Patch)
       )
     }
   } by {
-    two_points_keep_their_distance(piece.grain, laid, a, b, patch.corners[i], patch.corners[j])
+    two_points_keep_their_distance(
+      grain_of(piece, laid),
+      laid,
+      a,
+      b,
+      patch.corners[i],
+      patch.corners[j],
+    )
   }
+}
+
+// Returns the arrow that's laid along the cloth, in the piece's drawing. Swapping its ends before
+// the piece is flipped over it comes to flipping the piece end for end.
+pub fn Facing.arrow(self, piece: Piece) -> Edge {
+  Edge { from, to } = piece.grain
+  if piece.is_crosswise and @is_mirrored { Edge { from: to, to: from } } else { piece.grain }
 }
 
 // Returns the way from a piece's anchor to a point of its drawing, once it's laid on the cloth.
 pub fn Facing.offset(self, piece: Piece, point: Point) -> Point {
-  arrow = piece.grain.vector()
-  from_tail = point.minus(piece.grain.from)
+  grain = @arrow(piece)
+  arrow = grain.vector()
+  from_tail = point.minus(grain.from)
   square = arrow.dot(arrow)
   along = divide_by_root(arrow.dot(from_tail), square)
   across = divide_by_root(arrow.cross(from_tail), square)
@@ -130,7 +154,7 @@ fn divide_by_root(scaled: Int, square: Int) -> Int {
 
 // Returns where a point of the piece's drawing falls on the cloth.
 pub fn Placement.locate(self, job: Job, point: Point) -> Point {
-  claim falls_at(job.pieces[@piece].grain, self, point, result)
+  claim falls_at(grain_of(job.pieces[@piece], self), self, point, result)
 
   @anchor.plus(@facing.offset(job.pieces[@piece], point))
 }
@@ -143,6 +167,7 @@ pub fn Placement.bears(self, job: Job, point: SeamPoint) -> Bool {
 // Returns the cloth that the piece takes up.
 pub fn Placement.patch(self, job: Job) -> Patch {
   claim is_laid_as(job.pieces[@piece], self, result)
+  claim if job.pieces[@piece].is_crosswise { is_upright(job.pieces[@piece], self, result) }
 
   shape = job.pieces[@piece].shape
   Patch { corners: shape.corners.map(corner => @locate(job, corner)), margin: shape.margin }

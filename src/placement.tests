@@ -5,6 +5,8 @@ type Spot = (Coordinate, Coordinate)
 
 fn point(spot: Spot) -> Point { Point { x: spot.0, y: spot.1 } }
 
+fn mirror_image(spot: Spot) -> Point { Point { x: -spot.0, y: spot.1 } }
+
 fn distance(a: Point, b: Point) -> F64 { F64(a.minus(b).dot(a.minus(b))).sqrt() }
 
 test "a piece that's drawn upright is laid with its arrow along the cloth" {
@@ -39,6 +41,24 @@ test "only a mirror changes which way round the outline goes" (facing: Facing) {
   laid = Placement { piece: 0, facing, anchor: Point { x: 7, y: 9 } }.patch(job)
   expect (laid.twice_signed_area().sign() != job.pieces[0].shape.twice_signed_area().sign())
     == facing.is_mirrored
+}
+
+test "a crosswise piece that's mirrored lies as its mirror image would, with the arrow swapped" (
+  tail: Spot,
+  head: Spot,
+  spot: Spot,
+  is_turned: Bool,
+) {
+  if tail == head { return }
+  flag = samples.job("width 99", samples.flag("a", "1")).pieces[0]
+  plain = Piece { ..flag, grain: Edge { from: point(tail), to: point(head) } }
+  crosswise = Piece { ..plain, is_crosswise: true }
+  image = Piece { ..flag, grain: Edge { from: mirror_image(head), to: mirror_image(tail) } }
+
+  (left, right) = (Facing { is_turned }, Facing { is_turned, is_mirrored: true })
+  expect left.offset(crosswise, point(spot)) == left.offset(plain, point(spot))
+  expect right.offset(crosswise, point(spot)) == left.offset(image, mirror_image(spot))
+  expect right.offset(crosswise, point(spot)).y == left.offset(crosswise, point(spot)).y
 }
 
 // This point is a hair less than 9,000,001.5 along the arrow, which a float can't tell from that.
