@@ -263,3 +263,78 @@ test "a single crosswise piece is turned over end for end" with scenarios {
     expect run_command("job out.svg") == CommandResult { stdout }
   })
 }
+
+test "a bias seam that's matched at both ends isn't refused for its rounding" with scenarios {
+  job = """
+    width 312.85
+    repeat-along 100
+    piece front
+    cut 1
+    allowance 15
+    grain 50,50 100,100
+    outline 0,0 200,0 200,200 0,200
+    point top 200,0
+    point hem 200,200
+    piece back
+    cut 1
+    allowance 15
+    grain 50,55 100,105
+    outline 0,0 200,0 200,200 0,200
+    point top 0,0
+    point hem 0,200
+    match front.top back.top
+    match front.hem back.hem
+    """
+  stdout = """
+    Unroll 655 mm of cloth 312.85 mm wide.
+
+    piece  arrow's tail   arrow points
+    front  85.71,156.42   to the bolt
+    back   430.67,159.96  to the bolt
+
+    """
+  with_job(job, () => {
+    expect run_command("job out.svg") == CommandResult { stdout }
+  })
+}
+
+test "a match that closes a ring may miss by 0.1 mm each way, and no more" with scenarios {
+  job = """
+    width 130
+    repeat-along 250
+    repeat-across 100
+    piece front
+    cut 1
+    allowance 15
+    grain 20,50 80,50
+    outline 0,0 200,0 200,100 0,100
+    point top 0,100
+    point hem 200,100
+    piece back
+    cut 1
+    allowance 15
+    grain 20,50 80,50
+    outline 0,0 240,0 240,100 0,100
+    point top 0,0
+    point hem 200.1,0.1
+    match front.top back.top
+    match front.hem back.hem
+    """
+  stdout = """
+    Unroll 520 mm of cloth 130 mm wide.
+
+    piece  arrow's tail  arrow points
+    front  35,65         to the bolt
+    back   285,65        to the bolt
+
+    """
+  stderr = "gown: front.hem can't match back.hem: they're bound to miss by 0.11 mm along the cloth"
+    + " and 0 mm across\n"
+  with_job(job, () => {
+    expect run_command("job out.svg") == CommandResult { stdout }
+    expect read_file("out.svg") is some(picture) and picture.count("#1d4ed8") == 4
+
+    write_file("job", job.replace("200.1,0.1", "200.11,0"))
+    expect run_command("job out.svg") == CommandResult { exit_code: 1, stderr }
+  })
+}
