@@ -16,10 +16,14 @@ import xml.etree.ElementTree as xml
 INK, RED, BLUE = "#333333", "#d62828", "#1d4ed8"
 PEN = 1.5
 SMALLEST_NAME = 2
+RING_MISS = 10  # In hundredths of a millimeter.
 EPSILON = 1e-6
 
 # A row of the table. Its mark is "", "left", "right" or "(turn over)".
 Row = collections.namedtuple("Row", "name mark tail is_turned")
+
+# One side of a match. Its hand is "", "left" or "right".
+Side = collections.namedtuple("Side", "name hand spot")
 
 
 def point(word):
@@ -165,28 +169,48 @@ def check_pieces(job, rows):
             assert set(marks) <= ({"", "(turn over)"} if "reversible" in job.cloth else {""})
 
 
+def seams(job):
+    """Yields the two sides of each match, a hand at a time, and whether it closes a ring."""
+    groups = {}
+    for line in job.matches:
+        is_both_hands = len(line[0]) == 2 and job.pieces[line[0][0]].is_pair
+        for each in ["left", "right"] if is_both_hands else [""]:
+            first, second = [Side(name, hand[0] if hand else each, spot) for name, *hand, spot in line]
+            ours, theirs = [groups.get(side[:2], {side[:2]}) for side in (first, second)]
+            yield first, second, ours == theirs
+            groups |= dict.fromkeys(ours | theirs, ours | theirs)
+
+
+def bearers(job, rows, side):
+    """Returns each row that a side of a match is about, with where its point falls."""
+    return [
+        (row, locate(job, row, job.pieces[side.name].points[side.spot]))
+        for row in rows
+        if row.name == side.name and side.hand in ("", row.mark)
+    ]
+
+
+def miss(job, gap):
+    """Returns how far a gap is from whole repeats, in hundredths, in the direction that's worse."""
+    ways = [("repeat-along", gap.real), ("repeat-across", gap.imag)]
+    return max(
+        abs(math.remainder(round(length * 100), round(job.cloth[keyword] * 100)))
+        for keyword, length in ways
+        if keyword in job.cloth
+    )
+
+
 def check_matches(job, rows):
     """Rule 5. Returns the matched points."""
-
-    def bearers(side):
-        name, *hand, spot = side
-        return [
-            (row, locate(job, row, job.pieces[name].points[spot]))
-            for row in rows
-            if row.name == name and hand in ([], [row.mark])
-        ]
-
     found = set()
-    for first, second in job.matches:
-        for (a, a_spot), (b, b_spot) in itertools.product(bearers(first), bearers(second)):
-            assert "(turn over)" not in (a.mark, b.mark)
-            if len(first) == len(second) == 2 and a.mark != b.mark:
-                continue  # Two pairs match left to left and right to right.
+    for first, second, closes_ring in seams(job):
+        pairs = itertools.product(bearers(job, rows, first), bearers(job, rows, second))
+        for (a, a_spot), (b, b_spot) in pairs:
+            missed = miss(job, a_spot - b_spot)
+            assert missed <= (RING_MISS if closes_ring else 0)
             assert a.is_turned == b.is_turned
-            gap = a_spot - b_spot
-            for keyword, miss in [("repeat-along", gap.real), ("repeat-across", gap.imag)]:
-                if keyword in job.cloth:
-                    assert round(miss * 100) % round(job.cloth[keyword] * 100) == 0
+            if "(turn over)" in (a.mark, b.mark):
+                assert first.name == second.name and job.pieces[first.name].count == 1 and missed > 0
             found |= {a_spot, b_spot}
     return found
 

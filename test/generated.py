@@ -70,15 +70,16 @@ def job_text(rng):
     return "\n".join(lines)
 
 
-seen = set()
-for seed in range(*map(int, sys.argv[1:] or [120])):
-    rng = random.Random(seed)
-    text, options = job_text(rng), ["--tries", 32, "--seed", seed, "--grid", rng.choice([0.37, 1, 2.5, 11])]
-    try:
-        _, rows, _ = nest(text, *options)
-    except Exception:
-        print("This job failed, with", *options, "\n" + text, file=sys.stderr)
-        raise
-    seen |= {(row.mark, row.is_turned, read_job(text).pieces[row.name].is_crosswise) for row in rows}
+if __name__ == "__main__":
+    seen = set()
+    for seed in range(*map(int, sys.argv[1:] or [120])):
+        rng = random.Random(seed)
+        text, options = job_text(rng), ["--tries", 32, "--seed", seed, "--grid", rng.choice([0.37, 1, 2.5, 11])]
+        try:
+            _, rows, _ = nest(text, *options)
+        except Exception:
+            print("This job failed, with", *options, "\n" + text, file=sys.stderr)
+            raise
+        seen |= {(row.mark, row.is_turned, read_job(text).pieces[row.name].is_crosswise) for row in rows}
 
-assert len(seen) == 16, f"some kind of row was never audited, only {seen}"
+    assert len(seen) == 16, f"some kind of row was never audited, only {seen}"
