@@ -8,17 +8,20 @@
   rounded corners. A deeper hem has to be drawn into the outline.
 - **Is a match only about its two points?** We take it that the design should carry on across the
   seam. So matched pieces' arrows always point the same way, and they're never cut to be turned over.
-- **May a ring of matches miss by a little?** We allow nothing. So a seam that's matched at both
-  ends can be refused for 0.01 mm, even when that's only from rounding a bias piece onto its grain,
-  and moving its arrow changes the answer. For now the cutter has to leave one match out. A
-  tolerance would accept such jobs, but would loosen rule 5.
+- **May a piece's match with itself move it?** A match that closes a ring is to move no piece. But
+  if it's on one hand that no other match names, it still does in two cases:
+  - The piece is cut more than once. Its copies are then kept alike, or one copy's point would miss
+    the next one's by any amount, against rule 5.
+  - The match is exact. The piece then isn't turned over, so that such jobs keep their layouts. One
+    that misses by a little may be turned over, as it would be without the match.
 
 ## Rules that must always hold
 1. No piece overlaps another piece or a flaw, seam allowances included.
 2. Every piece lies wholly on the length of cloth that I'm told to unroll.
 3. Every piece follows its grain arrow, and is turned or mirrored only if my cloth permits it.
 4. I get just the pieces that I asked for, and each pair is one left and one right.
-5. Matched points fall at the same place in the repeat.
+5. Matched points fall at the same place in the repeat. If their match closes a ring, they're at
+   most 0.1 mm from that along the cloth, and at most 0.1 mm across.
 6. A file with anything but a drawing in it is never replaced.
 7. A crosswise pair's hems face the same edge whenever their arrows point the same way.
 
@@ -28,11 +31,12 @@
 - Allowances may touch. Shapes with no allowance or margin may not, so two such pieces that would
   exactly fill the width don't go side by side.
 - A piece is rotated onto its grain to the nearest 0.01 mm, and the rules hold exactly for that
-  outline. A match is exact to that 0.01 mm too, so a matched piece may lie off the grid.
+  outline. A match is measured to that 0.01 mm too, so a matched piece may lie off the grid.
 - A match holds for every copy of the pieces that it names. So a point that's matched with itself
   keeps the copies alike, and doesn't match a left to a right.
-- Matches that contradict each other, as a ring of seams may, are refused with how far they miss.
-  None is dropped or loosened.
+- A match of two pairs counts as that of their lefts and then that of their rights, so the rights
+  alone may close a ring.
+- A ring that misses by more than 0.1 mm is refused with how far it misses. No match is dropped.
 - The length to unroll is rounded up to a whole millimeter.
 - The same job and options always give the same layout.
 - A line of a job, and any `#` comment on it, ends at any of Unicode's line breaks, even a bare CR.

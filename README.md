@@ -83,6 +83,12 @@ for end, and its row and the drawing show its arrow with the tail and the head s
 arrows point to the bolt, both hems face the same edge, and the cloth needn't be `two-way`. Without
 the line, a piece is mirrored over its arrow, which would put one hand's lace upside down.
 
+**A match that closes a ring may miss by up to 0.1 mm along the cloth and 0.1 mm across.** It closes
+one if the matches above it already fix how its two points lie in the repeat, as when a seam is
+matched at both ends, or if both points are on the same hand of one piece. A larger miss is refused,
+and every other match is exact. Its points are marked in the drawing, but it moves no piece, except
+that a piece's match with itself keeps its copies alike and, if it's exact, right side up.
+
 ## What you can rely on
 
 **Checked on every run.** The search isn't proved. So before anything is drawn, its layout is checked
@@ -101,8 +107,9 @@ true of any layout that passes:
 - Each piece is cut as often as you asked, and each pair once as drawn and once mirrored.
 - A crosswise piece's corners lie on the same side of its arrow as they were drawn, mirrored or not.
   So its hems face the same edge whenever their arrows point the same way.
-- Matched points are a whole number of repeats apart, on every copy. Their pieces' arrows point the
-  same way, and neither is turned over.
+- Matched points are a whole number of repeats apart, on every copy, or within 0.1 mm of that each
+  way if their match closes a ring. Their pieces' arrows point the same way, and neither is turned
+  over, unless both points are on one piece that's cut once.
 
 These are the claims on `Layout` in src/layout.stet, with `laying_keeps_distances` in
 src/placement.stet. They're stated without any of the check's code.
@@ -123,8 +130,9 @@ design run the same way up on both pieces. That's up to the arrows that you draw
 - Reading the job, and refusing a mistake in it.
 - The exit codes, and that a file which has to be kept is refused before the search.
 - That the search finds a layout that passes, how short that is, and that a job is refused only if
-  it can't be laid. That too is after rounding, so a seam on the bias that's matched at both ends
-  may be refused for a miss of 0.01 mm. Leave one of the two matches out.
+  it can't be laid. That too is after rounding.
+- That a match which closes a ring is accepted within 0.1 mm, and moves no piece. test/rings.py tries
+  that on 60 generated jobs.
 - That the printed table and the drawing show the layout faithfully. test/audit.py reads the job for
   itself, lays each piece as its printed row says, and checks the rules on that. It then compares the
   drawing's outlines, arrows, names, flaws and matched points with those. It's run on the examples,

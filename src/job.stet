@@ -34,6 +34,9 @@ pub data SeamPoint {
 
 pub data Match { first: SeamPoint, second: SeamPoint }
 
+// A match that closes a ring may miss by 0.1 mm along the cloth, and by as much across it.
+pub const ring_tolerance = 10
+
 pub data Job { cloth: Cloth, pieces: List<Piece>, matches: List<Match> = [] }
   where every seam in matches {
     seam.first.is_on_one_of(pieces) and seam.second.is_on_one_of(pieces) and seam.joins_two(pieces)
@@ -48,4 +51,10 @@ fn SeamPoint.is_on_one_of(self, pieces: [Piece]) -> Bool {
 pub fn Match.joins_two(self, pieces: [Piece]) -> Bool {
   (@first.piece, @first.is_right, @first.point) != (@second.piece, @second.is_right, @second.point)
     or pieces[@first.piece].count > 1
+}
+
+// Both points are on the same shape of cloth, so they're as far apart however that's laid.
+pub fn Match.is_on_one_cut(self, pieces: [Piece]) -> Bool {
+  (@first.piece, @first.is_right) == (@second.piece, @second.is_right)
+    and pieces[@first.piece].count == 1
 }

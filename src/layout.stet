@@ -1,8 +1,9 @@
 // A layout that's safe to cut. However it was found, it has to pass the check here, which works on
 // the exact outlines and shares none of the search's grid.
 import ./geometry { Patch, Point, are_outlines_apart, share_no_cloth }
-import ./job { Cloth, Job, Match, Piece, SeamPoint }
+import ./job { Cloth, Job, Match, Piece, Positive, SeamPoint, ring_tolerance }
 import ./placement { Placement, falls_at, grain_of, is_laid_as, is_upright }
+import ./rings { closes_ring }
 
 pub type Fault =
   | wrong_pieces
@@ -66,8 +67,11 @@ pub type Layout {
   // Each piece is cut as often as was asked, and a pair as often mirrored as not.
   claim every index, piece in @job.pieces { is_cut_as_asked(piece, index, @placements) }
 
-  // Matched points fall at the same place in the repeat.
-  claim every seam in @job.matches { holds_for_every_copy(@job, seam, @placements) }
+  // Matched points fall at the same place in the repeat, or within 0.1 mm if they close a ring.
+  claim every index, seam in @job.matches {
+    slack = if closes_ring(@job.matches, index) { 10 } else { 0 }
+    holds_for_every_copy(@job, seam, slack, @placements)
+  }
 
 // The arrow's head is level with its tail. It points to the bolt, unless the piece is turned.
 spec fn is_on_grain(job: Job, laid: Placement) -> Bool {
@@ -98,29 +102,46 @@ spec fn is_named(job: Job, laid: Placement, point: SeamPoint) -> Bool {
     and if job.pieces[laid.piece].is_pair { laid.facing.is_mirrored == point.is_right }
 }
 
-spec fn is_whole_repeats(distance: Int, repeat: Int?) -> Bool {
-  if repeat is some(period) { period > 0 and distance % period == 0 } else { true }
+// The distance is at most `slack` over or under a whole number of repeats.
+spec fn is_whole_repeats(distance: Int, repeat: Int?, slack: Int) -> Bool {
+  period = repeat else return true
+  period > 0
+    and (distance.floor_mod(period) <= slack or distance.floor_mod(period) >= period - slack)
 }
 
-spec fn design_carries_on(job: Job, seam: Match, first: Placement, second: Placement) -> Bool {
+// Both points are on a piece that's cut once, so they turn over together.
+spec fn joins_piece_to_itself(job: Job, first: Placement, second: Placement) -> Bool {
+  require first.piece < job.pieces.size
+
+  first.piece == second.piece and job.pieces[first.piece].count == 1
+}
+
+spec fn design_carries_on(
+  job: Job,
+  seam: Match,
+  slack: Int,
+  first: Placement,
+  second: Placement,
+) -> Bool {
   opaque
 
   require first.piece < job.pieces.size, second.piece < job.pieces.size
 
   first.facing.is_turned == second.facing.is_turned
-    and not is_turned_over(job, first)
-    and not is_turned_over(job, second)
+    and if is_turned_over(job, first) or is_turned_over(job, second) {
+      joins_piece_to_itself(job, first, second)
+    }
     and any a: Point {
       any b: Point {
         falls_at(grain_of(job.pieces[first.piece], first), first, seam.first.point, a)
           and falls_at(grain_of(job.pieces[second.piece], second), second, seam.second.point, b)
-          and is_whole_repeats(a.x - b.x, job.cloth.repeat_along)
-          and is_whole_repeats(a.y - b.y, job.cloth.repeat_across)
+          and is_whole_repeats(a.x - b.x, job.cloth.repeat_along, slack)
+          and is_whole_repeats(a.y - b.y, job.cloth.repeat_across, slack)
       }
     }
 }
 
-spec fn holds_for_every_copy(job: Job, seam: Match, placements: [Placement]) -> Bool {
+spec fn holds_for_every_copy(job: Job, seam: Match, slack: Int, placements: [Placement]) -> Bool {
   opaque
 
   require every laid in placements { laid.piece < job.pieces.size }
@@ -128,7 +149,7 @@ spec fn holds_for_every_copy(job: Job, seam: Match, placements: [Placement]) -> 
   every first in placements {
     every second in placements {
       if is_named(job, first, seam.first) and is_named(job, second, seam.second) {
-        design_carries_on(job, seam, first, second)
+        design_carries_on(job, seam, slack, first, second)
       }
     }
   }
@@ -152,7 +173,7 @@ pub fn Layout.check(job: Job, placements: [Placement], length: Int) -> Layout {
   if not has_each_piece(job, placements) { fail Fault.wrong_pieces }
   if not placements.all(laid => follows_grain(job, laid)) { fail Fault.off_grain }
   if not placements.all(laid => has_proper_side(job, laid)) { fail Fault.wrongly_mirrored }
-  if not job.matches.all(seam => is_matched(job, seam, placements)) { fail Fault.mismatch }
+  if not keeps_matches(job, placements) { fail Fault.mismatch }
 
   patches = placements.map(laid => laid.patch(job))
   if not patches.all(patch => is_on_cloth(patch, job.cloth, length)) { fail Fault.off_cloth }
@@ -197,36 +218,51 @@ fn has_proper_side(job: Job, laid: Placement) -> Bool {
   not laid.facing.is_mirrored or job.pieces[laid.piece].is_pair or job.cloth.is_reversible
 }
 
-fn is_matched(job: Job, seam: Match, placements: [Placement]) -> Bool {
+fn keeps_matches(job: Job, placements: [Placement]) -> Bool {
+  require every laid in placements { laid.piece < job.pieces.size }
+
+  for index, closes in rings.closers(job) {
+    slack = if closes { ring_tolerance } else { 0 }
+    if not is_matched(job, job.matches[index], slack, placements) { return false }
+  }
+
+  true
+}
+
+fn is_matched(job: Job, seam: Match, slack: Int, placements: [Placement]) -> Bool {
   require job.matches.has(seam), every laid in placements { laid.piece < job.pieces.size }
-  claim if result { holds_for_every_copy(job, seam, placements) }
+  claim if result { holds_for_every_copy(job, seam, slack, placements) }
 
   firsts = placements.filter(laid => laid.bears(job, seam.first))
   seconds = placements.filter(laid => laid.bears(job, seam.second))
-  firsts.all(first => seconds.all(second => meet(job, seam, first, second)))
+  firsts.all(first => seconds.all(second => meet(job, seam, slack, first, second)))
 }
 
 // The design carries on across a seam only if both pieces show it the same way round, and neither
-// is turned over.
-fn meet(job: Job, seam: Match, first: Placement, second: Placement) -> Bool {
+// is turned over. A piece that's cut once meets itself on either side of the cloth.
+fn meet(job: Job, seam: Match, slack: Int, first: Placement, second: Placement) -> Bool {
   require first.piece < job.pieces.size, second.piece < job.pieces.size
   claim if result
+      and first.piece == seam.first.piece
+      and second.piece == seam.second.piece
       and (job.pieces[first.piece].is_pair or not seam.first.is_right)
       and (job.pieces[second.piece].is_pair or not seam.second.is_right) {
-    design_carries_on(job, seam, first, second)
+    design_carries_on(job, seam, slack, first, second)
   }
 
   (a, b) = (first.locate(job, seam.first.point), second.locate(job, seam.second.point))
-  is_same_place(job.cloth, a, b)
-    and first.facing.is_turned == second.facing.is_turned
-    and first.facing.is_mirrored == seam.first.is_right
+  is_right_side_up = first.facing.is_mirrored == seam.first.is_right
     and second.facing.is_mirrored == seam.second.is_right
+  is_in_step(a.x - b.x, job.cloth.repeat_along, slack)
+    and is_in_step(a.y - b.y, job.cloth.repeat_across, slack)
+    and first.facing.is_turned == second.facing.is_turned
+    and (is_right_side_up or seam.is_on_one_cut(job.pieces))
 }
 
-fn is_same_place(cloth: Cloth, a: Point, b: Point) -> Bool {
-  if cloth.repeat_along is some(repeat) and (a.x - b.x) % repeat != 0 { return false }
-  if cloth.repeat_across is some(repeat) and (a.y - b.y) % repeat != 0 { return false }
-  true
+fn is_in_step(distance: Int, repeat: Positive?, slack: Int) -> Bool {
+  period = repeat else return true
+  over = distance.floor_mod(period)
+  min(over, period - over) <= slack
 }
 
 fn is_on_cloth(patch: Patch, cloth: Cloth, length: Int) -> Bool {

@@ -92,6 +92,27 @@ test "neither side of a match is turned over, even if the points meet" {
 test "a match holds for every copy of the hand that it names, and not for the other hand" {
   lines = "2 pairs\npoint base 0,0\nrepeat-along 50\nmatch a.left.base a.left.base"
   rights = [at(1234, 13_500, mirrored), at(9876, 13_500, mirrored)]
-  expect fault("width 200", lines, rights + [at(500, 500), at(5500, 500)]) is none
-  expect fault("width 200", lines, rights + [at(500, 500), at(5501, 500)]) == :mismatch
+  expect fault("width 200", lines, rights + [at(500, 500), at(each(5500, 5510), 500)]) is none
+  expect fault("width 200", lines, rights + [at(500, 500), at(5511, 500)]) == :mismatch
+}
+
+// Checks two flags that are matched at their square corners, and then at their tips.
+fn ring_fault(second_tip: Str, second: Placement) -> Fault? {
+  pieces = samples.flag("a", "1")
+    + "point base 0,0\npoint tip 40,0\n"
+    + samples.flag("b", "1")
+    + "point base 0,0\npoint tip {second_tip}\n"
+    + "match a.base b.base\nmatch a.tip b.tip"
+  job = samples.job("width 100; repeat-along 60; repeat-across 25", pieces)
+  _ = Layout.check(job, [at(500, 500), Placement { ..second, piece: 1 }], 20_000) catch found {
+    return found
+  }
+
+  none
+}
+
+test "only the match that closes a ring may miss, and by at most 0.1 mm each way" {
+  expect ring_fault(each("40.1,0.1", "39.9,-0.1"), at(6500, 500)) is none
+  expect ring_fault(each("40.11,0", "39.89,0", "40,0.11", "40,-0.11"), at(6500, 500)) == :mismatch
+  expect ring_fault("39.99,0", at(6501, 500)) == :mismatch
 }

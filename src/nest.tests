@@ -101,6 +101,39 @@ test "one group of matched pieces leaves another its own place across the cloth"
     == 200
 }
 
+// A flag whose tip is matched with its own square corner, on cloth with a flaw at that tip.
+fn self_matched(cut: Str, repeat: Str) -> Layout {
+  flag = samples.flag("a", cut) + "point base 0,0\npoint tip 40,0\nmatch a.base a.tip"
+  job = samples.job("width 40; reversible; flaw 45,5 margin 3; repeat-along {repeat}", flag)
+  nest(job, Effort { grid: millimeters.one, tries: 0 })
+}
+
+test "a piece that nearly meets itself may be turned over, and one that meets exactly isn't" {
+  expect self_matched("1", "40.1").placements is [near] and near.facing.is_mirrored
+  expect self_matched("1", "40").placements is [exact] and not exact.facing.is_mirrored
+}
+
+// Gores are sewn to each other, so one's tip has to meet the next one's corner.
+test "copies of a piece that nearly meets itself are kept alike" {
+  expect self_matched("2", "40.1").placements is [a, b]
+    and (a.anchor.x - b.anchor.x) % 4010 == 0
+    and not (a.facing.is_mirrored or b.facing.is_mirrored)
+}
+
+// The two center seams and the left waist leave the right waist 0.05 mm out.
+test "a match of two pairs may close a ring with its right hands" {
+  pieces = samples.flag("a", "1 pair")
+    + "point p 0,0\n"
+    + samples.flag("b", "1 pair")
+    + "point p 0,0\npoint q 0.05,0\n"
+    + "match a.left.p a.right.p\nmatch b.left.p b.right.q\n"
+  layouts = ["match a.p b.p", "match a.left.p b.left.p"].map(waist => {
+    nest(samples.job("width 200; repeat-along 60", pieces + waist), Effort { grid: 100, tries: 0 })
+  })
+
+  expect layouts[0].placements == layouts[1].placements
+}
+
 type Coordinate = Int where 0 <= it <= 2500
 type Spot = (Coordinate, Coordinate)
 type Allowance = Int where 0 <= it <= 3

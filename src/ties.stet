@@ -1,7 +1,7 @@
 // Matches tie pieces into groups. Once one piece of a group is laid, the place in the repeat is
 // settled for all the others.
 import ./geometry { Point }
-import ./job { Cloth, Job, Match, SeamPoint }
+import ./job { Cloth, Job, Match, SeamPoint, ring_tolerance }
 import ./placement { Facing }
 
 // Give or take whole repeats, a piece's anchor lies `shift` from its group's origin. That's when
@@ -14,16 +14,23 @@ pub type Hand = (Size, Bool)
 // The earlier matches leave this one's points `miss` apart in the repeat.
 pub data Conflict { seam: Match, miss: Point }
 
-// Returns a tie for each hand that has a match.
+const no_gap = Point { x: 0, y: 0 }
+
+// Returns a tie for each hand that its matches constrain.
 pub fn tie_up(job: Job) -> Map<Hand, Tie> {
   var ties = Map<Hand, Tie>()
   for seam in job.matches {
+    apart = offset(job, seam.first).minus(offset(job, seam.second))
+
+    // Such a match needs no tie, and one would stop its piece from being turned over. An exact
+    // match still gets one, so that the jobs which have them keep their layouts.
+    if seam.is_on_one_cut(job.pieces) and ring_miss(job.cloth, seam, apart) != no_gap { continue }
+
     first = tie_for(edit ties, seam.first)
     second = tie_for(edit ties, seam.second)
-    gap = place(job, first, seam.first).minus(place(job, second, seam.second))
+    gap = first.shift.minus(second.shift).plus(apart)
     if first.group == second.group {
-      miss = least_in_repeat(job.cloth, gap)
-      if miss.x != 0 or miss.y != 0 { fail Conflict { seam, miss } }
+      _ = ring_miss(job.cloth, seam, gap)
       continue
     }
 
@@ -40,18 +47,23 @@ pub fn tie_up(job: Job) -> Map<Hand, Tie> {
 
 // A hand that's new starts a group of its own.
 fn tie_for(edit ties: Map<Hand, Tie>, point: SeamPoint) -> Tie {
-  alone = Tie { group: ties.size, shift: Point { x: 0, y: 0 } }
+  alone = Tie { group: ties.size, shift: no_gap }
   ties.get_or_insert((point.piece, point.is_right), alone)
 }
 
-fn place(job: Job, tie: Tie, point: SeamPoint) -> Point {
-  tie.shift.plus(
-    Facing { is_mirrored: point.is_right }.offset(job.pieces[point.piece], point.point)
-  )
+fn offset(job: Job, point: SeamPoint) -> Point {
+  Facing { is_mirrored: point.is_right }.offset(job.pieces[point.piece], point.point)
 }
 
-fn least_in_repeat(cloth: Cloth, gap: Point) -> Point {
-  Point { x: least_miss(gap.x, cloth.repeat_along), y: least_miss(gap.y, cloth.repeat_across) }
+// Returns how far a match that closes a ring misses by, and fails if that's too far.
+fn ring_miss(cloth: Cloth, seam: Match, gap: Point) -> Point {
+  miss = Point {
+    x: least_miss(gap.x, cloth.repeat_along),
+    y: least_miss(gap.y, cloth.repeat_across),
+  }
+
+  if max(miss.x, miss.y) > ring_tolerance { fail Conflict { seam, miss } }
+  miss
 }
 
 fn least_miss(gap: Int, repeat: Int?) -> Int {

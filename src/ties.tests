@@ -26,3 +26,8 @@ expect ties_of("repeat-across 16", "match a.base a.foot") fails Conflict {
   miss: Point { x: 0, y: 200 },
   ..,
 }
+
+test "small misses don't add up, since each ring is measured from the exact matches" {
+  rings = "match a.base b.base; match b.base c.base; match a.tip b.base; match b.tip c.base"
+  expect ties_of("repeat-along 40.1", rings).all((_, tie) => tie.shift == no_gap)
+}
