@@ -1,13 +1,6 @@
 # Notes
 
 ## Open questions about the spec
-- **What does a cloth permit?** We assume the least: a nap and a right side. The job has to say
-  `two-way` before a piece is turned end for end, and `reversible` before a single piece is
-  mirrored. No piece is given a quarter turn, since that would leave its grain.
-- **Can one piece have several allowances?** We take one for each piece, all the way round, with
-  rounded corners. A deeper hem has to be drawn into the outline.
-- **Is a match only about its two points?** We take it that the design should carry on across the
-  seam. So matched pieces' arrows always point the same way, and they're never cut to be turned over.
 - **May a piece's match with itself move it?** A match that closes a ring is to move no piece. But
   if it's on one hand that no other match names, it still does in two cases:
   - The piece is cut more than once. Its copies are then kept alike, or one copy's point would miss
@@ -26,6 +19,8 @@
 7. A crosswise pair's hems face the same edge whenever their arrows point the same way.
 
 ## Other rules
+- No piece is given a quarter turn, since that would leave its grain.
+- A piece has one allowance, with rounded corners. A deeper hem has to be drawn into the outline.
 - `two-way`, `reversible` and `flaw` are about the whole cloth, even if they're written under a piece.
 - A pair is cut as two mirror images even on reversible cloth.
 - Allowances may touch. Shapes with no allowance or margin may not, so two such pieces that would
