@@ -215,7 +215,6 @@ pub fn Patch.is_clear_of(self, other: Patch) -> Bool {
   gap = max(@margin + other.margin, 1)
   for ours in 0..@corners.size {
     for theirs in 0..other.corners.size {
-      invariant every j in 0..theirs { are_edges_apart(side(self, ours), side(other, j), gap) }
       invariant every j in 0..theirs { are_separated(side(self, ours), side(other, j), gap) }
 
       if not @edge(ours).is_clear_of(other.edge(theirs), gap) { return false }

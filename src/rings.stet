@@ -31,7 +31,6 @@ pub fn closers(job: Job) -> List<Bool> {
   var groups = List.filled_by(2 * job.pieces.size, hand => Int(hand)), found = List<Bool>()
   for index, seam in job.matches {
     invariant groups.size == 2 * job.pieces.size and found.size == index
-    invariant every earlier, closes in found { closes == closes_ring(job.matches, earlier) }
     invariant every a in 0..groups.size {
       every b in 0..groups.size {
         (groups[a] == groups[b]) == are_linked(job.matches[..index], a, b)

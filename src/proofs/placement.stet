@@ -125,9 +125,9 @@ proof fn two_points_keep_their_distance(
   ((ax, ay), (bx, b_y)) = (from_drawn_arrow(grain, a), from_drawn_arrow(grain, b))
   ((au, av), (bu, bv)) = (from_laid_arrow(laid, a_spot), from_laid_arrow(laid, b_spot))
   error_of_difference(au, ax, bu, bx, square)
-  error_of_difference(bu, bx, au, ax, square)  // This bounds it from the other side.
-  error_of_difference(av, ay, bv, b_y, square)
-  error_of_difference(bv, b_y, av, ay, square)  // So does this.
+  error_of_difference(bu, bx, au, ax, square)   // This bounds it from the other side.
+  error_of_difference(av, ay, bv, b_y, square)  // These two do the same across the arrow.
+  error_of_difference(bv, b_y, av, ay, square)  // It takes both sides here too.
   lengths_are_close(au - bu, av - bv, ax - bx, ay - b_y, square, squared_distance(a, b))
   prove (au - bu) * (au - bu) + (av - bv) * (av - bv) == squared_distance(a_spot, b_spot)
 }
