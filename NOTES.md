@@ -1,37 +1,47 @@
 # Notes
 
 ## Open questions about the spec
-- **May a piece's match with itself move it?** A match that closes a ring is to move no piece. But
-  if it's on one hand that no other match names, it still does in two cases:
-  - The piece is cut more than once. Its copies are then kept alike, or one copy's point would miss
-    the next one's by any amount, against rule 5.
-  - The match is exact. The piece then isn't turned over, so that such jobs keep their layouts. One
-    that misses by a little may be turned over, as it would be without the match.
+- **Does a flaw count where it's past the cloth's edge?** A hem's allowance stops at the edge, but a
+  hem is to loosen no rule on flaws. So a hemmed piece's outline keeps its whole allowance from all
+  of a flaw, even a part that's drawn off the cloth. That can cost some length, but never a refusal.
 
 ## Rules that must always hold
 1. No piece overlaps another piece or a flaw, seam allowances included.
-2. Every piece lies wholly on the length of cloth that I'm told to unroll.
+2. Every piece lies wholly on the length of cloth that I'm told to unroll, but for the allowance that
+   a hem's edge cuts off.
 3. Every piece follows its grain arrow, and is turned or mirrored only if my cloth permits it.
 4. I get just the pieces that I asked for, and each pair is one left and one right.
 5. Matched points fall at the same place in the repeat. If their match closes a ring, they're at
    most 0.1 mm from that along the cloth, and at most 0.1 mm across.
 6. A file with anything but a drawing in it is never replaced.
 7. A crosswise pair's hems face the same edge whenever their arrows point the same way.
+8. Every hem lies exactly on a scalloped edge, and no piece enters a border that its hem isn't on.
+9. Every motif point falls at the place in the repeat that I chose. Its piece lies with its arrow to
+   the bolt, and isn't turned over.
+10. A job is refused with exit code 1 only if no layout exists.
 
 ## Other rules
 - No piece is given a quarter turn, since that would leave its grain.
 - A piece has one allowance, with rounded corners. A deeper hem has to be drawn into the outline.
-- `two-way`, `reversible` and `flaw` are about the whole cloth, even if they're written under a piece.
+- `two-way`, `reversible`, `border` and `flaw` are about the whole cloth, even if they're written
+  under a piece.
 - A pair is cut as two mirror images even on reversible cloth.
 - Allowances may touch. Shapes with no allowance or margin may not, so two such pieces that would
   exactly fill the width don't go side by side.
 - A piece is rotated onto its grain to the nearest 0.01 mm, and the rules hold exactly for that
-  outline. A match is measured to that 0.01 mm too, so a matched piece may lie off the grid.
+  outline. A match is measured to that 0.01 mm too, so a matched piece may lie off the grid. So may
+  one with a hem or a motif, or one that touches a border.
 - A match holds for every copy of the pieces that it names. So a point that's matched with itself
   keeps the copies alike, and doesn't match a left to a right.
 - A match of two pairs counts as that of their lefts and then that of their rights, so the rights
   alone may close a ring.
 - A ring that misses by more than 0.1 mm is refused with how far it misses. No match is dropped.
+- Only matches close a ring. A match whose pieces are held by hems or motifs has to be exact, and so
+  do two motifs on one piece, or on pieces that are matched.
+- A piece that's matched with one that has a motif lies with its arrow to the bolt too.
+- A piece that a match keeps right side up, even its exact match with itself, isn't turned over to
+  reach a scalloped edge. If it can't reach one otherwise, the job is refused.
+- Two borders may overlap. A piece with its hem on one still stays out of the other.
 - The length to unroll is rounded up to a whole millimeter.
 - The same job and options always give the same layout.
 - A line of a job, and any `#` comment on it, ends at any of Unicode's line breaks, even a bare CR.
@@ -44,6 +54,9 @@
 - A file that's saved at DRAWING during the search is refused just as one that was already there.
 - `/dev/stdout` is a link, so if it leads to an ordinary file, that has to be empty or a drawing.
 - A cutting line is 1.5 mm thick, and its outer edge is the edge of the piece's allowance.
+- No cutting line or seam line is drawn wherever a hemmed piece's outline runs along its edge.
+- A border is shaded over the pieces that lie in it, at its true depth, so one of 0 doesn't show.
+- A motif's mark is larger than a match's, so a point that has both shows both.
 - The drawing gives a spot or a streak at least 1.5 mm of margin, so that it shows.
 - A name is sized to fit inside its piece, and turned sideways if it would be under 8 mm and that
   gives it more room. It's never under 2 mm, so it can overhang a tiny piece. A character in it that
