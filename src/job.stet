@@ -1,5 +1,5 @@
 // What the cutter asks for: a cloth, the pieces to cut from it, and the points that must match.
-import ./geometry { Edge, Patch, Point }
+import ./geometry { Edge, Margin, Patch, Point }
 
 pub type Positive = Int where it > 0
 pub type Count = Int where 1 <= it <= 999
@@ -11,6 +11,8 @@ pub data Cloth {
   is_reversible: Bool = false,     // It looks the same on both sides.
   repeat_along: Positive? = none,  // With none, the design doesn't change in that direction.
   repeat_across: Positive? = none,
+  top_border: Margin? = none,  // The depth of the strip along that edge, if the edge is scalloped.
+  bottom_border: Margin? = none,
   flaws: List<Patch> = [],
 }
 

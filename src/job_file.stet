@@ -1,5 +1,5 @@
 // Reads a job from the text that README.md describes.
-import ./geometry { Corners, Edge, Patch, Point }
+import ./geometry { Corners, Edge, Margin, Patch, Point }
 import ./job { Cloth, Count, Job, Match, Piece, Positive }
 import ./job_lines { Line, Mistake }
 import ./match_lines { Points }
@@ -44,7 +44,9 @@ fn piece_sections(lines: [Line]) -> List<Section> {
   var sections = List<Section>()
   for line in lines {
     match line.keyword {
-      "width" | "two-way" | "reversible" | "repeat-along" | "repeat-across" | "flaw" | "match" => {}
+      "width" | "two-way" | "reversible" | "repeat-along" | "repeat-across" | "border"
+        | "flaw" => {}
+      "match" => {}
       "piece" => sections.push(Section { heading: line, lines: [] })
       "cut" | "allowance" | "grain" | "crosswise" | "outline" | "point" => {
         if sections.is_empty() {
@@ -63,12 +65,15 @@ fn piece_sections(lines: [Line]) -> List<Section> {
 fn parse_cloth(lines: [Line]) -> Cloth {
   width = parse_measure(lines, "width")
     else fail Mistake { line: none, message: "the cloth has no `width`" }
+  borders = parse_borders(lines, width)
   Cloth {
     width,
     is_two_way: job_lines.has_flag(lines, "two-way"),
     is_reversible: job_lines.has_flag(lines, "reversible"),
     repeat_along: parse_measure(lines, "repeat-along"),
     repeat_across: parse_measure(lines, "repeat-across"),
+    top_border: borders.get("top"),
+    bottom_border: borders.get("bottom"),
     flaws: lines.filter(line => line.keyword == "flaw").map(line => parse_flaw(line, width)),
   }
 }
@@ -77,6 +82,28 @@ fn parse_measure(lines: [Line], keyword: Str) -> Positive? {
   line = try job_lines.find(lines, keyword)
   [word] = line.values else fail line.expected("{keyword} 1400")
   line.positive(word)
+}
+
+// Returns each border's depth, by the name of its edge.
+fn parse_borders(lines: [Line], cloth_width: Int) -> Map<Text, Margin> {
+  var depths = Map<Text, Margin>()
+  for line in lines.filter(line => line.keyword == "border") {
+    [edge, word] = line.values else fail line.expected("border bottom 80")
+    if edge is not "top" | "bottom" {
+      fail line.mistake("a border is at the `top` or the `bottom`")
+    }
+
+    if depths.has(edge) { fail line.mistake("`border {edge}` is given twice") }
+
+    depth = line.margin(word)
+    if depth > cloth_width {
+      fail line.mistake("the border is deeper than the cloth is wide")
+    }
+
+    depths[edge] = depth
+  }
+
+  depths
 }
 
 fn parse_flaw(line: Line, cloth_width: Int) -> Patch {

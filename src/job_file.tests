@@ -113,3 +113,15 @@ test "each line is read, under its own number, however the lines before it end" 
   expect parse(text) == parse(sample)
   expect mistake_in(text + "oops") == "12: `oops` isn't a keyword"
 }
+
+test "each edge may have one border, from 0 to the width" {
+  cloth = parse(sample + "\nborder bottom 1000.5\nborder top 0").cloth
+  expect cloth.top_border == 0 and cloth.bottom_border == 100_050
+  expect mistake_with("two-way", each("border", "border 80", "border top 8 cm"))
+    == "3: expected a line like `border bottom 80`"
+  expect mistake_with("two-way", "border left 80") == "3: a border is at the `top` or the `bottom`"
+  expect mistake_with("two-way", "border top -0.01") == "3: `-0.01` can't be negative"
+  expect mistake_with("two-way", "border top 1000.51")
+    == "3: the border is deeper than the cloth is wide"
+  expect mistake_with("two-way", "border top 1\nborder top 1") == "4: `border top` is given twice"
+}

@@ -10,6 +10,7 @@ pub type Fault =
   | off_grain
   | wrongly_mirrored
   | off_cloth
+  | in_border
   | on_flaw
   | overlap
   | mismatch
@@ -51,6 +52,9 @@ pub type Layout {
     }
   }
 
+  // No piece enters a border.
+  claim every patch in @patches { stays_out_of_borders(@job.cloth, patch) }
+
   // Every piece follows its grain, and is turned or mirrored only if the cloth permits it.
   claim every laid in @placements {
     is_on_grain(@job, laid)
@@ -72,6 +76,13 @@ pub type Layout {
     slack = if closes_ring(@job.matches, index) { 10 } else { 0 }
     holds_for_every_copy(@job, seam, slack, @placements)
   }
+
+spec fn stays_out_of_borders(cloth: Cloth, patch: Patch) -> Bool {
+  every corner in patch.corners {
+    (if cloth.top_border is some(depth) { corner.y - patch.margin >= depth })
+      and (if cloth.bottom_border is some(depth) { corner.y + patch.margin <= cloth.width - depth })
+  }
+}
 
 // The arrow's head is level with its tail. It points to the bolt, unless the piece is turned.
 spec fn is_on_grain(job: Job, laid: Placement) -> Bool {
@@ -177,6 +188,7 @@ pub fn Layout.check(job: Job, placements: [Placement], length: Int) -> Layout {
 
   patches = placements.map(laid => laid.patch(job))
   if not patches.all(patch => is_on_cloth(patch, job.cloth, length)) { fail Fault.off_cloth }
+  if not patches.all(patch => is_clear_of_borders(patch, job.cloth)) { fail Fault.in_border }
   if not patches.all(patch => is_clear_of_all(patch, job.cloth.flaws)) { fail Fault.on_flaw }
   for index, patch in patches {
     if not is_clear_of_all(patch, patches[..index]) { fail Fault.overlap }
@@ -270,6 +282,11 @@ fn is_on_cloth(patch: Patch, cloth: Cloth, length: Int) -> Bool {
     patch.margin <= corner.x <= length - patch.margin
       and patch.margin <= corner.y <= cloth.width - patch.margin
   })
+}
+
+fn is_clear_of_borders(patch: Patch, cloth: Cloth) -> Bool {
+  (top, bottom) = (cloth.top_border else 0, cloth.width - (cloth.bottom_border else 0))
+  patch.corners.all(corner => top + patch.margin <= corner.y <= bottom - patch.margin)
 }
 
 fn is_clear_of_all(patch: Patch, others: [Patch]) -> Bool {

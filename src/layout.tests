@@ -116,3 +116,9 @@ test "only the match that closes a ring may miss, and by at most 0.1 mm each way
   expect ring_fault(each("40.11,0", "39.89,0", "40,0.11", "40,-0.11"), at(6500, 500)) == :mismatch
   expect ring_fault("39.99,0", at(6501, 500)) == :mismatch
 }
+
+test "a piece may touch a border, but its allowance stays out" {
+  cloth = "width 100; border top 10; border bottom 20"
+  expect fault(cloth, "1", [at(500, each(1500, 4500))]) is none
+  expect fault(cloth, "1", [at(500, each(1499, 4501))]) == :in_border
+}

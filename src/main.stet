@@ -11,7 +11,7 @@ import ./layout { Layout }
 import ./millimeters { show }
 import ./nest { Effort }
 import ./report
-import ./table { MatchedOffCloth, TooWide }
+import ./table { InBorder, MatchedOffCloth, TooWide }
 import ./ties { Conflict }
 
 // Nests a gown's pattern pieces on cloth, and says how much to unroll.
@@ -76,6 +76,8 @@ fn lay_out(options: Options) -> Layout {
     message = match e {
       TooWide(wide) =>
         "{wide.piece} needs {show(wide.width)} mm across the grain, and the cloth is narrower"
+      InBorder(wide) =>
+        "{wide.piece} needs {show(wide.width)} mm across the grain, and can't stay out of a border"
       MatchedOffCloth(matched) =>
         "the cloth is too narrow for the matches that involve {matched.piece}"
       Conflict(conflict) => conflict_message(conflict)

@@ -338,3 +338,10 @@ test "a match that closes a ring may miss by 0.1 mm each way, and no more" with 
     expect run_command("job out.svg") == CommandResult { exit_code: 1, stderr }
   })
 }
+
+test "a piece that can't stay out of a border is exit code 1" with scenarios {
+  stderr = "gown: cuff needs 50 mm across the grain, and can't stay out of a border\n"
+  with_job(cuffs + "border {each("top", "bottom")} 50.01", () => {
+    expect run_command("job out.svg") == CommandResult { exit_code: 1, stderr }
+  })
+}

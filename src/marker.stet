@@ -1,5 +1,6 @@
 // A marker is the trade's word for a layout in the making. This one lays pieces one at a time, each
 // as near the cut end as it will go.
+import ./bands { next_in_step }
 import ./geometry { Point }
 import ./job { Positive }
 import ./lanes { Lanes }
@@ -99,14 +100,12 @@ fn Marker.track(self, table: Table, index: Size) -> Track? {
 
   target = origin.point.plus(tie.shift)
   if table.cloth.repeat_along is some(repeat) {
-    track.from = floor + (target.x - floor).floor_mod(repeat)
+    track.from = next_in_step(floor, target.x, repeat)
     track.stride = repeat
   }
 
   if table.cloth.repeat_across is some(repeat) {
-    first = target.y.floor_mod(repeat)
-    count = (table.last_level(pose) - first) / repeat + 1
-    track.levels = List.filled_by(count, row => first + row * repeat)
+    track.levels = pose.band.levels_in_step(target.y, repeat)
   }
 
   track

@@ -1,5 +1,5 @@
 import ./samples
-import ./table { MatchedOffCloth, TooWide }
+import ./table { InBorder, MatchedOffCloth, TooWide }
 
 // The layout's own check runs in each of these, and panics if a rule is broken.
 fn length_of(cloth: Str, pieces: Str, tries: Size = 0) -> Int {
@@ -132,6 +132,20 @@ test "a match of two pairs may close a ring with its right hands" {
   })
 
   expect layouts[0].placements == layouts[1].placements
+}
+
+test "a piece fits between two borders, even off the grid" {
+  expect length_of("width 100; border top 20.25; border bottom 29.75", squares("2")) == 100
+  expect length_of(
+    "width 100; border top 20.26; border bottom 29.75",
+    squares("2"),
+  ) fails InBorder { piece: "square", width: 5000 }
+}
+
+test "a matched piece leaves the others room between the borders" {
+  cloth = "width 100; two-way; repeat-across 500; border top 9.5; border bottom"
+  expect length_of("{cloth} 30.25", matched_squares("0,10.25")) == 100
+  expect length_of("{cloth} 30.26", matched_squares("0,10.25")) fails MatchedOffCloth { .. }
 }
 
 type Coordinate = Int where 0 <= it <= 2500

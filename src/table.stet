@@ -1,4 +1,5 @@
 // The cutting table: all that's worked out once for a job, before any piece is laid.
+import ./bands { Band, next_in_step }
 import ./job { Cloth, Job, Positive }
 import ./lanes { Lanes }
 import ./placement { Facing }
@@ -8,12 +9,17 @@ import ./ties { Hand, Tie }
 
 pub data TooWide { piece: Text, width: Int }
 
-// The matches that this piece is tied into leave one of the pieces over an edge of the cloth.
+// The piece would fit across the cloth, but not without entering a border.
+pub data InBorder { piece: Text, width: Int }
+
+// The matches that this piece is tied into leave one of the pieces over an edge of the cloth, or
+// in a border.
 pub data MatchedOffCloth { piece: Text }
 
 // One way to lay a piece that the cloth permits.
 pub data Pose {
   stencil: Stencil,
+  band: Band,
   tie: Tie?,               // Here the shift leads to the stencil's corner, and allows for a turn.
   levels: List<Int> = [],  // Each y to try, unless the pose's group has settled that.
 }
@@ -67,8 +73,14 @@ fn Table.add_cuts(edit self, job: Job, hand: Hand, tie: Tie?) {
     for is_turned in turns {
       stencil = Stencil(job, index, Facing { is_turned, is_mirrored }, @grid)
       if stencil.width > @cloth.width { fail TooWide { piece: piece.name, width: stencil.width } }
+      band = bands.band_for(job, stencil)
+        else fail InBorder { piece: piece.name, width: stencil.width }
       cut.push(@poses.size)
-      @poses.push(Pose { stencil, tie: tie.map(to_anchor => tie_to_corner(to_anchor, stencil)) })
+      @poses.push(Pose {
+        stencil,
+        band,
+        tie: tie.map(to_anchor => tie_to_corner(to_anchor, stencil)),
+      })
     }
   }
 
@@ -81,25 +93,25 @@ fn tie_to_corner(tie: Tie, stencil: Stencil) -> Tie {
   Tie { ..tie, shift: shift.minus(stencil.anchor) }
 }
 
-// Returns the greatest y at which a pose is still on the cloth.
-pub fn Table.last_level(self, pose: Pose) -> Int { @cloth.width - pose.stencil.width }
-
 // The first piece of a group has to leave the others a place on the cloth. Such levels may all be
-// off the grid. But if there are any, one of them has some piece of the group against the top edge.
+// off the grid. But if there are any, one of them has some piece of the group at the top of its
+// band.
 fn Table.levels_for(self, pose: Pose) -> List<Int> {
-  on_grid = List.filled_by(@last_level(pose) / @grid + 1, lane => lane * @grid)
-  (some(tie), some(repeat)) = (pose.tie, @cloth.repeat_across) else return on_grid
+  band = pose.band
+  var levels = [band.first] + band.levels_in_step(0, @grid)
+  levels.dedup()
+  (some(tie), some(repeat)) = (pose.tie, @cloth.repeat_across) else return levels
 
-  // For each piece of the group, how far below this one it lies, and how low it may.
+  // For each piece of the group, how far below this one it lies, and where it may.
   group = @poses.filter_map(other => {
     other_tie = try other.tie
     if other_tie.group != tie.group { return none }
     if other.stencil.facing.is_turned != pose.stencil.facing.is_turned { return none }
-    (other_tie.shift.y - tie.shift.y, @last_level(other))
+    (other_tie.shift.y - tie.shift.y, other.band)
   })
 
-  var levels = on_grid + group.map(((drop, _)) => (-drop).floor_mod(repeat))
+  levels += group.map(((drop, theirs)) => next_in_step(band.first, theirs.first - drop, repeat))
   levels.sort()
   levels.dedup()
-  levels.filter(y => group.all(((drop, last)) => (y + drop).floor_mod(repeat) <= last))
+  levels.filter(y => group.all(((drop, theirs)) => theirs.has_level_in_step(y + drop, repeat)))
 }
