@@ -5,11 +5,40 @@ import ./stencil { Stencil }
 // The least and the greatest y of a stencil's corner.
 pub data Band { first: Int, last: Int } where first <= last
 
-// Returns none if there's no room for the stencil.
-pub fn band_for(job: Job, stencil: Stencil) -> Band? {
+// Returns the bands that keep a stencil out of every border but its hem's. There's at most one,
+// unless the piece is such a sliver that its hem faces both edges.
+pub fn bands_for(job: Job, stencil: Stencil) -> List<Band> {
   first = job.cloth.top_border else 0
   last = job.cloth.width - (job.cloth.bottom_border else 0) - stencil.width
-  if first <= last { Band { first, last } } else { none }
+  if job.pieces[stencil.piece].hem is none {
+    return if first <= last { [Band { first, last }] } else { [] }
+  }
+
+  var found = List<Band>()
+  if level_on_top(job, stencil) is some(y) and y <= last { found.push(Band { first: y, last: y }) }
+  if level_on_bottom(job, stencil) is some(y) and y >= first {
+    found.push(Band { first: y, last: y })
+  }
+
+  found
+}
+
+pub fn has_hem_toward_scallops(job: Job, stencil: Stencil) -> Bool {
+  level_on_top(job, stencil) is not none or level_on_bottom(job, stencil) is not none
+}
+
+// Returns the y that puts a stencil's hem on the top edge, if that's scalloped and the hem faces
+// it.
+fn level_on_top(job: Job, stencil: Stencil) -> Int? {
+  hem = try stencil.hem_level
+  faces_top = hem == job.pieces[stencil.piece].shape.margin
+  if faces_top and job.cloth.top_border is not none { -hem } else { none }
+}
+
+fn level_on_bottom(job: Job, stencil: Stencil) -> Int? {
+  hem = try stencil.hem_level
+  faces_bottom = hem == stencil.width - job.pieces[stencil.piece].shape.margin
+  if faces_bottom and job.cloth.bottom_border is not none { job.cloth.width - hem } else { none }
 }
 
 // Returns the first place from `start` on that's a whole number of steps from the target.

@@ -16,6 +16,11 @@ pub data Cloth {
   flaws: List<Patch> = [],
 }
 
+pub fn Cloth.has_border(self) -> Bool { @top_border is not none or @bottom_border is not none }
+
+// The two corners that lie on a scalloped edge, as their positions in the piece's outline.
+pub data Hem { first: Size, second: Size } where first != second
+
 // A pattern piece, in the coordinates of its own drawing. For a pair, that's the left one.
 pub data Piece {
   name: Text,
@@ -24,7 +29,15 @@ pub data Piece {
   count: Count,  // For a pair, this counts pairs.
   is_pair: Bool,
   is_crosswise: Bool = false,  // Its arrow runs round the body, and not up or down it.
-} where grain.from != grain.to
+  hem: Hem? = none,
+}
+  where grain.from != grain.to
+    and if hem is some(ends) { max(ends.first, ends.second) < shape.corners.size }
+
+// Returns how much of the piece's allowance lies past the edge of the cloth, and so isn't cut.
+pub fn Piece.overhang(self) -> Margin {
+  if @hem is none { 0 } else { @shape.margin }
+}
 
 // A point on every copy of a piece, or of one hand of a pair.
 pub data SeamPoint {

@@ -1,8 +1,9 @@
 // Reads a job from the text that README.md describes.
 import ./geometry { Corners, Edge, Margin, Patch, Point }
-import ./job { Cloth, Count, Job, Match, Piece, Positive }
+import ./job { Cloth, Count, Hem, Job, Match, Piece, Positive }
 import ./job_lines { Line, Mistake }
 import ./match_lines { Points }
+import ./placement { Facing }
 
 // A `piece` line, and the lines that describe that piece.
 type Section { heading: Line, lines: List<Line> }
@@ -14,7 +15,7 @@ pub fn parse(text: Str) -> Job {
 
   var pieces = List<Piece>(), points = List<Points>()
   for section in sections {
-    piece = parse_piece(section)
+    piece = parse_piece(section, cloth)
     if pieces.any(earlier => earlier.name == piece.name) {
       fail section.heading.mistake("there's already a piece named {piece.name}")
     }
@@ -48,7 +49,7 @@ fn piece_sections(lines: [Line]) -> List<Section> {
         | "flaw" => {}
       "match" => {}
       "piece" => sections.push(Section { heading: line, lines: [] })
-      "cut" | "allowance" | "grain" | "crosswise" | "outline" | "point" => {
+      "cut" | "allowance" | "grain" | "crosswise" | "outline" | "hem" | "point" => {
         if sections.is_empty() {
           fail line.mistake("`{line.keyword}` has to follow a `piece`")
         }
@@ -128,7 +129,7 @@ fn parse_flaw(line: Line, cloth_width: Int) -> Patch {
   flaw
 }
 
-fn parse_piece(section: Section) -> Piece {
+fn parse_piece(section: Section, cloth: Cloth) -> Piece {
   [name] = section.heading.values else fail section.heading.expected("piece bodice-front")
   section.heading.check_name(name)
 
@@ -142,7 +143,13 @@ fn parse_piece(section: Section) -> Piece {
   (count, is_pair) = parse_cut(section.required("cut"))
   grain = parse_grain(section.required("grain"))
   is_crosswise = job_lines.has_flag(section.lines, "crosswise")
-  Piece { name, shape, grain, count, is_pair, is_crosswise }
+  piece = Piece { name, shape, grain, count, is_pair, is_crosswise }
+  hem_line = job_lines.find(section.lines, "hem") else return piece
+  if not cloth.has_border() {
+    fail hem_line.mistake("a hem needs the cloth to have a `border`")
+  }
+
+  Piece { ..piece, hem: parse_hem(hem_line, piece) }
 }
 
 fn Section.required(self, keyword: Str) -> Line {
@@ -182,4 +189,27 @@ fn parse_grain(line: Line) -> Edge {
   }
 
   arrow
+}
+
+fn parse_hem(line: Line, piece: Piece) -> Hem {
+  [a, b] = line.values else fail line.expected("hem 0,1050 520,1050")
+  (first, second) = (find_corner(line, a, piece), find_corner(line, b, piece))
+  if first == second { fail line.mistake("a hem needs two different corners") }
+
+  levels = piece.shape.corners.map(corner => Facing {}.offset(piece, corner).y)
+  level = levels[first]
+  if levels[second] != level {
+    fail line.mistake("the hem's corners aren't equally far across the grain")
+  }
+
+  if levels.any(y => y < level) and levels.any(y => y > level) {
+    fail line.mistake("the outline has a corner beyond the hem")
+  }
+
+  Hem { first, second }
+}
+
+fn find_corner(line: Line, word: Str, piece: Piece) -> Size {
+  piece.shape.corners.find(line.point(word))
+    else fail line.mistake("`{word}` isn't a corner of the outline")
 }

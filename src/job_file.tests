@@ -125,3 +125,26 @@ test "each edge may have one border, from 0 to the width" {
     == "3: the border is deeper than the cloth is wide"
   expect mistake_with("two-way", "border top 1\nborder top 1") == "4: `border top` is given twice"
 }
+
+fn hem_mistake(lines: Str) -> Text { mistake_in("{sample}\nborder top 9\n{lines}") }
+
+test "a hem is two corners that are level, with none beyond them" {
+  expect parse(sample + "\nhem 0,60.25 0,0\nborder top 9").pieces[0].hem
+    == Hem { first: 2, second: 0 }
+  expect mistake_in(sample + "\nhem 0,60.25 0,0") == "12: a hem needs the cloth to have a `border`"
+  expect mistake_with("two-way", "hem 0,0 0,1") == "3: `hem` has to follow a `piece`"
+  expect hem_mistake("hem 0,0") == "13: expected a line like `hem 0,1050 520,1050`"
+  expect hem_mistake("hem 0,0 0,60.25\nhem 0,0 0,60.25") == "14: `hem` is given twice"
+  expect hem_mistake("hem 0,0 0,60") == "13: `0,60` isn't a corner of the outline"
+  expect hem_mistake("hem 0,0 0.00,0") == "13: a hem needs two different corners"
+  expect hem_mistake("hem 0,0 80,0") == "13: the hem's corners aren't equally far across the grain"
+}
+
+test "a hem is measured on the grain, to 0.01 mm" {
+  gore = "piece gore\ncut 1\nallowance 0\ngrain 0,0 9,9\noutline 0,0 "
+  expect hem_mistake(gore + "50,50 0,70\nhem 0,0 50,50") == "none"
+  expect hem_mistake(gore + "20,30 50,50 0,70\nhem 0,0 50,50") == "none"
+  expect hem_mistake(gore + "50,50.01 0,70\nhem 0,0 50,50.01").starts_with("18: the hem's corners")
+  expect hem_mistake(gore + "20,19.99 50,50 0,70\nhem 0,0 50,50")
+    == "18: the outline has a corner beyond the hem"
+}

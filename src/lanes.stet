@@ -5,18 +5,20 @@ import ./profile { Span }
 type Run { start: Int, end: Int }
 
 // Each lane's runs are in order, and don't touch. The profile of a piece that's on the cloth can
-// reach one lane past its edges, so lane -1 comes first.
-pub type Lanes { rows: List<List<Run>> }
+// reach one lane past its edges, and further at a hem. So there are `spare` rows before lane 0.
+pub type Lanes { rows: List<List<Run>>, spare: Int }
 
-pub fn Lanes.new(cloth_width: Positive, grid: Positive) -> Lanes {
-  Lanes { rows: List.filled(cloth_width / grid + 3, List<Run>()) }
+// A piece's allowance may reach past the edges by `overhang`.
+pub fn Lanes.new(cloth_width: Positive, grid: Positive, overhang: Int = 0) -> Lanes {
+  spare = overhang.ceil_div(grid) + 1
+  Lanes { rows: List.filled(cloth_width / grid + 1 + 2 * spare, List<Run>()), spare }
 }
 
-// Marks a profile as taken, once it's been moved by these amounts. A flaw can reach off the cloth,
-// and that part of it is left out.
+// Marks a profile as taken, once it's been moved by these amounts. A flaw can reach further off
+// the cloth than any piece, and that part of it is left out.
 pub fn Lanes.occupy(edit self, spans: [Span], lane: Int, x: Int) {
   for span in spans {
-    if edit @rows.get(span.lane + lane + 1) is some(runs) {
+    if edit @rows.get(span.lane + lane + @spare) is some(runs) {
       insert(edit runs, Run { start: span.start + x, end: span.end + x })
     }
   }
@@ -38,12 +40,13 @@ fn insert(edit runs: List<Run>, run: Run) {
 // Slides a profile along the cloth in steps, and returns the first x up to `limit` at which it's
 // clear. That's quickest if spans that are next to each other in the list lie far apart.
 pub fn Lanes.slide(self, spans: [Span], lane: Int, from: Int, step: Positive, limit: Int) -> Int? {
+  row = lane + @spare
   var x = from, index = 0, clear_count = 0
   while x <= limit {
     if clear_count == spans.size { return x }
 
     span = spans[index]
-    push = push_needed(@rows[span.lane + lane + 1], span.start + x, span.end - span.start)
+    push = push_needed(@rows[span.lane + row], span.start + x, span.end - span.start)
     if push == 0 {
       clear_count += 1
       index = if index + 1 == spans.size { 0 } else { index + 1 }

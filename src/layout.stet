@@ -10,6 +10,7 @@ pub type Fault =
   | off_grain
   | wrongly_mirrored
   | off_cloth
+  | hem_off_edge
   | in_border
   | on_flaw
   | overlap
@@ -42,18 +43,22 @@ pub type Layout {
     }
   }
 
-  // Every piece lies on the length that's unrolled.
-  claim every patch in @patches {
-    every corner in patch.corners {
-      corner.x - patch.margin >= 0
-        and corner.x + patch.margin <= @length
-        and corner.y - patch.margin >= 0
-        and corner.y + patch.margin <= @job.cloth.width
-    }
+  // Every piece lies on the length that's unrolled, but for the allowance that a hem's edge cuts
+  // off.
+  claim every index, laid in @placements {
+    lies_on_cloth(@job.cloth, @length, @job.pieces[laid.piece], @patches[index])
   }
 
-  // No piece enters a border.
-  claim every patch in @patches { stays_out_of_borders(@job.cloth, patch) }
+  // Every hem lies exactly on a scalloped edge.
+  claim every index, laid in @placements {
+    piece = @job.pieces[laid.piece]
+    if piece.hem is not none { has_hem_on_scallops(@job.cloth, piece, @patches[index]) }
+  }
+
+  // No piece enters a border that its hem isn't on.
+  claim every index, laid in @placements {
+    stays_out_of_borders(@job.cloth, @job.pieces[laid.piece], @patches[index])
+  }
 
   // Every piece follows its grain, and is turned or mirrored only if the cloth permits it.
   claim every laid in @placements {
@@ -77,11 +82,34 @@ pub type Layout {
     holds_for_every_copy(@job, seam, slack, @placements)
   }
 
-spec fn stays_out_of_borders(cloth: Cloth, patch: Patch) -> Bool {
+// The piece has a hem, and both its corners are this far across the cloth.
+spec fn has_hem_at(piece: Piece, patch: Patch, level: Int) -> Bool {
+  hem = piece.hem else return false
+  patch.corners.get(hem.first)?.y == level and patch.corners.get(hem.second)?.y == level
+}
+
+spec fn has_hem_on_scallops(cloth: Cloth, piece: Piece, patch: Patch) -> Bool {
+  (cloth.top_border is not none and has_hem_at(piece, patch, 0))
+    or (cloth.bottom_border is not none and has_hem_at(piece, patch, cloth.width))
+}
+
+spec fn lies_on_cloth(cloth: Cloth, length: Int, piece: Piece, patch: Patch) -> Bool {
   every corner in patch.corners {
-    (if cloth.top_border is some(depth) { corner.y - patch.margin >= depth })
-      and (if cloth.bottom_border is some(depth) { corner.y + patch.margin <= cloth.width - depth })
+    corner.x - patch.margin >= 0
+      and corner.x + patch.margin <= length
+      and 0 <= corner.y <= cloth.width
+      and (corner.y - patch.margin >= 0 or has_hem_at(piece, patch, 0))
+      and (corner.y + patch.margin <= cloth.width or has_hem_at(piece, patch, cloth.width))
   }
+}
+
+spec fn stays_out_of_borders(cloth: Cloth, piece: Piece, patch: Patch) -> Bool {
+  (if cloth.top_border is some(depth) and not has_hem_at(piece, patch, 0) {
+    every corner in patch.corners { corner.y - patch.margin >= depth }
+  })
+    and if cloth.bottom_border is some(depth) and not has_hem_at(piece, patch, cloth.width) {
+      every corner in patch.corners { corner.y + patch.margin <= cloth.width - depth }
+    }
 }
 
 // The arrow's head is level with its tail. It points to the bolt, unless the piece is turned.
@@ -187,8 +215,10 @@ pub fn Layout.check(job: Job, placements: [Placement], length: Int) -> Layout {
   if not keeps_matches(job, placements) { fail Fault.mismatch }
 
   patches = placements.map(laid => laid.patch(job))
-  if not patches.all(patch => is_on_cloth(patch, job.cloth, length)) { fail Fault.off_cloth }
-  if not patches.all(patch => is_clear_of_borders(patch, job.cloth)) { fail Fault.in_border }
+  for index, laid in placements {
+    check_place(job.cloth, length, job.pieces[laid.piece], patches[index])
+  }
+
   if not patches.all(patch => is_clear_of_all(patch, job.cloth.flaws)) { fail Fault.on_flaw }
   for index, patch in patches {
     if not is_clear_of_all(patch, patches[..index]) { fail Fault.overlap }
@@ -277,16 +307,35 @@ fn is_in_step(distance: Int, repeat: Positive?, slack: Int) -> Bool {
   min(over, period - over) <= slack
 }
 
-fn is_on_cloth(patch: Patch, cloth: Cloth, length: Int) -> Bool {
-  patch.corners.all(corner => {
-    patch.margin <= corner.x <= length - patch.margin
-      and patch.margin <= corner.y <= cloth.width - patch.margin
-  })
+// Fails unless the piece lies as it should between the cloth's ends, edges and borders.
+fn check_place(cloth: Cloth, length: Int, piece: Piece, patch: Patch) {
+  claim if succeeds {
+    lies_on_cloth(cloth, length, piece, patch)
+      and stays_out_of_borders(cloth, piece, patch)
+      and if piece.hem is not none { has_hem_on_scallops(cloth, piece, patch) }
+  }
+
+  is_on_top = cloth.top_border is not none and is_hem_level_with(piece, patch, 0)
+  is_on_bottom = cloth.bottom_border is not none and is_hem_level_with(piece, patch, cloth.width)
+  if piece.hem is not none and not (is_on_top or is_on_bottom) { fail Fault.hem_off_edge }
+
+  top = if is_on_top { 0 } else { patch.margin }
+  bottom = if is_on_bottom { cloth.width } else { cloth.width - patch.margin }
+  if not patch.corners.all(corner => {
+    patch.margin <= corner.x <= length - patch.margin and top <= corner.y <= bottom
+  }) {
+    fail Fault.off_cloth
+  }
+
+  top_depth = if is_on_top { 0 } else { cloth.top_border else 0 }
+  bottom_depth = if is_on_bottom { 0 } else { cloth.bottom_border else 0 }
+  if not patch.corners.all(corner => top + top_depth <= corner.y <= bottom - bottom_depth) {
+    fail Fault.in_border
+  }
 }
 
-fn is_clear_of_borders(patch: Patch, cloth: Cloth) -> Bool {
-  (top, bottom) = (cloth.top_border else 0, cloth.width - (cloth.bottom_border else 0))
-  patch.corners.all(corner => top + patch.margin <= corner.y <= bottom - patch.margin)
+fn is_hem_level_with(piece: Piece, patch: Patch, y: Int) -> Bool {
+  piece.hem is some(hem) and patch.corners[hem.first].y == y and patch.corners[hem.second].y == y
 }
 
 fn is_clear_of_all(patch: Patch, others: [Patch]) -> Bool {

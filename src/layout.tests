@@ -122,3 +122,30 @@ test "a piece may touch a border, but its allowance stays out" {
   expect fault(cloth, "1", [at(500, each(1500, 4500))]) is none
   expect fault(cloth, "1", [at(500, each(1499, 4501))]) == :in_border
 }
+
+// As it's drawn, the flag's 40 mm side faces the top edge.
+const hemmed = "1\nhem 0,0 40,0"
+
+test "a hem lies exactly on a scalloped edge" {
+  cloth = "width 100; reversible; border"
+  expect fault("{cloth} top 10", hemmed, [at(500, 0)]) is none
+  expect fault("{cloth} bottom 10", hemmed, [at(500, 10_000, mirrored)]) is none
+  expect fault("{cloth} top 10", hemmed, [at(500, each(-1, 1, 500, 5000))]) == :hem_off_edge
+  expect fault("{cloth} bottom 10", hemmed, [at(500, 0)]) == :hem_off_edge
+  expect fault("{cloth} top 10", hemmed, [at(500, 10_000, mirrored)]) == :hem_off_edge
+}
+
+test "a hem's edge cuts off only the allowance that's past it" {
+  expect fault("width 35; border top 10", hemmed, [at(500, 0)]) is none
+  expect fault("width 34.99; border top 10", hemmed, [at(500, 0)]) == :off_cloth
+  expect fault("width 35; border top 10", hemmed, [at(each(499, 15_501), 0)]) == :off_cloth
+  expect fault("width 35; reversible; border top 10", hemmed, [at(500, 0, mirrored)]) == :off_cloth
+}
+
+test "a piece with its hem on one border stays out of the other" {
+  cloth = "width 100; reversible; border top 65; border bottom 65"
+  (on_top, on_bottom) = (at(500, 0), at(500, 10_000, mirrored))
+  expect fault(cloth, hemmed, [each(on_top, on_bottom)]) is none
+  expect fault(cloth.replace("bottom 65", "bottom 65.01"), hemmed, [on_top]) == :in_border
+  expect fault(cloth.replace("top 65", "top 65.01"), hemmed, [on_bottom]) == :in_border
+}

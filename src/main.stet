@@ -11,7 +11,7 @@ import ./layout { Layout }
 import ./millimeters { show }
 import ./nest { Effort }
 import ./report
-import ./table { InBorder, MatchedOffCloth, TooWide }
+import ./table { HemFacesAway, InBorder, MatchedOffCloth, MatchedOutOfPlace, TooWide }
 import ./ties { Conflict }
 
 // Nests a gown's pattern pieces on cloth, and says how much to unroll.
@@ -78,6 +78,10 @@ fn lay_out(options: Options) -> Layout {
         "{wide.piece} needs {show(wide.width)} mm across the grain, and the cloth is narrower"
       InBorder(wide) =>
         "{wide.piece} needs {show(wide.width)} mm across the grain, and can't stay out of a border"
+      HemFacesAway(away) =>
+        "{away.hand} may not be turned or mirrored so that its hem faces a scalloped edge"
+      MatchedOutOfPlace(matched) => "the matches that involve {matched.pieces.join(", ")} leave a piece off the cloth, in a border"
+        + " or with its hem off the scallops"
       MatchedOffCloth(matched) =>
         "the cloth is too narrow for the matches that involve {matched.piece}"
       Conflict(conflict) => conflict_message(conflict)

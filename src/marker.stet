@@ -82,14 +82,15 @@ fn Marker.nearest_corner(
     }
 
     spans = pose.stencil.spans_at(y, table.grid)
-    x = @lanes.slide(spans, y / table.grid, track.from, track.stride, to_beat) else continue
+    x = @lanes.slide(spans, y.floor_div(table.grid), track.from, track.stride, to_beat)
+      else continue
     best = Point { x, y }
   }
 
   best
 }
 
-// Returns none if the pose's group is lying the other way round.
+// Returns none if the pose's group is lying the other way round, or leaves it no level.
 fn Marker.track(self, table: Table, index: Size) -> Track? {
   pose = table.poses[index]
   floor = @floors[index]
@@ -105,6 +106,7 @@ fn Marker.track(self, table: Table, index: Size) -> Track? {
   }
 
   if table.cloth.repeat_across is some(repeat) {
+    if not pose.band.has_level_in_step(target.y, repeat) { return none }
     track.levels = pose.band.levels_in_step(target.y, repeat)
   }
 
@@ -114,7 +116,7 @@ fn Marker.track(self, table: Table, index: Size) -> Track? {
 fn Marker.occupy(edit self, table: Table, spot: Spot) {
   Pose { stencil, tie, .. } = table.poses[spot.pose]
   Point { x, y } = spot.corner
-  @lanes.occupy(stencil.spans_at(y, table.grid), y / table.grid, x)
+  @lanes.occupy(stencil.spans_at(y, table.grid), y.floor_div(table.grid), x)
   @spots.push(spot)
   @moment += i128(stencil.area) * (x + stencil.length)
   @length = max(@length, x + stencil.length)

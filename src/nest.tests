@@ -1,5 +1,5 @@
 import ./samples
-import ./table { InBorder, MatchedOffCloth, TooWide }
+import ./table { HemFacesAway, InBorder, MatchedOffCloth, MatchedOutOfPlace, TooWide }
 
 // The layout's own check runs in each of these, and panics if a rule is broken.
 fn length_of(cloth: Str, pieces: Str, tries: Size = 0) -> Int {
@@ -145,7 +145,69 @@ test "a piece fits between two borders, even off the grid" {
 test "a matched piece leaves the others room between the borders" {
   cloth = "width 100; two-way; repeat-across 500; border top 9.5; border bottom"
   expect length_of("{cloth} 30.25", matched_squares("0,10.25")) == 100
-  expect length_of("{cloth} 30.26", matched_squares("0,10.25")) fails MatchedOffCloth { .. }
+  expect length_of("{cloth} 30.26", matched_squares("0,10.25")) fails MatchedOutOfPlace { .. }
+}
+
+// Returns how far across the cloth each arrow's tail is, in order.
+fn levels_of(cloth: Str, pieces: Str, grid: Positive = 100) -> List<Int> {
+  layout = nest(samples.job(cloth, pieces), Effort { grid, tries: 0 })
+  layout.placements.map(laid => laid.anchor.y).sorted()
+}
+
+test "a hem's allowance needs no cloth, whatever the grid" {
+  skirt = samples.skirt("a", "1")
+  expect levels_of("width 45; border bottom 45", skirt, each(10, 37, 700, 10_000)) == [500]
+  expect levels_of("width 44.99; border bottom 9", skirt) fails TooWide { piece: "a", width: 4500 }
+}
+
+test "a hem is turned or mirrored to the scallops only if the cloth permits it" {
+  skirt = samples.skirt("a", "1")
+  expect levels_of("width 99; border top 9; {each("two-way", "reversible")}", skirt) == [4000]
+  expect levels_of("width 99; border top 9", skirt) fails HemFacesAway { hand: "a" }
+  expect levels_of("width 99; border top 9; reversible", skirt + "crosswise") fails HemFacesAway {
+    ..,
+  }
+}
+
+test "each copy takes either border, and stays out of the other" {
+  skirts = samples.skirt("a", "2")
+  expect levels_of("width 90; two-way; border top 45; border bottom 45", skirts) == [4000, 5000]
+  expect levels_of("width 90; two-way; border top 45.01; border bottom 45", skirts) == [4000, 4000]
+  expect levels_of("width 90; two-way; border top 45; border bottom 45.01", skirts) == [5000, 5000]
+  expect levels_of("width 90; two-way; border top 46; border bottom 46", skirts) fails InBorder {
+    ..,
+  }
+}
+
+test "a matched piece follows a hem off the grid, and turns with it" {
+  pieces =
+    samples.skirt("a", "1") + "point p 0,0\n" + squares("1") + "point p 0,0.25\nmatch a.p square.p"
+  cloth = "width 100; two-way; border top 9; repeat-across"
+  expect levels_of("{cloth} 25", pieces) == [4000, 9025]
+  expect levels_of("{cloth} 54.75", pieces) == [4000, 9500]
+  expect levels_of("{cloth} 54.76", pieces) fails MatchedOutOfPlace { pieces: ["a", "square"] }
+}
+
+test "matched hands can't be turned apart to reach one border" {
+  skirts = samples.skirt("a", "1 pair") + "point p 0,0\n"
+  cloth = "width 100; two-way; border top 9; repeat-along 60"
+  expect levels_of(cloth, skirts) == [4000, 4000]
+  expect levels_of(cloth, skirts + "match a.left.p a.right.p") fails MatchedOutOfPlace {
+    pieces: ["a"],
+  }
+}
+
+test "a hem keeps its allowance from a flaw that's past the edge" {
+  cloth = "width 45; border bottom 9; flaw 20,48 margin 3"
+  expect length_of(cloth, samples.skirt("a", "1")) == 73
+}
+
+test "a sliver's hem takes whichever edge its match leaves it" {
+  sliver = samples.piece("a", "1", 1, "0,0 60,0.01 100,0.01").replace("0,0 1,0", "0,0 100,0.01")
+    + "hem 0,0 100,0.01\npoint p 0,0\n"
+  pieces = sliver + samples.skirt("b", "1") + "point p 0,40\nmatch a.p b.p"
+  expect levels_of("width 99; border top 9; border bottom 9; repeat-across 500", pieces)
+    == [5900, 9900]
 }
 
 type Coordinate = Int where 0 <= it <= 2500

@@ -15,3 +15,8 @@ pub fn piece(name: Str, cut: Str, allowance: Int, outline: Str) -> Text {
 
 // A triangle that's 40 long and 30 wide, with 5 of allowance. No two ways to lay it look alike.
 pub fn flag(name: Str, cut: Str) -> Text { piece(name, cut, 5, "0,0 40,0 0,30") }
+
+// A square of 40, with 5 of allowance. As it's drawn, its hem faces the bottom edge.
+pub fn skirt(name: Str, cut: Str) -> Text {
+  piece(name, cut, 5, "0,0 40,0 40,40 0,40") + "hem 0,40 40,40\n"
+}

@@ -12,6 +12,7 @@ pub data Stencil {
   width: Int,
   area: Int,
   anchor: Point,
+  hem_level: Int?,
   spans: List<Span>,  // These are scattered, so that a collision is found after few looks.
   loose_spans: List<Span>,
 }
@@ -19,7 +20,8 @@ pub data Stencil {
 pub fn Stencil.new(job: Job, piece: Size, facing: Facing, grid: Positive) -> Stencil {
   bounds = Placement { piece, facing, anchor: Point { x: 0, y: 0 } }.patch(job).bounds()
   anchor = Point { x: -bounds.left, y: -bounds.top }
-  spans = profile.trace(Placement { piece, facing, anchor }.patch(job), grid)
+  patch = Placement { piece, facing, anchor }.patch(job)
+  spans = profile.trace(patch, grid)
   Stencil {
     piece,
     facing,
@@ -27,12 +29,14 @@ pub fn Stencil.new(job: Job, piece: Size, facing: Facing, grid: Positive) -> Ste
     width: bounds.width(),
     area: spans.sum(span => span.end - span.start) * grid,
     anchor,
+    hem_level: job.pieces[piece].hem.map(hem => patch.corners[hem.first].y),
     spans: scattered(spans),
     loose_spans: scattered(profile.loosened(spans)),
   }
 }
 
-// A match can put a piece between two lanes, and then it needs its looser profile.
+// A match, a hem or a border can put a piece between two lanes, and then it needs its looser
+// profile.
 pub fn Stencil.spans_at(self, y: Int, grid: Positive) -> [Span] {
   if y % grid == 0 { @spans } else { @loose_spans }
 }

@@ -9,14 +9,19 @@ import ./ties { Hand, Tie }
 
 pub data TooWide { piece: Text, width: Int }
 
-// The piece would fit across the cloth, but not without entering a border.
+// The piece would fit across the cloth, but only by entering a border that its hem isn't on.
 pub data InBorder { piece: Text, width: Int }
 
-// The matches that this piece is tied into leave one of the pieces over an edge of the cloth, or
-// in a border.
+// However this hand may be turned or mirrored, its hem faces an edge that isn't scalloped.
+pub data HemFacesAway { hand: Text }
+
+// The matches that this piece is tied into leave one of the pieces over an edge of the cloth.
 pub data MatchedOffCloth { piece: Text }
 
-// One way to lay a piece that the cloth permits.
+// On cloth with a border, the matches between these pieces leave one of them out of its place.
+pub data MatchedOutOfPlace { pieces: List<Text> }
+
+// One way to lay a piece that the cloth permits. If its matches rule it out, it's in no cut.
 pub data Pose {
   stencil: Stencil,
   band: Band,
@@ -26,6 +31,9 @@ pub data Pose {
 
 // One shape to cut, as the positions of its poses.
 pub type Cut = List<Size> where it.size > 0
+
+// A pose that's matched with another, and so lies `drop` below that, give or take whole repeats.
+type Partner { drop: Int, band: Band, has_hem: Bool }
 
 pub data Table {
   cloth: Cloth,
@@ -37,44 +45,64 @@ pub data Table {
 }
 
 pub fn Table.new(job: Job, grid: Positive) -> Table {
-  var bare_cloth = Lanes(job.cloth.width, grid)
+  overhang = job.pieces.map(piece => piece.overhang()).max() else 0
+  var bare_cloth = Lanes(job.cloth.width, grid, overhang)
   for flaw in job.cloth.flaws { bare_cloth.occupy(profile.trace(flaw, grid), 0, 0) }
 
   var table = Table { cloth: job.cloth, grid, bare_cloth, poses: [], cuts: [] }
   job_ties = ties.tie_up(job)
+  var hands = List<Cut>()
   for index, piece in job.pieces {
-    table.add_cuts(job, (index, false), job_ties.get((index, false)))
+    hands.push(table.add_poses(job, (index, false), job_ties.get((index, false))))
     if piece.is_pair {
-      table.add_cuts(job, (index, true), job_ties.get((index, true)))
+      hands.push(table.add_poses(job, (index, true), job_ties.get((index, true))))
     }
   }
 
-  for index in 0..table.poses.size {
-    levels = table.levels_for(table.poses[index])
-    if levels.is_empty() {
-      fail MatchedOffCloth { piece: job.pieces[table.poses[index].stencil.piece].name }
+  for hand in hands {
+    group = hands.filter(other => table.are_tied(hand, other))
+    for pose in hand {
+      table.poses[pose].levels = scattered(table.levels_for(table.poses[pose], group))
     }
 
-    table.poses[index].levels = scattered(levels)
+    cut = Cut.of(hand.filter(pose => not table.poses[pose].levels.is_empty())) else {
+      var pieces = group.map(other => job.pieces[table.poses[other[0]].stencil.piece].name)
+      pieces.dedup()
+      if job.cloth.has_border() { fail MatchedOutOfPlace { pieces } }
+      fail MatchedOffCloth { piece: pieces[0] }
+    }
+
+    stencil = table.poses[cut[0]].stencil
+    count = job.pieces[stencil.piece].count
+    table.area += i128(stencil.area) * count
+    table.cuts.grow_by(count, cut)
   }
 
   table
 }
 
-fn Table.add_cuts(edit self, job: Job, hand: Hand, tie: Tie?) {
+// Adds each way that a hand could lie if it were alone on the cloth.
+fn Table.add_poses(edit self, job: Job, hand: Hand, tie: Tie?) -> Cut {
   (index, is_right) = hand
   piece = job.pieces[index]
   may_turn_over = @cloth.is_reversible and not piece.is_pair and tie is none
   mirrorings: List<Bool> = if may_turn_over { [false, true] } else { [is_right] }
   turns: List<Bool> = if @cloth.is_two_way { [false, true] } else { [false] }
+  stencils = mirrorings.flat_map(is_mirrored => {
+    turns.map(is_turned => Stencil(job, index, Facing { is_turned, is_mirrored }, @grid))
+  })
+
+  width = stencils[0].width - piece.overhang()
+  if width > @cloth.width { fail TooWide { piece: piece.name, width } }
+  if piece.hem is not none
+      and not stencils.any(stencil => bands.has_hem_toward_scallops(job, stencil)) {
+    side = if not piece.is_pair { "" } else if is_right { " right" } else { " left" }
+    fail HemFacesAway { hand: piece.name + side }
+  }
 
   var cut = List<Size>()
-  for is_mirrored in mirrorings {
-    for is_turned in turns {
-      stencil = Stencil(job, index, Facing { is_turned, is_mirrored }, @grid)
-      if stencil.width > @cloth.width { fail TooWide { piece: piece.name, width: stencil.width } }
-      band = bands.band_for(job, stencil)
-        else fail InBorder { piece: piece.name, width: stencil.width }
+  for stencil in stencils {
+    for band in bands.bands_for(job, stencil) {
       cut.push(@poses.size)
       @poses.push(Pose {
         stencil,
@@ -84,8 +112,11 @@ fn Table.add_cuts(edit self, job: Job, hand: Hand, tie: Tie?) {
     }
   }
 
-  @area += i128(@poses[cut[0]].stencil.area) * piece.count
-  @cuts.grow_by(piece.count, cut)
+  Cut.of(cut) else fail InBorder { piece: piece.name, width }
+}
+
+fn Table.are_tied(self, hand: Cut, other: Cut) -> Bool {
+  @poses[hand[0]].tie is some(tie) and @poses[other[0]].tie?.group == tie.group
 }
 
 fn tie_to_corner(tie: Tie, stencil: Stencil) -> Tie {
@@ -96,22 +127,40 @@ fn tie_to_corner(tie: Tie, stencil: Stencil) -> Tie {
 // The first piece of a group has to leave the others a place on the cloth. Such levels may all be
 // off the grid. But if there are any, one of them has some piece of the group at the top of its
 // band.
-fn Table.levels_for(self, pose: Pose) -> List<Int> {
+fn Table.levels_for(self, pose: Pose, group: [Cut]) -> List<Int> {
   band = pose.band
   var levels = [band.first] + band.levels_in_step(0, @grid)
   levels.dedup()
-  (some(tie), some(repeat)) = (pose.tie, @cloth.repeat_across) else return levels
 
-  // For each piece of the group, how far below this one it lies, and where it may.
-  group = @poses.filter_map(other => {
-    other_tie = try other.tie
-    if other_tie.group != tie.group { return none }
-    if other.stencil.facing.is_turned != pose.stencil.facing.is_turned { return none }
-    (other_tie.shift.y - tie.shift.y, other.band)
-  })
+  partners = group.map(hand => @partners(pose, hand))
+  if partners.any(choices => choices.is_empty()) { return [] }
+  repeat = @cloth.repeat_across else return levels
 
-  levels += group.map(((drop, theirs)) => next_in_step(band.first, theirs.first - drop, repeat))
+  for partner in partners.flat_map(choices => choices) {
+    // A hem is never on the grid but by chance, so each level that suits it has to be listed.
+    target = partner.band.first - partner.drop
+    levels += if partner.has_hem {
+      band.levels_in_step(target, repeat)
+    } else {
+      [next_in_step(band.first, target, repeat)]
+    }
+  }
+
   levels.sort()
   levels.dedup()
-  levels.filter(y => group.all(((drop, theirs)) => theirs.has_level_in_step(y + drop, repeat)))
+  levels.filter(
+    y => y <= band.last and partners.all(choices => {
+      choices.any(partner => partner.band.has_level_in_step(y + partner.drop, repeat))
+    })
+  )
+}
+
+// Returns the poses of a hand in a pose's group that lie the same way round as it does.
+fn Table.partners(self, pose: Pose, hand: Cut) -> List<Partner> {
+  hand.filter_map(index => {
+    other = @poses[index]
+    if other.stencil.facing.is_turned != pose.stencil.facing.is_turned { return none }
+    drop = (try other.tie).shift.y - (try pose.tie).shift.y
+    Partner { drop, band: other.band, has_hem: other.stencil.hem_level is not none }
+  })
 }
