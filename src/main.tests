@@ -345,3 +345,149 @@ test "a piece that can't stay out of a border is exit code 1" with scenarios {
     expect run_command("job out.svg") == CommandResult { exit_code: 1, stderr }
   })
 }
+
+test "a pair's hems take one border each, off the grid" with scenarios {
+  job = """
+    width 700.25
+    border top 50
+    border bottom 50
+    piece cuff
+    cut 1 pair
+    allowance 15
+    grain 50,120 150,120
+    outline 0,0 300,0 300,200 0,200
+    hem 0,200 300,200
+    """
+  stdout = """
+    Unroll 330 mm of cloth 700.25 mm wide.
+
+    piece       arrow's tail  arrow points
+    cuff left   65,620.25     to the bolt
+    cuff right  65,80         to the bolt
+
+    """
+  with_job(job, () => {
+    expect run_command("job out.svg") == CommandResult { stdout }
+  })
+}
+
+test "a piece is turned to reach the border, and its hem goes past a flaw" with scenarios {
+  job = """
+    width 200
+    two-way
+    border top 40
+    flaw 100,10 margin 20
+    piece cuff
+    cut 1
+    allowance 15
+    grain 50,60 150,60
+    outline 0,0 300,0 300,100 0,100
+    hem 0,100 300,100
+    """
+  stdout = """
+    Unroll 450 mm of cloth 200 mm wide.
+
+    piece  arrow's tail  arrow points
+    cuff   385,40        to the cut end
+
+    """
+  with_job(job, () => {
+    expect run_command("job out.svg") == CommandResult { stdout }
+  })
+}
+
+test "a piece with no hem touches the border and stays out of it" with scenarios {
+  job = """
+    width 230
+    border top 100
+    piece collar
+    cut 1
+    allowance 15
+    grain 20,30 80,30
+    outline 0,0 300,0 300,50 0,50
+    hem 0,0 300,0
+    piece sash
+    cut 1
+    allowance 15
+    grain 20,50 80,50
+    outline 0,0 300,0 300,100 0,100
+    """
+  stdout = """
+    Unroll 330 mm of cloth 230 mm wide.
+
+    piece   arrow's tail  arrow points
+    collar  35,30         to the bolt
+    sash    35,165        to the bolt
+
+    """
+  with_job(job, () => {
+    expect run_command("job out.svg") == CommandResult { stdout }
+  })
+}
+
+test "a hem that can't reach the scallops is exit code 1" with scenarios {
+  job = """
+    width 1300
+    border bottom 80
+    piece skirt
+    cut 1 pair
+    allowance 15
+    grain 100,900 300,900
+    outline 0,0 200,0 520,1050 0,1050
+    hem 0,1050 520,1050
+    """
+  stderr =
+    "gown: skirt right may not be turned or mirrored so that its hem faces a scalloped edge\n"
+  with_job(job, () => {
+    expect run_command("job out.svg") == CommandResult { exit_code: 1, stderr }
+    expect read_file("out.svg") is none
+  })
+}
+
+test "hems and a match that can't all hold are exit code 1" with scenarios {
+  job = """
+    width 1300
+    border bottom 80
+    repeat-along 300
+    repeat-across 200
+    piece skirt-front
+    cut 1
+    allowance 15
+    grain 100,900 300,900
+    outline 0,0 200,0 520,1050 0,1050
+    hem 0,1050 520,1050
+    point side 0,0
+    piece skirt-back
+    cut 1
+    allowance 15
+    grain 100,900 300,900
+    outline 0,0 200,0 520,1050 0,1050
+    hem 0,1050 520,1050
+    point side 0,30
+    match skirt-front.side skirt-back.side
+    """
+  stderr = "gown: the matches that involve skirt-front, skirt-back leave a piece off the cloth, in"
+    + " a border or with its hem off the scallops\n"
+  with_job(job, () => {
+    expect run_command("job out.svg") == CommandResult { exit_code: 1, stderr }
+    expect read_file("out.svg") is none
+  })
+}
+
+test "a hem with a corner beyond it is exit code 2" with scenarios {
+  job = """
+    width 1300
+    border bottom 80
+    piece skirt
+    cut 1
+    allowance 15
+    grain 100,900 300,900
+    outline 0,0 200,0 520,1050 260,1060 0,1050
+    hem 0,1050 520,1050
+    """
+  stderr = "gown: job:8: the outline has a corner beyond the hem\n"
+  with_job(job, () => {
+    expect run_command("job out.svg") == CommandResult { exit_code: 2, stderr }
+    expect read_file("out.svg") is none
+  })
+}
