@@ -1,7 +1,7 @@
 // Draws a layout as an SVG picture. It prints at full size, with the cut end on the left.
 import markup
 import ./geometry { Edge, Patch, Point }
-import ./job { Job }
+import ./job { Cloth, Job }
 import ./labels { Label }
 import ./layout { Layout }
 import ./millimeters { one, show }
@@ -26,8 +26,16 @@ pub fn svg(layout: Layout) -> Text {
   // The markings go on top, so that no piece is painted over its neighbor's name.
   var pieces = List<Html>(), markings = List<Html>()
   for index, laid in layout.placements {
-    pieces.push(shape(layout.patches[index], fills[laid.piece % fills.size], index))
-    markings.push(marking(job, laid, layout.patches[index]))
+    (patch, fill) = (layout.patches[index], fills[laid.piece % fills.size])
+    pieces.push(
+      if job.pieces[laid.piece].hem is some(hem) {
+        hemmed_shape(patch, patch.corners[hem.first].y, fill, index)
+      } else {
+        shape(patch, fill, index)
+      }
+    )
+
+    markings.push(marking(job, laid, patch))
   }
 
   picture: Html = """
@@ -37,13 +45,37 @@ pub fn svg(layout: Layout) -> Text {
     <rect x="{left}" y="{top}" width="{picture_length}" height="{picture_width}" fill="#ffffff"/>
     <text x="0" y="-125" font-size="36">{report.headline(layout)}</text>
     <text x="0" y="-88" font-size="20">Right side up. Cut on the solid lines and sew on the dashed ones. Flaws are red, and matched points blue.</text>
-    {ruler(layout.length)}<rect width="{length}" height="{width}" fill="#f4f1ea" stroke="#999999"/>
-    {pieces}<svg width="{length}" height="{width}">
+    {legend(job)}{ruler(layout.length)}<rect width="{length}" height="{width}" fill="#f4f1ea" stroke="#999999"/>
+    {cloth_clip(layout)}{pieces}{borders(job.cloth, layout.length)}<svg width="{length}" height="{width}">
     {job.cloth.flaws.map(patch => flaw(patch))}</svg>
     {markings}</svg>
 
     """
   picture.xml()
+}
+
+// This is a second line, for the marks that only some jobs have.
+fn legend(job: Job) -> Html {
+  if not job.cloth.has_border() { return "" }
+
+  "<text x='0' y='-64' font-size='20'>Borders are shaded gold. A hem lies on their scalloped edge, and isn't cut.</text>\n"
+}
+
+fn cloth_clip(layout: Layout) -> Html {
+  if layout.job.pieces.all(piece => piece.hem is none) { return "" }
+
+  (length, width) = (show(layout.length), show(layout.job.cloth.width))
+  "<clipPath id='cloth'><rect width='{length}' height='{width}'/></clipPath>\n"
+}
+
+// The shade goes over the pieces, to show how far up each one the border comes.
+fn borders(cloth: Cloth, length: Int) -> List<Html> {
+  var strips = List<(Int, Int)>()
+  if cloth.top_border is some(depth) { strips.push((0, depth)) }
+  if cloth.bottom_border is some(depth) { strips.push((cloth.width - depth, depth)) }
+  strips.map(((y, depth)) => {
+    "<rect y='{show(y)}' width='{show(length)}' height='{show(depth)}' fill='#d4a017' fill-opacity='0.3'/>\n"
+  })
 }
 
 fn ruler(length: Int) -> List<Html> {
@@ -104,6 +136,43 @@ fn seam_line(patch: Patch) -> Html {
 
   width = show(min(one, 2 * patch.margin))
   "<polygon points='{points(patch.corners)}' fill='none' stroke='#666666' stroke-width='{width}' stroke-dasharray='8 6'/>\n"
+}
+
+// This is painted as `shape` paints a piece, but with no line along the hem, and nothing past it.
+fn hemmed_shape(patch: Patch, hem_level: Int, fill: Str, number: Int) -> Html {
+  Patch { corners, margin } = patch
+  sides =
+    path_along(patch.edges().filter(edge => edge.from.y != hem_level or edge.to.y != hem_level))
+  var layers: List<Html> = [
+    "<path d='{sides}' fill='none' stroke='#333333' stroke-width='{show(2 * margin)}'/>\n",
+    filled(corners, max(margin - pen, 0), fill),
+  ]
+
+  if margin < pen {
+    layers.push("<clipPath id='piece{number}'><polygon points='{points(corners)}'/></clipPath>\n")
+    layers.push(
+      "<path d='{sides}' fill='none' stroke='#333333' stroke-width='{show(2 * (pen - margin))}' clip-path='url(#piece{number})'/>\n"
+    )
+  }
+
+  if margin > 0 {
+    layers.push(
+      "<path d='{sides}' fill='none' stroke='#666666' stroke-width='{show(min(one, 2 * margin))}' stroke-dasharray='8 6'/>\n"
+    )
+  }
+
+  "<g clip-path='url(#cloth)'>\n{layers}</g>\n"
+}
+
+// The pen is lifted only between edges that don't meet, so that dashes run on round a curve.
+fn path_along(edges: [Edge]) -> Text {
+  var moves = List<Text>()
+  for index, edge in edges {
+    if index == 0 or edges[index - 1].to != edge.from { moves.push("M {points([edge.from])}") }
+    moves.push("L {points([edge.to])}")
+  }
+
+  moves.join(" ")
 }
 
 fn marking(job: Job, laid: Placement, patch: Patch) -> Html {

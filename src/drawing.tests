@@ -100,3 +100,31 @@ test "a narrow facing that turns a corner has its name on it, at a size that can
   (x, y, size) = name_on("facing", "0,0 600,0 600,20 20,20 20,600 0,600")
   expect x > 20.0 and size <= y <= 20.0 and size >= 8.0
 }
+
+test "each border is shaded and explained, if there is one" {
+  picture = drawn_alone("border top 12.5; border bottom 14")
+  expect picture.contains("<rect y='0' width='200' height='12.5' fill='#d4a017'")
+  expect picture.contains("<rect y='86' width='200' height='14' fill='#d4a017'")
+  expect picture.contains("Borders are shaded gold.")
+  expect not drawn_alone("").contains(each("#d4a017", "Borders", "clipPath"))
+}
+
+// Draws one piece whose hem is at the top edge, 40 mm long.
+fn drawn_hem(allowance: Int, outline: Str) -> Text {
+  piece = samples.piece("a", "1", allowance, outline) + "hem 0,0 40,0"
+  laid = Placement { piece: 0, facing: Facing {}, anchor: Point { x: 500, y: 0 } }
+  svg(Layout.check(samples.job("width 100; border top 9", piece), [laid], 5000))
+}
+
+test "no line runs along a hem, and its piece is trimmed to the cloth" {
+  picture = drawn_hem(each(0, 1, 5), "0,30 0,0 20,0 40,0")
+  lines = picture.lines().filter(line => line.starts_with("<path"))
+  expect lines.size >= 2 and lines.all(line => line.contains("d='M 5,30 L 5,0 M 45,0 L 5,30'"))
+  expect not picture.lines().any(line => line.starts_with("<polygon") and line.contains("#333333"))
+  expect picture.contains("<clipPath id='cloth'><rect width='50' height='100'/></clipPath>")
+  expect picture.contains("<g clip-path='url(#cloth)'>\n<path")
+}
+
+test "an arch between a hem's corners is cut as usual" {
+  expect drawn_hem(5, "0,0 20,15 40,0 20,30").contains("d='M 5,0 L 25,15 L 45,0 L 25,30 L 5,0'")
+}
