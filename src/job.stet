@@ -1,4 +1,4 @@
-// What the cutter asks for: a cloth, the pieces to cut from it, and the points that must match.
+// What the cutter asks for: a cloth, the pieces to cut from it, and where their points must fall.
 import ./geometry { Edge, Margin, Patch, Point }
 
 pub type Positive = Int where it > 0
@@ -52,12 +52,30 @@ pub data Match { first: SeamPoint, second: SeamPoint }
 // A match that closes a ring may miss by 0.1 mm along the cloth, and by as much across it.
 pub const ring_tolerance = 10
 
-pub data Job { cloth: Cloth, pieces: List<Piece>, matches: List<Match> = [] }
-  where every seam in matches {
-    seam.first.is_on_one_of(pieces) and seam.second.is_on_one_of(pieces) and seam.joins_two(pieces)
-  }
+// The point falls at the same place in the repeat as a spot of the cloth. With none, a direction is
+// free.
+pub data Motif { point: SeamPoint, along: Int?, across: Int? }
 
-// A match that named no piece would hold for any layout.
+pub data Job {
+  cloth: Cloth,
+  pieces: List<Piece>,
+  matches: List<Match> = [],
+  motifs: List<Motif> = [],
+}
+  where (every seam in matches {
+    seam.first.is_on_one_of(pieces) and seam.second.is_on_one_of(pieces) and seam.joins_two(pieces)
+  })
+    and every motif in motifs {
+      motif.point.is_on_one_of(pieces) and motif.has_repeats(cloth)
+    }
+
+// A place in a repeat that the cloth hasn't would hold for any layout.
+pub fn Motif.has_repeats(self, cloth: Cloth) -> Bool {
+  (@along is none or cloth.repeat_along is not none)
+    and (@across is none or cloth.repeat_across is not none)
+}
+
+// So would a match or a motif that named no piece.
 fn SeamPoint.is_on_one_of(self, pieces: [Piece]) -> Bool {
   @piece < pieces.size and (pieces[@piece].is_pair or not @is_right)
 }

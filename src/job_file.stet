@@ -37,7 +37,10 @@ pub fn parse(text: Str) -> Job {
     matches.append(match_lines.parse_match(line, pieces, points))
   }
 
-  Job { cloth, pieces, matches }
+  motifs = lines
+    .filter(line => line.keyword == "motif")
+    .flat_map(line => match_lines.parse_motif(line, cloth, pieces, points))
+  Job { cloth, pieces, matches, motifs }
 }
 
 // Gathers each piece's lines, and refuses any keyword that means nothing.
@@ -47,7 +50,7 @@ fn piece_sections(lines: [Line]) -> List<Section> {
     match line.keyword {
       "width" | "two-way" | "reversible" | "repeat-along" | "repeat-across" | "border"
         | "flaw" => {}
-      "match" => {}
+      "match" | "motif" => {}
       "piece" => sections.push(Section { heading: line, lines: [] })
       "cut" | "allowance" | "grain" | "crosswise" | "outline" | "hem" | "point" => {
         if sections.is_empty() {

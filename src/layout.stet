@@ -1,7 +1,7 @@
 // A layout that's safe to cut. However it was found, it has to pass the check here, which works on
 // the exact outlines and shares none of the search's grid.
 import ./geometry { Patch, Point, are_outlines_apart, share_no_cloth }
-import ./job { Cloth, Job, Match, Piece, Positive, SeamPoint, ring_tolerance }
+import ./job { Cloth, Job, Match, Motif, Piece, Positive, SeamPoint, ring_tolerance }
 import ./placement { Placement, falls_at, grain_of, is_laid_as, is_upright }
 import ./rings { closes_ring }
 
@@ -15,6 +15,7 @@ pub type Fault =
   | on_flaw
   | overlap
   | mismatch
+  | off_motif
 
 // These claims call none of the program's code, so that a slip in the check can't change them too.
 pub type Layout {
@@ -82,6 +83,13 @@ pub type Layout {
     holds_for_every_copy(@job, seam, slack, @placements)
   }
 
+  // Every motif point falls at the place in the repeat that was chosen, and stands as it was seen.
+  claim every motif in @job.motifs {
+    every laid in @placements {
+      if is_named(@job, laid, motif.point) { shows_motif(@job, motif, laid) }
+    }
+  }
+
 // The piece has a hem, and both its corners are this far across the cloth.
 spec fn has_hem_at(piece: Piece, patch: Patch, level: Int) -> Bool {
   hem = piece.hem else return false
@@ -133,7 +141,7 @@ spec fn is_turned_over(job: Job, laid: Placement) -> Bool {
   laid.facing.is_mirrored and not job.pieces[laid.piece].is_pair
 }
 
-// A match is about every copy of a single piece, or every copy of one hand of a pair.
+// A match or a motif is about every copy of a single piece, or every copy of one hand of a pair.
 spec fn is_named(job: Job, laid: Placement, point: SeamPoint) -> Bool {
   require laid.piece < job.pieces.size
 
@@ -194,6 +202,18 @@ spec fn holds_for_every_copy(job: Job, seam: Match, slack: Int, placements: [Pla
   }
 }
 
+spec fn shows_motif(job: Job, motif: Motif, laid: Placement) -> Bool {
+  opaque
+
+  require laid.piece < job.pieces.size
+
+  not laid.facing.is_turned and not is_turned_over(job, laid) and any spot: Point {
+    falls_at(grain_of(job.pieces[laid.piece], laid), laid, motif.point.point, spot)
+      and (if motif.along is some(x) { is_whole_repeats(spot.x - x, job.cloth.repeat_along, 0) })
+      and (if motif.across is some(y) { is_whole_repeats(spot.y - y, job.cloth.repeat_across, 0) })
+  }
+}
+
 spec fn is_cut_as_asked(piece: Piece, index: Int, placements: [Placement]) -> Bool {
   plain = placements.count(laid => laid.piece == index and not laid.facing.is_mirrored)
   mirrored = placements.count(laid => laid.piece == index and laid.facing.is_mirrored)
@@ -213,6 +233,7 @@ pub fn Layout.check(job: Job, placements: [Placement], length: Int) -> Layout {
   if not placements.all(laid => follows_grain(job, laid)) { fail Fault.off_grain }
   if not placements.all(laid => has_proper_side(job, laid)) { fail Fault.wrongly_mirrored }
   if not keeps_matches(job, placements) { fail Fault.mismatch }
+  if not job.motifs.all(motif => keeps_motif(job, motif, placements)) { fail Fault.off_motif }
 
   patches = placements.map(laid => laid.patch(job))
   for index, laid in placements {
@@ -299,6 +320,28 @@ fn meet(job: Job, seam: Match, slack: Int, first: Placement, second: Placement) 
     and is_in_step(a.y - b.y, job.cloth.repeat_across, slack)
     and first.facing.is_turned == second.facing.is_turned
     and (is_right_side_up or seam.is_on_one_cut(job.pieces))
+}
+
+fn keeps_motif(job: Job, motif: Motif, placements: [Placement]) -> Bool {
+  require every laid in placements { laid.piece < job.pieces.size }
+
+  placements.all(laid => not laid.bears(job, motif.point) or is_on_motif(job, motif, laid))
+}
+
+fn is_on_motif(job: Job, motif: Motif, laid: Placement) -> Bool {
+  require laid.piece < job.pieces.size
+  claim if result { shows_motif(job, motif, laid) }
+
+  spot = laid.locate(job, motif.point.point)
+  if motif.along is some(x) and not is_in_step(spot.x - x, job.cloth.repeat_along, 0) {
+    return false
+  }
+
+  if motif.across is some(y) and not is_in_step(spot.y - y, job.cloth.repeat_across, 0) {
+    return false
+  }
+
+  not laid.facing.is_turned and (job.pieces[laid.piece].is_pair or not laid.facing.is_mirrored)
 }
 
 fn is_in_step(distance: Int, repeat: Positive?, slack: Int) -> Bool {

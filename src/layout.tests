@@ -149,3 +149,24 @@ test "a piece with its hem on one border stays out of the other" {
   expect fault(cloth.replace("bottom 65", "bottom 65.01"), hemmed, [on_top]) == :in_border
   expect fault(cloth.replace("top 65", "top 65.01"), hemmed, [on_bottom]) == :in_border
 }
+
+const motif_cloth = "width 200; two-way; reversible; repeat-along 50; repeat-across 60"
+
+test "a motif's point is exactly at its place in the repeat, on every copy" {
+  lines = "2\npoint tip 40,0\nmotif a.tip"
+  first = at(500, 500)
+  expect fault(motif_cloth, "{lines} 95,65", [first, at(5500, 12_500)]) is none
+  expect fault(motif_cloth, "{lines} 95,65", [first, each(at(5501, 500), at(5500, 6499))])
+    == :off_motif
+  expect fault(motif_cloth, "{lines} any,65", [first, at(5501, 500)]) is none
+  expect fault(motif_cloth, "{lines} 95,any", [first, at(5500, 6499)]) is none
+}
+
+test "the hand that has a motif is neither turned nor turned over, and the other may be turned" {
+  lines = "\npoint base 0,0\nmotif a"
+  expect fault(motif_cloth, "1{lines}.base 0,0", [at(5000, 6000, each(turned, mirrored))])
+    == :off_motif
+  pair = [at(5123, 12_345, turned), at(15_000, 6000, mirrored)]
+  expect fault(motif_cloth, "1 pair{lines}.right.base 0,0", pair) is none
+  expect fault(motif_cloth, "1 pair{lines}.base 0,0", pair) == :off_motif
+}

@@ -10,8 +10,11 @@ import ./job_lines { Mistake }
 import ./layout { Layout }
 import ./millimeters { show }
 import ./nest { Effort }
+import ./pins { MotifConflict }
 import ./report
-import ./table { HemFacesAway, InBorder, MatchedOffCloth, MatchedOutOfPlace, TooWide }
+import ./table {
+  HemFacesAway, InBorder, MatchedOffCloth, MatchedOutOfPlace, MotifOutOfReach, TooWide,
+}
 import ./ties { Conflict }
 
 // Nests a gown's pattern pieces on cloth, and says how much to unroll.
@@ -80,8 +83,14 @@ fn lay_out(options: Options) -> Layout {
         "{wide.piece} needs {show(wide.width)} mm across the grain, and can't stay out of a border"
       HemFacesAway(away) =>
         "{away.hand} may not be turned or mirrored so that its hem faces a scalloped edge"
-      MatchedOutOfPlace(matched) => "the matches that involve {matched.pieces.join(", ")} leave a piece off the cloth, in a border"
-        + " or with its hem off the scallops"
+      MatchedOutOfPlace(matched) =>
+        "the matches that involve {matched.pieces.join(", ")} can't hold along with the cloth's"
+          + " width and any borders, hems and motifs"
+      MotifOutOfReach(motif) =>
+        "{motif.piece} can't lie with its motif at that place across the cloth"
+      MotifConflict(motif) =>
+        "the motif at {motif.point} can't hold with those above it: it's bound to miss by"
+          + " {show(motif.miss.x)} mm along the cloth and {show(motif.miss.y)} mm across"
       MatchedOffCloth(matched) =>
         "the cloth is too narrow for the matches that involve {matched.piece}"
       Conflict(conflict) => conflict_message(conflict)

@@ -466,8 +466,8 @@ test "hems and a match that can't all hold are exit code 1" with scenarios {
     point side 0,30
     match skirt-front.side skirt-back.side
     """
-  stderr = "gown: the matches that involve skirt-front, skirt-back leave a piece off the cloth, in"
-    + " a border or with its hem off the scallops\n"
+  stderr = "gown: the matches that involve skirt-front, skirt-back can't hold along with the"
+    + " cloth's width and any borders, hems and motifs\n"
   with_job(job, () => {
     expect run_command("job out.svg") == CommandResult { exit_code: 1, stderr }
     expect read_file("out.svg") is none
@@ -489,5 +489,77 @@ test "a hem with a corner beyond it is exit code 2" with scenarios {
   with_job(job, () => {
     expect run_command("job out.svg") == CommandResult { exit_code: 2, stderr }
     expect read_file("out.svg") is none
+  })
+}
+
+test "a pair has its hems on the scallops, a match and a motif" with scenarios {
+  job = """
+    width 1065
+    border bottom 80
+    repeat-along 300
+    piece skirt
+    cut 1 pair
+    crosswise
+    allowance 15
+    grain 100,900 300,900
+    outline 0,0 200,0 520,1050 0,1050
+    hem 0,1050 520,1050
+    point center 0,1050
+    match skirt.left.center skirt.right.center
+    motif skirt.left.center 100,any
+    """
+  stdout = """
+    Unroll 1315 mm of cloth 1065 mm wide.
+
+    piece        arrow's tail  arrow points
+    skirt left   200,915       to the bolt
+    skirt right  1000,915      to the bolt
+
+    """
+  with_job(job, () => {
+    expect run_command("job out.svg") == CommandResult { stdout }
+  })
+}
+
+test "a motif's point falls at its place in the repeat, off the grid" with scenarios {
+  job = """
+    width 500
+    two-way
+    reversible
+    repeat-along 200
+    repeat-across 300
+    piece front
+    cut 1
+    allowance 15
+    grain 20,50 80,50
+    outline 0,0 300,0 300,200 0,200
+    point center 100,100
+    motif front.center 50.5,250.25
+    """
+  stdout = """
+    Unroll 466 mm of cloth 500 mm wide.
+
+    piece  arrow's tail  arrow points
+    front  170.5,200.25  to the bolt
+
+    """
+  with_job(job, () => {
+    expect run_command("job out.svg") == CommandResult { stdout }
+  })
+}
+
+test "motifs that can't hold are exit code 1" with scenarios {
+  job = cuffs + "point a 0,0\npoint b 40,0\nrepeat-along 25\nrepeat-across 200\n"
+  with_job(job + "motif cuff.a 0,any\nmotif cuff.right.b 15.01,any", () => {
+    stderr = "gown: the motif at cuff.right.b can't hold with those above it: it's bound to miss by"
+      + " 0.01 mm along the cloth and 0 mm across\n"
+    expect run_command("job out.svg") == CommandResult { exit_code: 1, stderr }
+  })
+}
+
+test "a motif that leaves its piece off the cloth is exit code 1" with scenarios {
+  stderr = "gown: cuff can't lie with its motif at that place across the cloth\n"
+  with_job(cuffs + "point a 0,0\nrepeat-across 200\nmotif cuff.left.a any,4.99", () => {
+    expect run_command("job out.svg") == CommandResult { exit_code: 1, stderr }
   })
 }

@@ -18,7 +18,7 @@ pub data Step {
 // A pose, and where the top left corner of its stencil lies.
 type Spot { pose: Size, corner: Point }
 
-// Where a pose's matches let its corner go. With no levels, it may take any of its own.
+// Where a pose's matches and motifs let its corner go. With no levels, it may take any of its own.
 type Track { from: Int, stride: Positive, levels: List<Int>? }
 
 // What the first piece of a matched group has settled for the rest.
@@ -95,6 +95,11 @@ fn Marker.track(self, table: Table, index: Size) -> Track? {
   pose = table.poses[index]
   floor = @floors[index]
   var track = Track { from: floor.round_up(table.grid), stride: table.grid, levels: none }
+  if (pose.pin.x, table.cloth.repeat_along) is (some(x), some(repeat)) {
+    track.from = next_in_step(floor, x, repeat)
+    track.stride = repeat
+  }
+
   tie = pose.tie else return track
   origin = @origins.get(tie.group) else return track
   if origin.is_turned != pose.stencil.facing.is_turned { return none }

@@ -1,13 +1,14 @@
-// Reads a job file's `point` and `match` lines.
+// Reads a job file's `point`, `match` and `motif` lines.
 import ./geometry { Patch, Point }
-import ./job { Match, Piece, SeamPoint }
+import ./job { Cloth, Match, Motif, Piece, SeamPoint }
 import ./job_lines { Line }
 import ./millimeters
 
 // One piece's points, by name.
 pub type Points = Map<Text, Point>
 
-// One side of a `match` line. It has two points if it names a pair and no hand.
+// One side of a `match` line, or what a `motif` line names. It has two points if it names a pair
+// and no hand.
 type Side = one(SeamPoint) | both(left: SeamPoint, right: SeamPoint)
 
 pub fn parse_points(lines: [Line], piece: Piece) -> Points {
@@ -52,6 +53,33 @@ pub fn parse_match(line: Line, pieces: [Piece], points: [Points]) -> List<Match>
   }
 
   seams
+}
+
+// A pair with no hand named gives a motif for each hand.
+pub fn parse_motif(line: Line, cloth: Cloth, pieces: [Piece], points: [Points]) -> List<Motif> {
+  [name, spot] = line.values else fail line.expected("motif bodice.center 150,any")
+  named: List<SeamPoint> = match parse_side(line, name, pieces, points) {
+    :one(point) => [point]
+    :both(left, right) => [left, right]
+  }
+
+  (x, some(y)) = spot.cut(',') else fail line.mistake("`{spot}` isn't a spot like `150,any`")
+  (along, across) = (length_or_any(line, x), length_or_any(line, y))
+  if along is none and across is none { fail line.mistake("a motif can't be at `any,any`") }
+  if (along is some(a) and a < 0) or (across is some(b) and not 0 <= b <= cloth.width) {
+    fail line.mistake("the motif's spot is off the cloth (a point is ALONG,ACROSS)")
+  }
+
+  motifs = named.map(point => Motif { point, along, across })
+  if not motifs[0].has_repeats(cloth) {
+    fail line.mistake("a motif has to say `any` for a direction that has no repeat")
+  }
+
+  motifs
+}
+
+fn length_or_any(line: Line, word: Str) -> Int? {
+  if word == "any" { none } else { line.length(word) }
 }
 
 fn parse_side(line: Line, word: Str, pieces: [Piece], points: [Points]) -> Side {

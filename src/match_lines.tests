@@ -62,3 +62,32 @@ test "a match of a point with itself is refused, unless there are copies to keep
   expect read(samples.flag("gore", "2") + "point top 0,0\nmatch gore.top gore.top")
     == "gore.top=gore.top"
 }
+
+// Returns the motifs that a first line gives, or its mistake.
+fn read_motifs(line: Str, cloth: Str = "repeat-along 50\nrepeat-across 20") -> Text {
+  job = job_file.parse("{line}\nwidth 100\n{cloth}\n{pieces}") catch mistake {
+    return "{mistake.line else 0}: {mistake.message}"
+  }
+
+  job.motifs
+    .map(motif => "{motif.point.name}@{motif.along else -1},{motif.across else -1}")
+    .join(" ")
+}
+
+test "a motif names a point as a match does, and a pair means both hands" {
+  expect read_motifs("motif front.hem 0,100") == "front.hem@0,10000"
+  expect read_motifs("motif back.right.hem any,0") == "back.right.hem@-1,0"
+  expect read_motifs("motif back.hem 0.5,any") == "back.left.hem@50,-1 back.right.hem@50,-1"
+}
+
+test "a motif that can't be what was meant is refused" {
+  expect read_motifs("motif front.hem{each("", " 1, 2")}").starts_with("1: expected a line like")
+  expect read_motifs("motif front.hem any") == "1: `any` isn't a spot like `150,any`"
+  expect read_motifs("motif front.hem 1,all").starts_with("1: `all` isn't a number")
+  expect read_motifs("motif front.top 1,1") == "1: front has no point named top"
+  expect read_motifs("motif front.hem any,any") == "1: a motif can't be at `any,any`"
+  expect read_motifs("motif front.hem {each("-0.01,any", "any,-0.01", "1,100.01")}")
+    .starts_with("1: the motif's spot is off the cloth")
+  expect read_motifs("motif front.hem 0,0", each("", "repeat-along 9", "repeat-across 9"))
+    == "1: a motif has to say `any` for a direction that has no repeat"
+}

@@ -8,7 +8,7 @@ import ./table { Table }
 pub data Effort { grid: Positive, tries: Size? = none, seed: u64 = 1 }
 
 pub fn nest(job: Job, effort: Effort) -> Layout {
-  // The layout is for the whole job, so no piece, flaw or match is dropped on the way.
+  // The layout is for the whole job, so no piece, flaw, match or motif is dropped on the way.
   claim if succeeds { result.job == job }
 
   table = Table(job, effort.grid)

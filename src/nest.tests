@@ -1,5 +1,7 @@
 import ./samples
-import ./table { HemFacesAway, InBorder, MatchedOffCloth, MatchedOutOfPlace, TooWide }
+import ./table {
+  HemFacesAway, InBorder, MatchedOffCloth, MatchedOutOfPlace, MotifOutOfReach, TooWide,
+}
 
 // The layout's own check runs in each of these, and panics if a rule is broken.
 fn length_of(cloth: Str, pieces: Str, tries: Size = 0) -> Int {
@@ -208,6 +210,29 @@ test "a sliver's hem takes whichever edge its match leaves it" {
   pieces = sliver + samples.skirt("b", "1") + "point p 0,40\nmatch a.p b.p"
   expect levels_of("width 99; border top 9; border bottom 9; repeat-across 500", pieces)
     == [5900, 9900]
+}
+
+test "copies with a motif aren't kept alike in a direction that it leaves free" {
+  pieces = squares("2") + "point p 0,0\nmotif square.p"
+  cloth = "repeat-along 70; repeat-across 70"
+  expect length_of("width 100; {cloth}", "{pieces} 5,any") == 50
+  expect length_of("width 50; {cloth}", "{pieces} any,5") == 100
+}
+
+test "a motif keeps its whole group from being turned to a border" {
+  pieces = samples.skirt("a", "1") + "point p 0,0\n" + squares("1") + "point p 0,0\n"
+  lines = "match a.p square.p\nmotif {each("a", "square")}.p 7,any"
+  expect length_of(
+    "width 99; two-way; reversible; repeat-along 50; border top 9",
+    pieces + lines,
+  ) fails HemFacesAway { hand: "a" }
+}
+
+test "a motif across the cloth has to agree with a hem" {
+  skirt = samples.skirt("a", "1") + "point p 0,0\nmotif a.p any,"
+  cloth = "width 99.5; repeat-across 25; border bottom 9"
+  expect levels_of(cloth, skirt + "9.5") == [5950]
+  expect levels_of(cloth, skirt + "9.51") fails MotifOutOfReach { piece: "a" }
 }
 
 type Coordinate = Int where 0 <= it <= 2500

@@ -35,8 +35,8 @@ pub fn Stencil.new(job: Job, piece: Size, facing: Facing, grid: Positive) -> Ste
   }
 }
 
-// A match, a hem or a border can put a piece between two lanes, and then it needs its looser
-// profile.
+// A match, a motif, a hem or a border can put a piece between two lanes, and then it needs its
+// looser profile.
 pub fn Stencil.spans_at(self, y: Int, grid: Positive) -> [Span] {
   if y % grid == 0 { @spans } else { @loose_spans }
 }

@@ -2,6 +2,7 @@
 import ./bands { Band, next_in_step }
 import ./job { Cloth, Job, Positive }
 import ./lanes { Lanes }
+import ./pins { Pin }
 import ./placement { Facing }
 import ./profile
 import ./stencil { Stencil, scattered }
@@ -18,14 +19,19 @@ pub data HemFacesAway { hand: Text }
 // The matches that this piece is tied into leave one of the pieces over an edge of the cloth.
 pub data MatchedOffCloth { piece: Text }
 
-// On cloth with a border, the matches between these pieces leave one of them out of its place.
+// With a border or a motif, the matches between these pieces leave one of them out of its place.
 pub data MatchedOutOfPlace { pieces: List<Text> }
 
-// One way to lay a piece that the cloth permits. If its matches rule it out, it's in no cut.
+// Nowhere that this piece may lie has its motif at the right place across the cloth.
+pub data MotifOutOfReach { piece: Text }
+
+// One way to lay a piece that the cloth permits. If a match or a motif rules it out, it's in no
+// cut.
 pub data Pose {
   stencil: Stencil,
   band: Band,
   tie: Tie?,               // Here the shift leads to the stencil's corner, and allows for a turn.
+  pin: Pin,                // This is about the stencil's corner too.
   levels: List<Int> = [],  // Each y to try, unless the pose's group has settled that.
 }
 
@@ -51,11 +57,17 @@ pub fn Table.new(job: Job, grid: Positive) -> Table {
 
   var table = Table { cloth: job.cloth, grid, bare_cloth, poses: [], cuts: [] }
   job_ties = ties.tie_up(job)
+  job_pins = pins.pin_down(job, job_ties)
   var hands = List<Cut>()
   for index, piece in job.pieces {
-    hands.push(table.add_poses(job, (index, false), job_ties.get((index, false))))
-    if piece.is_pair {
-      hands.push(table.add_poses(job, (index, true), job_ties.get((index, true))))
+    sides: List<Hand> = if piece.is_pair {
+      [(index, false), (index, true)]
+    } else {
+      [(index, false)]
+    }
+
+    for side in sides {
+      hands.push(table.add_poses(job, side, job_ties.get(side), job_pins.get(side)))
     }
   }
 
@@ -66,10 +78,15 @@ pub fn Table.new(job: Job, grid: Positive) -> Table {
     }
 
     cut = Cut.of(hand.filter(pose => not table.poses[pose].levels.is_empty())) else {
+      name = job.pieces[table.poses[hand[0]].stencil.piece].name
+      if group.size <= 1 { fail MotifOutOfReach { piece: name } }
+      if not job.cloth.has_border() and job.motifs.is_empty() {
+        fail MatchedOffCloth { piece: name }
+      }
+
       var pieces = group.map(other => job.pieces[table.poses[other[0]].stencil.piece].name)
       pieces.dedup()
-      if job.cloth.has_border() { fail MatchedOutOfPlace { pieces } }
-      fail MatchedOffCloth { piece: pieces[0] }
+      fail MatchedOutOfPlace { pieces }
     }
 
     stencil = table.poses[cut[0]].stencil
@@ -82,12 +99,12 @@ pub fn Table.new(job: Job, grid: Positive) -> Table {
 }
 
 // Adds each way that a hand could lie if it were alone on the cloth.
-fn Table.add_poses(edit self, job: Job, hand: Hand, tie: Tie?) -> Cut {
+fn Table.add_poses(edit self, job: Job, hand: Hand, tie: Tie?, pin: Pin?) -> Cut {
   (index, is_right) = hand
   piece = job.pieces[index]
-  may_turn_over = @cloth.is_reversible and not piece.is_pair and tie is none
+  may_turn_over = @cloth.is_reversible and not piece.is_pair and tie is none and pin is none
   mirrorings: List<Bool> = if may_turn_over { [false, true] } else { [is_right] }
-  turns: List<Bool> = if @cloth.is_two_way { [false, true] } else { [false] }
+  turns: List<Bool> = if @cloth.is_two_way and pin is none { [false, true] } else { [false] }
   stencils = mirrorings.flat_map(is_mirrored => {
     turns.map(is_turned => Stencil(job, index, Facing { is_turned, is_mirrored }, @grid))
   })
@@ -108,6 +125,7 @@ fn Table.add_poses(edit self, job: Job, hand: Hand, tie: Tie?) -> Cut {
         stencil,
         band,
         tie: tie.map(to_anchor => tie_to_corner(to_anchor, stencil)),
+        pin: (pin else Pin {}).minus(stencil.anchor),
       })
     }
   }
@@ -146,6 +164,8 @@ fn Table.levels_for(self, pose: Pose, group: [Cut]) -> List<Int> {
     }
   }
 
+  // A motif leaves no choice but of its row.
+  if pose.pin.y is some(y) { levels = band.levels_in_step(y, repeat) }
   levels.sort()
   levels.dedup()
   levels.filter(

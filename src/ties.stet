@@ -51,7 +51,8 @@ fn tie_for(edit ties: Map<Hand, Tie>, point: SeamPoint) -> Tie {
   ties.get_or_insert((point.piece, point.is_right), alone)
 }
 
-fn offset(job: Job, point: SeamPoint) -> Point {
+// Returns the way from a hand's anchor to a point, when it's neither turned nor turned over.
+pub fn offset(job: Job, point: SeamPoint) -> Point {
   Facing { is_mirrored: point.is_right }.offset(job.pieces[point.piece], point.point)
 }
 
@@ -66,7 +67,7 @@ fn ring_miss(cloth: Cloth, seam: Match, gap: Point) -> Point {
   miss
 }
 
-fn least_miss(gap: Int, repeat: Int?) -> Int {
+pub fn least_miss(gap: Int, repeat: Int?) -> Int {
   period = repeat else return 0
   min(gap.floor_mod(period), (-gap).floor_mod(period))
 }

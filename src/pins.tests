@@ -1,0 +1,23 @@
+import ./samples
+
+fn pins_of(lines: Str) -> List<Pin?> {
+  pieces = ["a", "b", "c"].map(name => {
+    samples.flag(name, "1") + "point base 0,0\npoint tip 40,0\npoint foot 0,30\n"
+  })
+
+  job = samples.job("width 100; repeat-along 50; repeat-across 20; {lines}", pieces.join(""))
+  pins = pin_down(job, ties.tie_up(job))
+  [0, 1, 2].map(piece => pins.get((piece, false)))
+}
+
+test "motifs pin a whole group, each in the directions that it gives" {
+  expect pins_of("match a.tip b.base; motif b.tip 90,any; motif a.foot any,35")
+    == [Pin { x: 1000, y: 500 }, Pin { x: 5000, y: 500 }, none]
+}
+
+test "motifs on one piece or one group have to agree exactly" {
+  first = "match a.base b.base; motif a.base 1,2; motif {each("a", "b")}"
+  expect pins_of("{first}.tip 141,62")[0] == Pin { x: 10_100, y: 6200 }
+  expect pins_of("{first}.tip 40.99,any") fails MotifConflict { miss: Point { x: 1, y: 0 }, .. }
+  expect pins_of("{first}.foot any,12.01") fails MotifConflict { miss: Point { x: 0, y: 1 }, .. }
+}
