@@ -1,7 +1,7 @@
 // Draws a layout as an SVG picture. It prints at full size, with the cut end on the left.
 import markup
 import ./geometry { Edge, Patch, Point }
-import ./job { Cloth, Job }
+import ./job { Cloth, Job, SeamPoint }
 import ./labels { Label }
 import ./layout { Layout }
 import ./millimeters { one, show }
@@ -56,9 +56,15 @@ pub fn svg(layout: Layout) -> Text {
 
 // This is a second line, for the marks that only some jobs have.
 fn legend(job: Job) -> Html {
-  if not job.cloth.has_border() { return "" }
+  var notes = List<Text>()
+  if job.cloth.has_border() {
+    notes.push("Borders are shaded gold, and hems lie uncut on their scallops.")
+  }
 
-  "<text x='0' y='-64' font-size='20'>Borders are shaded gold. A hem lies on their scalloped edge, and isn't cut.</text>\n"
+  if not job.motifs.is_empty() { notes.push("Motif points are green.") }
+  if notes.is_empty() { return "" }
+
+  "<text x='0' y='-64' font-size='20'>{notes.join(" ")}</text>\n"
 }
 
 fn cloth_clip(layout: Layout) -> Html {
@@ -178,16 +184,23 @@ fn path_along(edges: [Edge]) -> Text {
 fn marking(job: Job, laid: Placement, patch: Patch) -> Html {
   grain = laid.facing.arrow(job.pieces[laid.piece])
   line = Edge { from: laid.locate(job, grain.from), to: laid.locate(job, grain.to) }
-  "{arrow(line)}{label(report.label(job, laid), patch, line)}{matched_points(job, laid)}"
+  name = label(report.label(job, laid), patch, line)
+
+  // A point may have both a motif and a match, and then the larger mark shows round the other.
+  motifs = dots(job, laid, job.motifs.map(motif => motif.point), 10 * one, "#15803d")
+  matched =
+    dots(job, laid, job.matches.flat_map(seam => [seam.first, seam.second]), 6 * one, "#1d4ed8")
+  "{arrow(line)}{name}{motifs}{matched}"
 }
 
-fn matched_points(job: Job, laid: Placement) -> List<Html> {
+// Marks each of these points that's on this piece.
+fn dots(job: Job, laid: Placement, named: [SeamPoint], radius: Int, color: Str) -> List<Html> {
   var centers = List<Point>()
-  for seam_point in job.matches.flat_map(seam => [seam.first, seam.second]) {
+  for seam_point in named {
     if laid.bears(job, seam_point) { centers.push_unique(laid.locate(job, seam_point.point)) }
   }
 
-  centers.map(center => filled([center], 6 * one, "#1d4ed8"))
+  centers.map(center => filled([center], radius, color))
 }
 
 fn arrow(line: Edge) -> Html {

@@ -37,6 +37,16 @@ test "matched points are marked" {
   expect picture.contains("<circle cx='45' cy='5'") and picture.contains("<circle cx='100' cy='50'")
 }
 
+test "a motif's point has a mark of its own, which shows round a match's" {
+  lines = "point tip 40,0\nrepeat-along 55\nmatch a.left.tip a.right.tip\n"
+  picture = drawn("a", lines + "motif a.left.tip 100,any")
+  expect picture.count("#15803d") == 1 and picture.contains(">Motif points are green.<")
+  expect picture.contains(
+    "<circle cx='45' cy='5' r='10' fill='#15803d'/>\n<circle cx='45' cy='5' r='6'"
+  )
+  expect not drawn("a", lines).contains(each("#15803d", "Motif"))
+}
+
 // Draws one flag, whose arrow runs 30 mm from its square corner, with that corner at 50,50.
 fn drawn_alone(cloth: Str, facing: Facing = Facing {}, allowance: Int = 5) -> Text {
   flag = samples.piece("a", "1", allowance, "0,0 40,0 0,30").replace("0,0 1,0", "0,0 30,0")
@@ -105,7 +115,7 @@ test "each border is shaded and explained, if there is one" {
   picture = drawn_alone("border top 12.5; border bottom 14")
   expect picture.contains("<rect y='0' width='200' height='12.5' fill='#d4a017'")
   expect picture.contains("<rect y='86' width='200' height='14' fill='#d4a017'")
-  expect picture.contains("Borders are shaded gold.")
+  expect picture.contains("Borders are shaded gold")
   expect not drawn_alone("").contains(each("#d4a017", "Borders", "clipPath"))
 }
 
