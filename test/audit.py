@@ -13,7 +13,7 @@ import types
 import unicodedata
 import xml.etree.ElementTree as xml
 
-INK, RED, BLUE = "#333333", "#d62828", "#1d4ed8"
+INK, RED, BLUE, GREEN, GOLD = "#333333", "#d62828", "#1d4ed8", "#15803d", "#d4a017"
 PEN = 1.5
 SMALLEST_NAME = 2
 RING_MISS = 10  # In hundredths of a millimeter.
@@ -22,7 +22,7 @@ EPSILON = 1e-6
 # A row of the table. Its mark is "", "left", "right" or "(turn over)".
 Row = collections.namedtuple("Row", "name mark tail is_turned")
 
-# One side of a match. Its hand is "", "left" or "right".
+# One side of a match, or what a motif names. Its hand is "", "left" or "right".
 Side = collections.namedtuple("Side", "name hand spot")
 
 
@@ -35,11 +35,11 @@ def points(node):
 
 
 def read_job(text):
-    job = types.SimpleNamespace(cloth={}, flaws=[], pieces={}, matches=[])
+    job = types.SimpleNamespace(cloth={}, flaws=[], borders={}, pieces={}, matches=[], motifs=[])
     for line in text.splitlines():
         match line.partition("#")[0].split():
             case ["piece", name]:
-                piece = job.pieces[name] = types.SimpleNamespace(outline=[], points={}, is_crosswise=False)
+                piece = job.pieces[name] = types.SimpleNamespace(outline=[], points={}, hem=[], is_crosswise=False)
             case ["cut", count, *pairs]:
                 piece.count, piece.is_pair = int(count), bool(pairs)
             case ["allowance", allowance]:
@@ -50,6 +50,14 @@ def read_job(text):
                 piece.is_crosswise = True
             case ["outline", *words]:
                 piece.outline += map(point, words)
+            case ["hem", *words]:
+                piece.hem = list(map(point, words))
+            case ["border", edge, depth]:
+                job.borders[edge] = float(depth)
+            case ["motif", name, word]:
+                piece_name, *hand, spot = name.split(".")
+                place = [None if number == "any" else float(number) for number in word.split(",")]
+                job.motifs.append((Side(piece_name, "".join(hand), spot), place))
             case ["point", name, word]:
                 piece.points[name] = point(word)
             case ["flaw", *words, "margin", margin]:
@@ -136,13 +144,27 @@ def check_apart(first, second):
             assert not (straddles(a, b, c, d) and straddles(c, d, a, b))
 
 
+def is_in_place_across(job, row):
+    """The row's hem is on a scalloped edge, and its allowance is clear of any other edge and border."""
+    corners, reach = laid_shape(job, row)
+    hem = {locate(job, row, corner).imag for corner in job.pieces[row.name].hem}
+    is_hem_placed = not hem
+    for edge, level, inward in ("top", 0, 1), ("bottom", job.cloth["width"], -1):
+        is_hem_edge = edge in job.borders and hem == {level}
+        is_hem_placed |= is_hem_edge
+        least = 0 if is_hem_edge else job.borders.get(edge, 0) + reach
+        if any((corner.imag - level) * inward < least - EPSILON for corner in corners):
+            return False
+    return is_hem_placed
+
+
 def check_room(job, rows, length):
-    """Rules 1 and 2 of NOTES.md."""
+    """Rules 1, 2 and 8 of NOTES.md."""
+    assert all(is_in_place_across(job, row) for row in rows)
     pieces = [laid_shape(job, row) for row in rows]
     for corners, reach in pieces:
         for corner in corners:
             assert reach - EPSILON <= corner.real <= length - reach + EPSILON
-            assert reach - EPSILON <= corner.imag <= job.cloth["width"] - reach + EPSILON
 
     def extent(shape):
         corners, reach = shape
@@ -182,7 +204,7 @@ def seams(job):
 
 
 def bearers(job, rows, side):
-    """Returns each row that a side of a match is about, with where its point falls."""
+    """Returns each row that a side of a match, or a motif, is about, with where its point falls."""
     return [
         (row, locate(job, row, job.pieces[side.name].points[side.spot]))
         for row in rows
@@ -215,6 +237,21 @@ def check_matches(job, rows):
     return found
 
 
+def motif_miss(job, found, place):
+    along, across = place
+    return miss(job, complex(0 if along is None else found.real - along, 0 if across is None else found.imag - across))
+
+
+def check_motifs(job, rows):
+    """Rule 9. Returns the motif points."""
+    found = set()
+    for side, place in job.motifs:
+        for row, spot in bearers(job, rows, side):
+            assert motif_miss(job, spot, place) == 0 and not row.is_turned and row.mark != "(turn over)"
+            found.add(spot)
+    return found
+
+
 def check_name(label, corners):
     """All of a name is inside its piece. If it's as small as a name may be, its middle is."""
     size = float(label.get("font-size"))
@@ -231,24 +268,56 @@ def check_name(label, corners):
             assert is_inside(a, corners) and not (straddles(a, b, c, d) and straddles(c, d, a, b))
 
 
+def path_edges(node):
+    words = node.get("d").split()
+    moves = list(zip(words[::2], map(point, words[1::2])))
+    return [(start, end) for (_, start), (command, end) in itertools.pairwise(moves) if command == "L"]
+
+
+def check_hemmed(job, row, group):
+    """A hemmed piece is trimmed to the cloth, and has its lines on every side that isn't on the edge."""
+    outline, allowance = laid_shape(job, row)
+    level = locate(job, row, job.pieces[row.name].hem[0]).imag
+    assert group.get("clip-path") == "url(#cloth)"
+    for node in group.findall("{*}path"):
+        assert path_edges(node) == [(a, b) for a, b in edges(outline) if not a.imag == b.imag == level]
+        assert node.get("fill") == "none"
+
+    ink, paint, *rest = group
+    reach, painted = [float(node.get("stroke-width")) / 2 for node in (ink, paint)]
+    assert ink.get("stroke") == INK and reach == allowance
+    assert points(paint) == outline and paint.get("stroke") == paint.get("fill") != INK
+    if allowance < PEN:
+        clip, inner, *rest = rest
+        assert painted == 0 and points(clip[0]) == outline
+        assert inner.get("clip-path") == f"url(#{clip.get('id')})" and inner.get("stroke") == INK
+        painted = -float(inner.get("stroke-width")) / 2
+    assert math.isclose(reach - painted, PEN)
+    assert [bool(node.get("stroke-dasharray")) for node in rest] == [True] * (allowance > 0)
+
+
 def check_drawn_pieces(job, rows, picture):
     """Each row of the table is drawn just once, with its own outline, arrow and name."""
     nodes = list(picture)
     markings = [pair for pair in itertools.pairwise(nodes) if pair[0].tag.endswith("polyline")]
     seam_lines = [points(node) for node in nodes if node.get("stroke-dasharray")]
     drawn = []
-    for (corners, reach), (arrow, label) in zip(shapes(picture, INK), markings, strict=True):
+    inked = [node for node in nodes if node.get("fill") == INK or node.tag.endswith("}g")]
+    for node, (arrow, label) in zip(inked, markings, strict=True):
         tail, head, *barbs = points(arrow)
         name, _, mark = label.text.partition(" ")
         row = Row(name, mark, tail, head.real < tail.real)
         drawn.append(row)
 
         outline, allowance = laid_shape(job, row)
-        assert (corners, reach) == (outline, allowance)
-        assert (outline in seam_lines) == (allowance > 0)
+        if job.pieces[name].hem:
+            check_hemmed(job, row, node)
+        else:
+            assert shapes(node, INK) == [(outline, allowance)]
+        assert (outline in seam_lines) == (allowance > 0 and not job.pieces[name].hem)
         assert head == locate(job, row, arrow_ends(job, row)[1]) and head.imag == tail.imag
         assert [0 < ((barb - tail) / (head - tail)).real < 1 for barb in barbs] == [True, False, True]
-        check_name(label, corners)
+        check_name(label, outline)
     assert collections.Counter(drawn) == collections.Counter(rows)
 
     # The cutting line is the rim of ink that the piece's own color leaves. Where the allowance is too
@@ -265,7 +334,7 @@ def check_drawn_pieces(job, rows, picture):
 def check_paint(job, rows, picture):
     """No paint of a piece falls outside the cloth that it takes up, where a neighbor may lie."""
     allowances = {tuple(outline): allowance for outline, allowance in (laid_shape(job, row) for row in rows)}
-    clips = {f"url(#{clip.get('id')})": points(clip[0]) for clip in picture.findall("{*}clipPath")}
+    clips = {f"url(#{clip.get('id')})": points(clip[0]) for clip in picture.findall("{*}clipPath[{*}polygon]")}
     for node in picture.findall("{*}polygon"):
         allowance = allowances[tuple(points(node))]
         if node.get("clip-path"):
@@ -275,15 +344,26 @@ def check_paint(job, rows, picture):
 
 
 def check_drawn_cloth(job, length, picture):
-    """The drawing is full size, and shows all the cloth, a true ruler and every flaw."""
+    """The drawing is full size, and shows all the cloth, a true ruler, each border and every flaw."""
     left, top, long, wide = map(float, picture.get("viewBox").split())
     assert [float(picture.get(side).removesuffix("mm")) for side in ("width", "height")] == [long, wide]
     assert left <= 0 and top <= 0 and left + long >= length and top + wide >= job.cloth["width"]
 
-    # The cloth, and the window that trims the flaws to it.
-    for node in picture.findall("{*}rect")[1], picture.find("{*}svg"):
-        box = [float(node.get(key, 0)) for key in ("x", "y", "width", "height")]
-        assert box == [0, 0, length, job.cloth["width"]]
+    def box(node):
+        return [float(node.get(key, 0)) for key in ("x", "y", "width", "height")]
+
+    # The cloth, and the windows that trim the flaws and the hemmed pieces to it.
+    windows = picture.findall("{*}clipPath[@id='cloth']/{*}rect")
+    assert len(windows) == any(piece.hem for piece in job.pieces.values())
+    for node in picture.findall("{*}rect")[1], picture.find("{*}svg"), *windows:
+        assert box(node) == [0, 0, length, job.cloth["width"]]
+
+    assert sorted(map(box, picture.findall(f"{{*}}rect[@fill='{GOLD}']"))) == sorted(
+        [0, 0 if edge == "top" else round(job.cloth["width"] - depth, 2), length, depth]
+        for edge, depth in job.borders.items()
+    )
+    legend = "".join(node.text for node in picture.findall("{*}text[@x='0']"))
+    assert ("gold" in legend, "green" in legend) == (bool(job.borders), bool(job.motifs))
 
     ruler = [(node.get("x"), node.text) for node in picture.findall("{*}text[@y='-36']")]
     assert ruler == [(str(x), str(x)) for x in range(0, int(length) + 1, 500)]
@@ -304,11 +384,12 @@ def nest(text, *options):
 
     check_room(job, rows, length)
     check_pieces(job, rows)
-    matched = check_matches(job, rows)
+    matched, motifs = check_matches(job, rows), check_motifs(job, rows)
 
     check_paint(job, rows, picture)
     check_drawn_pieces(job, rows, picture)
     check_drawn_cloth(job, length, picture)
     assert {center for [center], _ in shapes(picture, BLUE)} == matched
+    assert {center for [center], _ in shapes(picture, GREEN)} == motifs
     assert width == job.cloth["width"] and picture.find("{*}text").text == headline
     return length, rows, picture
