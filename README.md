@@ -1,7 +1,8 @@
 # gown
 
-Nests a gown's pattern pieces on cloth. It follows the grain, matches the design's repeat and steers
-around flaws, and gives you a full-size SVG drawing and the length to unroll.
+Nests a gown's pattern pieces on cloth. It follows the grain, matches the design's repeat, lays hems
+on a scalloped edge and steers around flaws, and gives you a full-size SVG drawing and the length to
+unroll.
 
     stet release -o out/gown
     out/gown examples/lace-gown.txt lace-gown.svg
@@ -23,8 +24,8 @@ bodice-back left   2928.2,687      to the bolt
 
 The example's 17 pieces take about 6 seconds on four cores, or over a minute with `--grid 0.1`, and
 100 pieces take up to a minute. The layout is the shortest that was found, and a shorter one may
-exist. The exit code is 1 if the pieces can't fit or can't match, 2 for a mistake in the job or the
-options, and 3 if the output can't be written.
+exist. The exit code is 1 if the pieces can't fit or their matches, hems and motifs can't all hold,
+2 for a mistake in the job or the options, and 3 if the output can't be written.
 
 The drawing replaces an ordinary file only if that's empty or begins with `<svg`, whatever its name.
 A link counts as what it leads to. Any other file, or one that can't be read, is left alone, and the
@@ -67,6 +68,7 @@ as seen from the right side, with **x to the right and y down**.
 | `two-way` | The cloth has no nap, so a piece may be turned end for end. |
 | `reversible` | Both sides are alike, so a single piece may be cut mirrored. It's then marked "turn over". |
 | `repeat-along R`, `repeat-across R` | How often the design repeats. Give only one for stripes. For a design that doesn't repeat across, such as a border, give twice the width. For a half-drop, give the distance to the next motif that's level. |
+| `border top DEPTH`, `border bottom DEPTH` | The edge at ACROSS 0, or the opposite one, is scalloped. Only a piece whose hem is on that edge may come within DEPTH of it. DEPTH is from 0 to the width. |
 | `flaw POINTS [margin M]` | A spot, a streak between two points, or an outline, and how far to keep from it. |
 | `piece NAME` | Starts a piece, which needs the next four lines. |
 | `cut N`, `cut N pairs` | How many to cut. A pair's outline is its left, and the right is the mirror image. |
@@ -74,14 +76,27 @@ as seen from the right side, with **x to the right and y down**.
 | `grain TAIL HEAD` | The arrow that has to lie along the cloth. Slant it to cut on the bias. |
 | `outline POINTS` | The seam line, on as many lines as you like. Give a curve as many short edges. |
 | `crosswise` | The piece's arrow runs round the body, as along a hem. See below. |
+| `hem POINT POINT` | These two corners of the outline lie on a scalloped edge. |
 | `point NAME POINT` | Names a point on the piece. |
 | `match PIECE.POINT PIECE.POINT` | These fall at the same place in the repeat. Two pairs match left to left and right to right, or name one hand. A pair's center seam is `match back.left.seam back.right.seam`. |
+| `motif PIECE.POINT ALONG,ACROSS` | On every copy, the point falls at the same place in the repeat as that spot of the cloth. Write `any` for a direction that's free or has no repeat. A pair means both hands, unless you name one. |
 
 **Write `crosswise` under any piece whose arrow runs round the body,** as on a skirt that's cut with
 its hem along a border. A pair's right, or a single piece that's turned over, is then mirrored end
 for end, and its row and the drawing show its arrow with the tail and the head swapped. So when both
 arrows point to the bolt, both hems face the same edge, and the cloth needn't be `two-way`. Without
 the line, a piece is mirrored over its arrow, which would put one hand's lace upside down.
+
+**A hem** has to lie along the arrow: on the grain, to 0.01 mm, its corners are equally far across,
+with no corner beyond them. Every copy has them exactly on a scalloped edge, and with two borders it
+may take either. Its allowance stops at that edge, so a skirt 1050 long with an allowance of 15 fits
+cloth 1065 wide. A piece is turned or mirrored to reach an edge only as the cloth permits, so a pair
+usually needs `crosswise` too.
+
+**A piece with a motif** lies with its arrow to the bolt and isn't turned over, on any cloth, so the
+motif stands as you saw it. A piece may have a hem, several motifs and matches, and none of them
+loosens another. The drawing shades borders gold and marks motif points green.
+examples/border-gown.txt is a gown in border lace.
 
 **A match that closes a ring may miss by up to 0.1 mm along the cloth and 0.1 mm across.** It closes
 one if the matches above it already fix how its two points lie in the repeat, as when a seam is
@@ -102,6 +117,9 @@ true of any layout that passes:
 - Each piece has the outline and the allowance that the job gave it. Every corner is rotated onto
   the grain to the nearest 0.01 mm, and no distance between two corners changes by 0.015 mm or more.
 - Every corner is at least its piece's allowance inside the cloth's edges and the length to unroll.
+  At the edge that its piece's hem is on, it only has to be on the cloth.
+- Both corners of every hem are exactly on one scalloped edge. Every corner of a piece is at least
+  its allowance clear of any border that its hem isn't on.
 - Every grain arrow lies along the cloth. A piece is turned only on two-way cloth, and a single
   piece is mirrored only on reversible cloth.
 - Each piece is cut as often as you asked, and each pair once as drawn and once mirrored.
@@ -110,6 +128,8 @@ true of any layout that passes:
 - Matched points are a whole number of repeats apart, on every copy, or within 0.1 mm of that each
   way if their match closes a ring. Their pieces' arrows point the same way, and neither is turned
   over, unless both points are on one piece that's cut once.
+- Every motif point is a whole number of repeats from the spot that you chose, on every copy, in
+  each direction that you gave. Its piece's arrow points to the bolt, and it isn't turned over.
 
 These are the claims on `Layout` in src/layout.stet, with `laying_keeps_distances` in
 src/placement.stet. They're stated without any of the check's code.
@@ -130,10 +150,11 @@ design run the same way up on both pieces. That's up to the arrows that you draw
 - Reading the job, and refusing a mistake in it.
 - The exit codes, and that a file which has to be kept is refused before the search.
 - That the search finds a layout that passes, how short that is, and that a job is refused only if
-  it can't be laid. That too is after rounding.
+  it can't be laid. That too is after rounding. test/borders.py works out by brute force which of 400
+  generated jobs with hems and motifs can be laid.
 - That a match which closes a ring is accepted within 0.1 mm, and moves no piece. test/rings.py tries
   that on 60 generated jobs.
 - That the printed table and the drawing show the layout faithfully. test/audit.py reads the job for
   itself, lays each piece as its printed row says, and checks the rules on that. It then compares the
-  drawing's outlines, arrows, names, flaws and matched points with those. It's run on the examples,
-  on narrow bands, on a job of 1,012 pieces and on 120 generated jobs.
+  drawing's outlines, arrows, names, flaws, borders, hems and marked points with those. It's run on
+  the examples, on narrow bands, on two jobs of over 1,000 pieces and on the generated jobs.

@@ -2,7 +2,7 @@
 """Audits the built program's layouts of the examples, of narrow pieces and of a large job."""
 import pathlib
 
-from audit import BLUE, nest, shapes
+from audit import BLUE, GREEN, nest, shapes
 
 EXAMPLES = pathlib.Path(__file__).resolve().parent.parent / "examples"
 gown = (EXAMPLES / "gown.txt").read_text()
@@ -21,6 +21,13 @@ places = sorted(
 )
 assert len(places) == 10 and places[::2] == places[1::2], places
 
+# The border lace has a motif on the bodice, and one on the hem below it.
+border_gown = (EXAMPLES / "border-gown.txt").read_text()
+_, rows, picture = nest(border_gown)
+assert len(rows) == 8
+places = sorted((round(point.real * 100) % 15240, point.imag) for [point], _ in shapes(picture, GREEN))
+assert places == [(7620, 420), (7620, 1400)], places
+
 # Narrow bands, straight or bent and in every direction, have room for names that are easy to read.
 bands = "width 1400\n"
 for outline in "0,0 600,0 600,20 0,20", "0,0 600,0 600,20 20,20 20,600 0,600":
@@ -33,3 +40,5 @@ assert all(float(name.get("font-size")) >= 8 for name in picture.findall("{*}tex
 # The most copies that a piece can have.
 _, rows, _ = nest(gown.replace("cut 4", "cut 999"), "--tries", 0)
 assert len(rows) == 1012
+_, rows, _ = nest(border_gown.replace("skirt-front\n  cut 1", "skirt-front\n  cut 999"), "--tries", 0)
+assert len(rows) == 1006
