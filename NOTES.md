@@ -4,6 +4,10 @@
 - **Does a flaw count where it's past the cloth's edge?** A hem's allowance stops at the edge, but a
   hem is to loosen no rule on flaws. So a hemmed piece's outline keeps its whole allowance from all
   of a flaw, even a part that's drawn off the cloth. That can cost some length, but never a refusal.
+- **May a few older layouts change, to mend a rare stop with exit code 101?** If a crosswise piece on
+  the bias misses its match with itself by just 0.1 mm, turning it over can round that to 0.11 mm,
+  and then the layout fails its check. A hemmed piece is kept right side up in that case. One with no
+  hem isn't, since a job without the new lines has to keep its layout.
 
 ## Rules that must always hold
 1. No piece overlaps another piece or a flaw, seam allowances included.

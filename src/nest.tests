@@ -235,6 +235,16 @@ test "a motif across the cloth has to agree with a hem" {
   expect levels_of(cloth, skirt + "9.51") fails MotifOutOfReach { piece: "a" }
 }
 
+// Turned over, it's measured from the arrow's other end, and a miss of 0.1 mm rounds to 0.11 mm.
+test "a piece isn't turned over to a border if that breaks its match with itself" {
+  piece = samples.piece("a", "1", 1, "0,0 120,33 130,100 0,100").replace("0,0 1,0", "0,0 40,11")
+    + "crosswise\nhem 0,0 120,33\npoint p 5,20\npoint q 83,87\nmatch a.p a.q"
+  cloth = "width 200; reversible; repeat-along 93.08; border top 9; flaw 20,80 margin 3"
+  job = samples.job(cloth, piece)
+  expect nest(job, Effort { grid: 100, tries: 200 }).placements is [laid]
+    and not laid.facing.is_mirrored
+}
+
 type Coordinate = Int where 0 <= it <= 2500
 type Spot = (Coordinate, Coordinate)
 type Allowance = Int where 0 <= it <= 3

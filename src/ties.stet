@@ -45,6 +45,17 @@ pub fn tie_up(job: Job) -> Map<Hand, Tie> {
   ties
 }
 
+// Returns true if a single piece with no tie still meets itself once it's turned over. A crosswise
+// piece is then measured from its arrow's other end, so its points may round differently.
+pub fn holds_turned_over(job: Job, index: Size) -> Bool {
+  (piece, facing) = (job.pieces[index], Facing { is_mirrored: true })
+  job.matches.filter(seam => seam.first.piece == index).all(seam => {
+    gap = facing.offset(piece, seam.first.point).minus(facing.offset(piece, seam.second.point))
+    max(least_miss(gap.x, job.cloth.repeat_along), least_miss(gap.y, job.cloth.repeat_across))
+      <= ring_tolerance
+  })
+}
+
 // A hand that's new starts a group of its own.
 fn tie_for(edit ties: Map<Hand, Tie>, point: SeamPoint) -> Tie {
   alone = Tie { group: ties.size, shift: no_gap }
