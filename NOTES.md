@@ -1,13 +1,7 @@
 # Notes
 
 ## Open questions about the spec
-- **Does a flaw count where it's past the cloth's edge?** A hem's allowance stops at the edge, but a
-  hem is to loosen no rule on flaws. So a hemmed piece's outline keeps its whole allowance from all
-  of a flaw, even a part that's drawn off the cloth. That can cost some length, but never a refusal.
-- **May a few older layouts change, to mend a rare stop with exit code 101?** If a crosswise piece on
-  the bias misses its match with itself by just 0.1 mm, turning it over can round that to 0.11 mm,
-  and then the layout fails its check. A hemmed piece is kept right side up in that case. One with no
-  hem isn't, since a job without the new lines has to keep its layout.
+None.
 
 ## Rules that must always hold
 1. No piece overlaps another piece or a flaw, seam allowances included.
@@ -23,6 +17,8 @@
 9. Every motif point falls at the place in the repeat that I chose. Its piece lies with its arrow to
    the bolt, and isn't turned over.
 10. A job is refused with exit code 1 only if no layout exists.
+11. Every copy of a piece with an `arrow` line, and both hands of a pair, points the way that I said.
+12. A job with no `arrow` line is laid just as it was before there was such a line.
 
 ## Other rules
 - No piece is given a quarter turn, since that would leave its grain.
@@ -45,6 +41,15 @@
 - A piece that's matched with one that has a motif lies with its arrow to the bolt too.
 - A piece that a match keeps right side up, even its exact match with itself, isn't turned over to
   reach a scalloped edge. If it can't reach one otherwise, the job is refused.
+- An `arrow` line loosens no other rule. So `arrow cut-end` is refused with exit code 1 on cloth that
+  isn't `two-way`, and on a piece that has a motif or is matched with one that has.
+- An `arrow` line settles only the hands that matches lead to. If just one hand of a pair with no line
+  is matched, the other may still point either way.
+- A hemmed piece's outline keeps its whole allowance from all of a flaw, even a part that's drawn past
+  the cloth's edge. That can cost some length, but never a refusal.
+- If a crosswise piece on the bias misses its match with itself by just 0.1 mm, turning it over can
+  round that to 0.11 mm. A hemmed piece is then kept right side up. One with no hem isn't, and can stop
+  the program with exit code 101. That's left for a later ticket, which may change a few older layouts.
 - Two borders may overlap. A piece with its hem on one still stays out of the other.
 - The length to unroll is rounded up to a whole millimeter.
 - The same job and options always give the same layout.
