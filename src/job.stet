@@ -21,6 +21,9 @@ pub fn Cloth.has_border(self) -> Bool { @top_border is not none or @bottom_borde
 // The two corners that lie on a scalloped edge, as their positions in the piece's outline.
 pub data Hem { first: Size, second: Size } where first != second
 
+// The end of the cloth that a laid piece's arrow points to.
+pub type Way = bolt | cut_end
+
 // A pattern piece, in the coordinates of its own drawing. For a pair, that's the left one.
 pub data Piece {
   name: Text,
@@ -30,6 +33,7 @@ pub data Piece {
   is_pair: Bool,
   is_crosswise: Bool = false,  // Its arrow runs round the body, and not up or down it.
   hem: Hem? = none,
+  arrow: Way? = none,  // With none, each copy may point whichever way the cloth permits.
 }
   where grain.from != grain.to
     and if hem is some(ends) { max(ends.first, ends.second) < shape.corners.size }

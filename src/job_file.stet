@@ -1,6 +1,6 @@
 // Reads a job from the text that README.md describes.
 import ./geometry { Corners, Edge, Margin, Patch, Point }
-import ./job { Cloth, Count, Hem, Job, Match, Piece, Positive }
+import ./job { Cloth, Count, Hem, Job, Match, Piece, Positive, Way }
 import ./job_lines { Line, Mistake }
 import ./match_lines { Points }
 import ./placement { Facing }
@@ -52,7 +52,7 @@ fn piece_sections(lines: [Line]) -> List<Section> {
         | "flaw" => {}
       "match" | "motif" => {}
       "piece" => sections.push(Section { heading: line, lines: [] })
-      "cut" | "allowance" | "grain" | "crosswise" | "outline" | "hem" | "point" => {
+      "cut" | "allowance" | "grain" | "crosswise" | "arrow" | "outline" | "hem" | "point" => {
         if sections.is_empty() {
           fail line.mistake("`{line.keyword}` has to follow a `piece`")
         }
@@ -146,7 +146,8 @@ fn parse_piece(section: Section, cloth: Cloth) -> Piece {
   (count, is_pair) = parse_cut(section.required("cut"))
   grain = parse_grain(section.required("grain"))
   is_crosswise = job_lines.has_flag(section.lines, "crosswise")
-  piece = Piece { name, shape, grain, count, is_pair, is_crosswise }
+  arrow = parse_arrow(section)
+  piece = Piece { name, shape, grain, count, is_pair, is_crosswise, arrow }
   hem_line = job_lines.find(section.lines, "hem") else return piece
   if not cloth.has_border() {
     fail hem_line.mistake("a hem needs the cloth to have a `border`")
@@ -192,6 +193,15 @@ fn parse_grain(line: Line) -> Edge {
   }
 
   arrow
+}
+
+fn parse_arrow(section: Section) -> Way? {
+  line = try job_lines.find(section.lines, "arrow")
+  match line.values {
+    ["bolt"] => Way.bolt
+    ["cut-end"] => Way.cut_end
+    else => fail line.mistake("expected `arrow bolt` or `arrow cut-end`")
+  }
 }
 
 fn parse_hem(line: Line, piece: Piece) -> Hem {

@@ -148,3 +148,16 @@ test "a hem is measured on the grain, to 0.01 mm" {
   expect hem_mistake(gore + "20,19.99 50,50 0,70\nhem 0,0 50,50")
     == "18: the outline has a corner beyond the hem"
 }
+
+test "`arrow` is a line of one piece, with `bolt` or `cut-end`" {
+  tab = "\npiece tab\ncut 1\nallowance 0\ngrain 0,0 1,0\noutline 0,0 1,0 0,1"
+  expect parse(sample + "\narrow bolt" + tab).pieces.map(piece => piece.arrow) == [:bolt, none]
+  expect parse(sample + tab + "\narrow cut-end").pieces.map(piece => piece.arrow)
+    == [none, :cut_end]
+  expect mistake_in(
+    sample + "\narrow " + each("", "left", "Bolt", "cut_end", "cut end", "bolt bolt")
+  ) == "12: expected `arrow bolt` or `arrow cut-end`"
+  expect mistake_in(sample + "\narrow bolt\narrow " + each("bolt", "cut-end"))
+    == "13: `arrow` is given twice"
+  expect mistake_with("two-way", "arrow bolt") == "3: `arrow` has to follow a `piece`"
+}

@@ -8,6 +8,7 @@ import ./rings { closes_ring }
 pub type Fault =
   | wrong_pieces
   | off_grain
+  | wrong_way
   | wrongly_mirrored
   | off_cloth
   | hem_off_edge
@@ -67,6 +68,9 @@ pub type Layout {
       and (@job.cloth.is_two_way or not laid.facing.is_turned)
       and (@job.cloth.is_reversible or not is_turned_over(@job, laid))
   }
+
+  // Every copy of a piece with an `arrow` line points the way that the line says.
+  claim every laid in @placements { points_as_asked(@job, laid) }
 
   // A crosswise piece's hems face the same edge on all its copies whose arrows point the same way.
   claim every index, laid in @placements {
@@ -131,6 +135,20 @@ spec fn is_on_grain(job: Job, laid: Placement) -> Bool {
     falls_at(grain, laid, grain.to, head)
       and head.y == laid.anchor.y
       and if laid.facing.is_turned { head.x < laid.anchor.x } else { head.x > laid.anchor.x }
+  }
+}
+
+// The table goes by whether the piece is turned, and the drawing by where its arrow's head falls.
+spec fn points_as_asked(job: Job, laid: Placement) -> Bool {
+  opaque
+
+  require laid.piece < job.pieces.size
+
+  way = job.pieces[laid.piece].arrow else return true
+  grain = grain_of(job.pieces[laid.piece], laid)
+  laid.facing.is_turned == (way == :cut_end) and any head: Point {
+    falls_at(grain, laid, grain.to, head)
+      and if way == :bolt { head.x > laid.anchor.x } else { head.x < laid.anchor.x }
   }
 }
 
@@ -231,6 +249,7 @@ pub fn Layout.check(job: Job, placements: [Placement], length: Int) -> Layout {
 
   if not has_each_piece(job, placements) { fail Fault.wrong_pieces }
   if not placements.all(laid => follows_grain(job, laid)) { fail Fault.off_grain }
+  if not placements.all(laid => obeys_arrow_line(job, laid)) { fail Fault.wrong_way }
   if not placements.all(laid => has_proper_side(job, laid)) { fail Fault.wrongly_mirrored }
   if not keeps_matches(job, placements) { fail Fault.mismatch }
   if not job.motifs.all(motif => keeps_motif(job, motif, placements)) { fail Fault.off_motif }
@@ -274,6 +293,19 @@ fn follows_grain(job: Job, laid: Placement) -> Bool {
   head = laid.locate(job, grain.to)
   prove tail == laid.anchor
   head.y == tail.y and (head.x > tail.x or (head.x < tail.x and job.cloth.is_two_way))
+}
+
+fn obeys_arrow_line(job: Job, laid: Placement) -> Bool {
+  require laid.piece < job.pieces.size
+  claim if result { points_as_asked(job, laid) }
+
+  piece = job.pieces[laid.piece]
+  way = piece.arrow else return true
+  head = laid.locate(job, laid.facing.arrow(piece).to)
+  match way {
+    :bolt => head.x > laid.anchor.x
+    :cut_end => head.x < laid.anchor.x
+  }
 }
 
 // A single piece that's cut mirrored has to be turned over, and then shows the cloth's other side.

@@ -170,3 +170,23 @@ test "the hand that has a motif is neither turned nor turned over, and the other
   expect fault(motif_cloth, "1 pair{lines}.right.base 0,0", pair) is none
   expect fault(motif_cloth, "1 pair{lines}.base 0,0", pair) == :off_motif
 }
+
+test "every copy and both hands point the way that their `arrow` line says" {
+  cloth = "width 200; two-way; reversible"
+  lines = "{each("2", "1 pair")}\n{each("", "crosswise")}\narrow"
+  first_is_turned = each(false, true)
+  second_is_turned = each(false, true)
+  both = [
+    at(5000, 5000, Facing { is_turned: first_is_turned }),
+    at(15_000, 15_000, Facing { is_turned: second_is_turned, is_mirrored: true }),
+  ]
+
+  expect fault(cloth, "{lines} bolt", both)
+    == if first_is_turned or second_is_turned { :wrong_way } else { none }
+  expect fault(cloth, "{lines} cut-end", both)
+    == if first_is_turned and second_is_turned { none } else { :wrong_way }
+}
+
+test "an `arrow` line doesn't permit a turn on one-way cloth" {
+  expect fault("width 100", "1\narrow cut-end", [at(5000, 5000, turned)]) == :off_grain
+}

@@ -13,7 +13,8 @@ import ./nest { Effort }
 import ./pins { MotifConflict }
 import ./report
 import ./table {
-  HemFacesAway, InBorder, MatchedOffCloth, MatchedOutOfPlace, MotifOutOfReach, TooWide,
+  ArrowAgainstMotif, ArrowAgainstNap, HemFacesAway, InBorder, MatchedOffCloth, MatchedOutOfPlace,
+  MotifOutOfReach, TooWide,
 }
 import ./ties { Conflict }
 
@@ -83,6 +84,11 @@ fn lay_out(options: Options) -> Layout {
         "{wide.piece} needs {show(wide.width)} mm across the grain, and can't stay out of a border"
       HemFacesAway(away) =>
         "{away.hand} may not be turned or mirrored so that its hem faces a scalloped edge"
+      ArrowAgainstNap(arrow) =>
+        "{arrow.piece} can't point to the cut end, since the cloth isn't `two-way`"
+      ArrowAgainstMotif(arrow) =>
+        "{arrow.piece} can't point to the cut end, since it has a motif or is matched with a piece"
+          + " that has"
       MatchedOutOfPlace(matched) =>
         "the matches that involve {matched.pieces.join(", ")} can't hold along with the cloth's"
           + " width and any borders, hems and motifs"

@@ -563,3 +563,166 @@ test "a motif that leaves its piece off the cloth is exit code 1" with scenarios
     expect run_command("job out.svg") == CommandResult { exit_code: 1, stderr }
   })
 }
+
+test "a piece points to the cut end if its `arrow` line says so" with scenarios {
+  job = """
+    width 420
+    two-way
+    piece panel
+    cut 1
+    allowance 10
+    grain 50,100 150,100
+    outline 0,0 200,0 200,400 0,400
+    arrow cut-end
+    """
+  stdout = """
+    Unroll 220 mm of cloth 420 mm wide.
+
+    piece  arrow's tail  arrow points
+    panel  160,310       to the cut end
+
+    """
+  with_job(job, () => {
+    expect run_command("job out.svg") == CommandResult { stdout }
+  })
+}
+
+test "every copy points to the bolt, though a turn would save cloth" with scenarios {
+  job = """
+    width 420
+    two-way
+    piece yoke
+    cut 2
+    arrow bolt
+    allowance 10
+    grain 20,50 80,50
+    outline 0,0 200,0 200,100 100,100 100,400 0,400
+    """
+  stdout = """
+    Unroll 440 mm of cloth 420 mm wide.
+
+    piece  arrow's tail  arrow points
+    yoke   30,60         to the bolt
+    yoke   250,60        to the bolt
+
+    """
+  with_job(job, () => {
+    expect run_command("job out.svg") == CommandResult { stdout }
+  })
+}
+
+test "both hands of a pair point to the cut end, with a border each" with scenarios {
+  job = """
+    width 700
+    two-way
+    border top 50
+    border bottom 50
+    piece cuff
+    cut 1 pair
+    allowance 15
+    grain 50,120 150,120
+    outline 0,0 300,0 300,200 0,200
+    hem 0,200 300,200
+    arrow cut-end
+    """
+  stdout = """
+    Unroll 330 mm of cloth 700 mm wide.
+
+    piece       arrow's tail  arrow points
+    cuff left   265,80        to the cut end
+    cuff right  265,620       to the cut end
+
+    """
+  with_job(job, () => {
+    expect run_command("job out.svg") == CommandResult { stdout }
+  })
+}
+
+test "a piece with an `arrow` line is still turned over to reach the border" with scenarios {
+  job = """
+    width 600
+    two-way
+    reversible
+    border top 40
+    piece panel
+    cut 1
+    allowance 10
+    grain 50,100 150,100
+    outline 0,0 200,0 200,400 0,400
+    hem 0,400 200,400
+    arrow bolt
+    """
+  stdout = """
+    Unroll 220 mm of cloth 600 mm wide.
+
+    piece              arrow's tail  arrow points
+    panel (turn over)  60,300        to the bolt
+
+    """
+  with_job(job, () => {
+    expect run_command("job out.svg") == CommandResult { stdout }
+  })
+}
+
+test "both hands of a crosswise pair point to the cut end" with scenarios {
+  job = """
+    width 415
+    two-way
+    repeat-along 250
+    piece sleeve
+    cut 1 pair
+    crosswise
+    arrow cut-end
+    allowance 7.5
+    grain 20,100 120,100
+    outline 0,0 200,0 200,400 0,400
+    point seam 0,0
+    match sleeve.left.seam sleeve.right.seam
+    """
+  stdout = """
+    Unroll 515 mm of cloth 415 mm wide.
+
+    piece         arrow's tail  arrow points
+    sleeve left   487.5,307.5   to the cut end
+    sleeve right  127.5,307.5   to the cut end
+
+    """
+  with_job(job, () => {
+    expect run_command("job out.svg") == CommandResult { stdout }
+  })
+}
+
+test "a wrong word or a second `arrow` line is exit code 2" with scenarios {
+  panel = """
+    width 420
+    two-way
+    piece panel
+    cut 1
+    allowance 10
+    grain 50,100 150,100
+    outline 0,0 200,0 200,400 0,400
+
+    """
+  (lines, stderr) = each(
+    ("arrow left", "gown: job:8: expected `arrow bolt` or `arrow cut-end`\n"),
+    ("arrow bolt\narrow bolt", "gown: job:9: `arrow` is given twice\n"),
+  )
+  with_job(panel + lines, () => {
+    expect run_command("job out.svg") == CommandResult { exit_code: 2, stderr }
+  })
+}
+
+test "`arrow cut-end` against the nap or a motif is exit code 1" with scenarios {
+  (lines, reason) = each(
+    ("", "the cloth isn't `two-way`"),
+    (
+      "two-way\nrepeat-along 25\npoint a 0,0\nmotif cuff.right.a 0,any",
+      "it has a motif or is matched with a piece that has",
+    ),
+  )
+  stderr = "gown: cuff can't point to the cut end, since {reason}\n"
+  with_job(cuffs + "arrow cut-end\n" + lines, () => {
+    expect run_command("job out.svg") == CommandResult { exit_code: 1, stderr }
+    expect read_file("out.svg") is none
+  })
+}

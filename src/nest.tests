@@ -1,6 +1,7 @@
 import ./samples
 import ./table {
-  HemFacesAway, InBorder, MatchedOffCloth, MatchedOutOfPlace, MotifOutOfReach, TooWide,
+  ArrowAgainstMotif, ArrowAgainstNap, HemFacesAway, InBorder, MatchedOffCloth, MatchedOutOfPlace,
+  MotifOutOfReach, TooWide,
 }
 
 // The layout's own check runs in each of these, and panics if a rule is broken.
@@ -243,6 +244,33 @@ test "a piece isn't turned over to a border if that breaks its match with itself
   job = samples.job(cloth, piece)
   expect nest(job, Effort { grid: 100, tries: 200 }).placements is [laid]
     and not laid.facing.is_mirrored
+}
+
+test "an `arrow` line is kept even where a turn would save cloth" {
+  wedges = samples.piece("wedge", "2", 1, "0,0 100,0 0,50") + "arrow {each("bolt", "cut-end")}"
+  expect length_of("width 52; two-way", wedges, tries: 200) == 204
+}
+
+test "`arrow cut-end` is refused on one-way cloth, and `arrow bolt` isn't" {
+  cloth = each("width 50", "width 50; reversible")
+  piece = squares("1") + each("", "crosswise\n")
+  expect length_of(cloth, piece + "arrow bolt") == 50
+  expect length_of(cloth, piece + "arrow cut-end") fails ArrowAgainstNap { piece: "square" }
+}
+
+test "`arrow cut-end` is refused if a motif is on the piece or on one that it's matched with" {
+  cloth = "width 100; two-way; repeat-along 60"
+  pieces = matched_squares("0,0") + "\nmotif {each("a", "square")}.p 5,any\narrow"
+  expect length_of(cloth, "{pieces} bolt") == 50
+  expect length_of(cloth, "{pieces} cut-end") fails ArrowAgainstMotif { piece: "square" }
+}
+
+test "an `arrow` line can keep a hem from the scallops, but not a piece from being turned over" {
+  skirt = samples.skirt("a", "1")
+  cloth = "width 99; two-way; border top 9"
+  expect levels_of(cloth, skirt + "arrow cut-end") == [4000]
+  expect levels_of(cloth, skirt + "arrow bolt") fails HemFacesAway { hand: "a" }
+  expect levels_of("{cloth}; reversible", skirt + "arrow bolt") == [4000]
 }
 
 type Coordinate = Int where 0 <= it <= 2500

@@ -1,6 +1,6 @@
 // The cutting table: all that's worked out once for a job, before any piece is laid.
 import ./bands { Band, next_in_step }
-import ./job { Cloth, Job, Positive }
+import ./job { Cloth, Job, Piece, Positive }
 import ./lanes { Lanes }
 import ./pins { Pin }
 import ./placement { Facing }
@@ -15,6 +15,12 @@ pub data InBorder { piece: Text, width: Int }
 
 // However this hand may be turned or mirrored, its hem faces an edge that isn't scalloped.
 pub data HemFacesAway { hand: Text }
+
+// This piece's arrow is to point to the cut end, and the cloth isn't two-way.
+pub data ArrowAgainstNap { piece: Text }
+
+// This piece's arrow is to point to the cut end, and a motif in its group points it to the bolt.
+pub data ArrowAgainstMotif { piece: Text }
 
 // The matches that this piece is tied into leave one of the pieces over an edge of the cloth.
 pub data MatchedOffCloth { piece: Text }
@@ -111,7 +117,7 @@ fn Table.add_poses(edit self, job: Job, hand: Hand, tie: Tie?, pin: Pin?) -> Cut
     and pin is none
     and (piece.hem is none or ties.holds_turned_over(job, index))
   mirrorings: List<Bool> = if may_turn_over { [false, true] } else { [is_right] }
-  turns: List<Bool> = if @cloth.is_two_way and pin is none { [false, true] } else { [false] }
+  turns = turns_for(@cloth, piece, pin)
   stencils = mirrorings.flat_map(is_mirrored => {
     turns.map(is_turned => Stencil(job, index, Facing { is_turned, is_mirrored }, @grid))
   })
@@ -138,6 +144,19 @@ fn Table.add_poses(edit self, job: Job, hand: Hand, tie: Tie?, pin: Pin?) -> Cut
   }
 
   Cut.of(cut) else fail InBorder { piece: piece.name, width }
+}
+
+// Returns whether a hand is turned, for each way that its arrow may point.
+fn turns_for(cloth: Cloth, piece: Piece, pin: Pin?) -> List<Bool> {
+  match piece.arrow {
+    none => if cloth.is_two_way and pin is none { [false, true] } else { [false] }
+    some(:bolt) => [false]
+    some(:cut_end) => {
+      if not cloth.is_two_way { fail ArrowAgainstNap { piece: piece.name } }
+      if pin is not none { fail ArrowAgainstMotif { piece: piece.name } }
+      [true]
+    }
+  }
 }
 
 fn Table.are_tied(self, hand: Cut, other: Cut) -> Bool {
