@@ -5,6 +5,7 @@ import cli
 import io
 import system
 import ./drawing
+import ./job { Job }
 import ./job_file
 import ./job_lines { Mistake }
 import ./layout { Layout }
@@ -13,8 +14,8 @@ import ./nest { Effort }
 import ./pins { MotifConflict }
 import ./report
 import ./table {
-  ArrowAgainstMotif, ArrowAgainstNap, HemFacesAway, InBorder, MatchedOffCloth, MatchedOutOfPlace,
-  MotifOutOfReach, TooWide,
+  ArrowAgainstMotif, ArrowAgainstNap, ArrowsOpposed, HemFacesAway, InBorder, MatchedOffCloth,
+  MatchedOutOfPlace, MotifOutOfReach, TooWide,
 }
 import ./ties { Conflict }
 
@@ -89,9 +90,10 @@ fn lay_out(options: Options) -> Layout {
       ArrowAgainstMotif(arrow) =>
         "{arrow.piece} can't point to the cut end, since it has a motif or is matched with a piece"
           + " that has"
-      MatchedOutOfPlace(matched) =>
-        "the matches that involve {matched.pieces.join(", ")} can't hold along with the cloth's"
-          + " width and any borders, hems and motifs"
+      ArrowsOpposed(arrows) =>
+        "{arrows.to_bolt} can't point to the bolt and {arrows.to_cut_end} to the cut end, since"
+          + " matched pieces point the same way"
+      MatchedOutOfPlace(matched) => out_of_place_message(job, matched.pieces)
       MotifOutOfReach(motif) =>
         "{motif.piece} can't lie with its motif at that place across the cloth"
       MotifConflict(motif) =>
@@ -104,6 +106,13 @@ fn lay_out(options: Options) -> Layout {
 
     fail Failure { trouble: :no_layout, message }
   }
+}
+
+fn out_of_place_message(job: Job, names: [Text]) -> Text {
+  has_arrow_line = job.pieces.any(piece => piece.arrow is not none and names.has(piece.name))
+  "the matches that involve {names.join(", ")} can't hold along with"
+    + (if has_arrow_line { " their `arrow` lines," } else { "" })
+    + " the cloth's width and any borders, hems and motifs"
 }
 
 fn conflict_message(conflict: Conflict) -> Text {

@@ -726,3 +726,57 @@ test "`arrow cut-end` against the nap or a motif is exit code 1" with scenarios 
     expect read_file("out.svg") is none
   })
 }
+
+test "an `arrow` line settles the piece that it's matched with" with scenarios {
+  job = """
+    width 420
+    two-way
+    repeat-along 300
+    piece a
+    cut 1
+    allowance 10
+    grain 0,0 100,0
+    outline 0,0 100,0 100,400 0,400
+    point p 0,0
+    arrow cut-end
+    piece b
+    cut 1
+    allowance 10
+    grain 0,0 100,0
+    outline 0,0 250,0 250,400 0,400
+    point q 0,0
+    match a.p b.q
+    """
+  stdout = """
+    Unroll 420 mm of cloth 420 mm wide.
+
+    piece  arrow's tail  arrow points
+    a      110,410       to the cut end
+    b      410,410       to the cut end
+
+    """
+  with_job(job, () => {
+    expect run_command("job out.svg") == CommandResult { stdout }
+  })
+}
+
+test "matched pieces with opposite `arrow` lines are exit code 1" with scenarios {
+  tab = samples.flag("tab", "1") + "point a 0,0\narrow bolt\nmatch cuff.right.a tab.a"
+  stderr = "gown: tab can't point to the bolt and cuff to the cut end, since matched pieces point"
+    + " the same way\n"
+  with_job(cuffs + "two-way\nrepeat-along 25\npoint a 0,0\narrow cut-end\n" + tab, () => {
+    expect run_command("job out.svg") == CommandResult { exit_code: 1, stderr }
+    expect read_file("out.svg") is none
+  })
+}
+
+test "an `arrow` line that turns a matched hem from the scallops is exit code 1" with scenarios {
+  job = "width 100\ntwo-way\nborder top 9\nrepeat-along 25\nmatch skirt.a tab.a\n"
+    + (samples.skirt("skirt", "1") + "point a 0,0\n")
+    + (samples.flag("tab", "1") + "point a 0,0\narrow bolt")
+  stderr = "gown: the matches that involve skirt, tab can't hold along with their `arrow` lines,"
+    + " the cloth's width and any borders, hems and motifs\n"
+  with_job(job, () => {
+    expect run_command("job out.svg") == CommandResult { exit_code: 1, stderr }
+  })
+}

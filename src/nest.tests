@@ -1,7 +1,7 @@
 import ./samples
 import ./table {
-  ArrowAgainstMotif, ArrowAgainstNap, HemFacesAway, InBorder, MatchedOffCloth, MatchedOutOfPlace,
-  MotifOutOfReach, TooWide,
+  ArrowAgainstMotif, ArrowAgainstNap, ArrowsOpposed, HemFacesAway, InBorder, MatchedOffCloth,
+  MatchedOutOfPlace, MotifOutOfReach, TooWide,
 }
 
 // The layout's own check runs in each of these, and panics if a rule is broken.
@@ -271,6 +271,37 @@ test "an `arrow` line can keep a hem from the scallops, but not a piece from bei
   expect levels_of(cloth, skirt + "arrow cut-end") == [4000]
   expect levels_of(cloth, skirt + "arrow bolt") fails HemFacesAway { hand: "a" }
   expect levels_of("{cloth}; reversible", skirt + "arrow bolt") == [4000]
+}
+
+// Returns whether each piece is turned, in the job's order and with a left before a right.
+fn turns_of(cloth: Str, pieces: Str) -> List<Bool> {
+  layout = nest(samples.job(cloth, pieces), Effort { grid: 100, tries: 0 })
+  layout.placements
+    .sorted_by(laid => (laid.piece, laid.facing.is_mirrored))
+    .map(laid => laid.facing.is_turned)
+}
+
+fn flag_with(name: Str, cut: Str, line: Str) -> Text {
+  samples.flag(name, cut) + "point p 0,0\n{line}\n"
+}
+
+test "an `arrow` line settles a whole chain of matches, unless another one opposes it" {
+  cloth = "width 100; two-way; repeat-along 60; match a.p b.p; match b.p c.p"
+  pieces = flag_with("a", "1", "arrow cut-end") + flag_with("b", "2", "")
+  expect turns_of(cloth, pieces + flag_with("c", "1", each("", "arrow cut-end")))
+    == [true, true, true, true]
+  expect turns_of(cloth, pieces + flag_with("c", "1", "arrow bolt")) fails ArrowsOpposed {
+    to_bolt: "c",
+    to_cut_end: "a",
+  }
+}
+
+test "the hands of a pair with no line may follow opposite `arrow` lines" {
+  cloth = "width 100; two-way; repeat-along 60; match a.p b.left.p; match b.right.p c.p"
+  pieces = flag_with("a", "1", "arrow cut-end")
+    + flag_with("b", "1 pair", "")
+    + flag_with("c", "1", "arrow bolt")
+  expect turns_of(cloth, pieces) == [true, true, false, false]
 }
 
 type Coordinate = Int where 0 <= it <= 2500

@@ -22,6 +22,9 @@ pub data ArrowAgainstNap { piece: Text }
 // This piece's arrow is to point to the cut end, and a motif in its group points it to the bolt.
 pub data ArrowAgainstMotif { piece: Text }
 
+// Matches have these two pieces point the same way, and their `arrow` lines don't.
+pub data ArrowsOpposed { to_bolt: Text, to_cut_end: Text }
+
 // The matches that this piece is tied into leave one of the pieces over an edge of the cloth.
 pub data MatchedOffCloth { piece: Text }
 
@@ -86,11 +89,14 @@ pub fn Table.new(job: Job, grid: Positive) -> Table {
     cut = Cut.of(hand.filter(pose => not table.poses[pose].levels.is_empty())) else {
       name = job.pieces[table.poses[hand[0]].stencil.piece].name
       if group.size <= 1 { fail MotifOutOfReach { piece: name } }
+
+      members = group.map(other => job.pieces[table.poses[other[0]].stencil.piece])
+      check_arrows_agree(members)
       if not job.cloth.has_border() and job.motifs.is_empty() {
         fail MatchedOffCloth { piece: name }
       }
 
-      var pieces = group.map(other => job.pieces[table.poses[other[0]].stencil.piece].name)
+      var pieces = members.map(member => member.name)
       pieces.dedup()
       fail MatchedOutOfPlace { pieces }
     }
@@ -157,6 +163,12 @@ fn turns_for(cloth: Cloth, piece: Piece, pin: Pin?) -> List<Bool> {
       [true]
     }
   }
+}
+
+fn check_arrows_agree(group: [Piece]) {
+  to_bolt = group.first_where(piece => piece.arrow == :bolt) else return
+  to_cut_end = group.first_where(piece => piece.arrow == :cut_end) else return
+  fail ArrowsOpposed { to_bolt: to_bolt.name, to_cut_end: to_cut_end.name }
 }
 
 fn Table.are_tied(self, hand: Cut, other: Cut) -> Bool {
