@@ -39,7 +39,9 @@ def read_job(text):
     for line in text.splitlines():
         match line.partition("#")[0].split():
             case ["piece", name]:
-                piece = job.pieces[name] = types.SimpleNamespace(outline=[], points={}, hem=[], is_crosswise=False)
+                piece = job.pieces[name] = types.SimpleNamespace(
+                    outline=[], points={}, hem=[], is_crosswise=False, arrow=None
+                )
             case ["cut", count, *pairs]:
                 piece.count, piece.is_pair = int(count), bool(pairs)
             case ["allowance", allowance]:
@@ -48,6 +50,8 @@ def read_job(text):
                 piece.tail, piece.head = point(tail), point(head)
             case ["crosswise"]:
                 piece.is_crosswise = True
+            case ["arrow", way]:
+                piece.arrow = way
             case ["outline", *words]:
                 piece.outline += map(point, words)
             case ["hem", *words]:
@@ -179,8 +183,13 @@ def check_room(job, rows, length):
     assert length == math.ceil(max(end for _, end, _ in laid) - EPSILON)
 
 
+def points_as_asked(job, row):
+    return job.pieces[row.name].arrow in (None, "cut-end" if row.is_turned else "bolt")
+
+
 def check_pieces(job, rows):
-    """Rules 3 and 4."""
+    """Rules 3, 4 and 11."""
+    assert all(points_as_asked(job, row) for row in rows)
     assert "two-way" in job.cloth or not any(row.is_turned for row in rows)
     for name, piece in job.pieces.items():
         marks = [row.mark for row in rows if row.name == name]

@@ -1,7 +1,7 @@
 #!/usr/bin/env python3
 """Generates jobs with borders, hems, motifs and matches, and works out by brute force whether each can
-be laid. If it can, its layout is audited, and if not, it has to be refused. To try more jobs, give the
-first seed and the one to stop at."""
+be laid. If it can, its layout is audited, and if not, it has to be refused. Each is tried twice more
+with `arrow` lines. To try more jobs, give the first seed and the one to stop at."""
 import collections
 import itertools
 import os
@@ -10,7 +10,8 @@ import random
 import subprocess
 import sys
 
-from audit import RING_MISS, Row, bearers, is_in_place_across, laid_shape, miss, motif_miss, nest, read_job, seams
+from audit import RING_MISS, Row, bearers, is_in_place_across, laid_shape, miss, motif_miss, nest, points_as_asked
+from audit import read_job, seams
 from generated import flaw_line, word
 
 # Outlines with their hems. The third has a corner in its hem, and the fourth an arch.
@@ -21,6 +22,7 @@ SHAPES = [
     ([0, 2 + 4j, 4, 2 + 1j], [0, 4]),
 ]
 REFUSALS = ["narrower", "out of a border", "hem faces", "can't match", "along with", "those above", "that place"]
+REFUSALS += ["isn't `two-way`", "has a motif", "point the same way", "`arrow` lines"]
 
 
 def piece_lines(rng, name, is_pair, has_hem, unit):
@@ -70,6 +72,11 @@ def job_text(rng):
     return "\n".join(lines)
 
 
+def with_arrow_lines(rng, text):
+    ways = ["", "", "\narrow bolt", "\narrow cut-end"]
+    return "\n".join(line + (rng.choice(ways) if line.startswith("piece") else "") for line in text.splitlines())
+
+
 def hundredths(length):
     return round(length * 100)
 
@@ -105,6 +112,9 @@ def lay_by_matches(job, hand, is_turned):
 def can_lay_group(job, rows):
     """Slides these rows together through one whole repeat each way. The cloth has no end, so neither
     flaws nor other copies can stop them."""
+    if not all(points_as_asked(job, row) for row in rows):
+        return False
+
     misses = [
         miss(job, a - b)
         for first, second, _ in seams(job)
@@ -149,7 +159,8 @@ def try_job(text, options):
     stuck = stuck_pieces(job)
     if not stuck:
         _, rows, _ = nest(text, *options)
-        return {(row.mark, row.is_turned) for row in rows if job.pieces[row.name].hem} | {"laid"}
+        hems = {(row.mark, row.is_turned) for row in rows if job.pieces[row.name].hem}
+        return hems | {(row.mark, way) for row in rows if (way := job.pieces[row.name].arrow)} | {"laid"}
 
     pathlib.Path("job.txt").write_text(text)
     run = subprocess.run([os.environ["PROGRAM"], "job.txt", "refused.svg"], capture_output=True, text=True)
@@ -162,10 +173,11 @@ seen = collections.Counter()
 for seed in range(*map(int, sys.argv[1:] or [400])):
     rng = random.Random(seed)
     text, options = job_text(rng), ["--tries", 32, "--seed", seed, "--grid", rng.choice([0.37, 1, 2.5, 11])]
-    try:
-        seen.update(try_job(text, options))
-    except Exception:
-        print("This job failed, with", *options, "\n" + text, file=sys.stderr)
-        raise
+    for version in text, with_arrow_lines(rng, text), with_arrow_lines(rng, text):
+        try:
+            seen.update(try_job(version, options))
+        except Exception:
+            print("This job failed, with", *options, "\n" + version, file=sys.stderr)
+            raise
 
-assert len(seen) == 9 + len(REFUSALS), f"some kind of hem or refusal was never tried, only {seen}"
+assert len(seen) == 17 + len(REFUSALS), f"some kind of hem, arrow or refusal was never tried, only {seen}"
