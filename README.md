@@ -24,8 +24,8 @@ bodice-back left   2928.2,687      to the bolt
 
 The example's 17 pieces take about 6 seconds on four cores, or over a minute with `--grid 0.1`, and
 100 pieces take up to a minute. The layout is the shortest that was found, and a shorter one may
-exist. The exit code is 1 if the pieces can't fit or their matches, hems and motifs can't all hold,
-2 for a mistake in the job or the options, and 3 if the output can't be written.
+exist. The exit code is 1 if the pieces can't fit or their matches, hems, motifs and `arrow` lines
+can't all hold, 2 for a mistake in the job or the options, and 3 if the output can't be written.
 
 The drawing replaces an ordinary file only if that's empty or begins with `<svg`, whatever its name.
 A link counts as what it leads to. Any other file, or one that can't be read, is left alone, and the
@@ -76,6 +76,7 @@ as seen from the right side, with **x to the right and y down**.
 | `grain TAIL HEAD` | The arrow that has to lie along the cloth. Slant it to cut on the bias. |
 | `outline POINTS` | The seam line, on as many lines as you like. Give a curve as many short edges. |
 | `crosswise` | The piece's arrow runs round the body, as along a hem. See below. |
+| `arrow bolt`, `arrow cut-end` | Every copy, and both hands of a pair, lies with its arrow pointing that way. |
 | `hem POINT POINT` | These two corners of the outline lie on a scalloped edge. |
 | `point NAME POINT` | Names a point on the piece. |
 | `match PIECE.POINT PIECE.POINT` | These fall at the same place in the repeat. Two pairs match left to left and right to right, or name one hand. A pair's center seam is `match back.left.seam back.right.seam`. |
@@ -97,6 +98,11 @@ usually needs `crosswise` too.
 motif stands as you saw it. A piece may have a hem, several motifs and matches, and none of them
 loosens another. The drawing shades borders gold and marks motif points green.
 examples/border-gown.txt is a gown in border lace.
+
+**An `arrow` line** settles which way a piece points on `two-way` cloth, as its row and the drawing
+show it. Matched pieces point the same way, so a line on one settles them all. It doesn't change
+whether a piece may be turned over. The job is refused if `arrow cut-end` is on cloth that isn't
+`two-way`, or goes against a motif, or if matched pieces have opposite lines.
 
 **A match that closes a ring may miss by up to 0.1 mm along the cloth and 0.1 mm across.** It closes
 one if the matches above it already fix how its two points lie in the repeat, as when a seam is
@@ -122,6 +128,7 @@ true of any layout that passes:
   its allowance clear of any border that its hem isn't on.
 - Every grain arrow lies along the cloth. A piece is turned only on two-way cloth, and a single
   piece is mirrored only on reversible cloth.
+- Every copy of a piece with an `arrow` line, and both hands of a pair, points the way that it says.
 - Each piece is cut as often as you asked, and each pair once as drawn and once mirrored.
 - A crosswise piece's corners lie on the same side of its arrow as they were drawn, mirrored or not.
   So its hems face the same edge whenever their arrows point the same way.
@@ -151,7 +158,9 @@ design run the same way up on both pieces. That's up to the arrows that you draw
 - The exit codes, and that a file which has to be kept is refused before the search.
 - That the search finds a layout that passes, how short that is, and that a job is refused only if
   it can't be laid. That too is after rounding. test/borders.py works out by brute force which of 400
-  generated jobs with hems and motifs can be laid.
+  generated jobs with hems and motifs can be laid, with `arrow` lines and without.
+- That a job with no `arrow` line is laid as it was before there was one. test/unchanged.py has digests
+  of the older tables and drawings of the examples and of 120 generated jobs.
 - That a match which closes a ring is accepted within 0.1 mm, and moves no piece. test/rings.py tries
   that on 60 generated jobs.
 - That the printed table and the drawing show the layout faithfully. test/audit.py reads the job for

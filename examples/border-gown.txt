@@ -21,6 +21,7 @@ piece bodice-front
 piece bodice-back
   cut 1 pair
   crosswise
+  arrow bolt   # Its roses stand the same way up as the front's.
   allowance 15
   grain 30,330 150,330
   outline 0,150 28,138 50,116 68,86 82,48 90,0 185,35 179,83 178,123 181,155 189,179

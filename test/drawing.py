@@ -23,10 +23,14 @@ assert len(places) == 10 and places[::2] == places[1::2], places
 
 # The border lace has a motif on the bodice, and one on the hem below it.
 border_gown = (EXAMPLES / "border-gown.txt").read_text()
-_, rows, picture = nest(border_gown)
+length, rows, picture = nest(border_gown)
 assert len(rows) == 8
 places = sorted((round(point.real * 100) % 15240, point.imag) for [point], _ in shapes(picture, GREEN))
 assert places == [(7620, 420), (7620, 1400)], places
+
+# Its bodice backs stand the same way up as the front, and that costs no lace.
+assert [row.is_turned for row in rows if row.name.startswith("bodice")] == [False] * 3
+assert length == 2313, length
 
 # Narrow bands, straight or bent and in every direction, have room for names that are easy to read.
 bands = "width 1400\n"
@@ -42,3 +46,5 @@ _, rows, _ = nest(gown.replace("cut 4", "cut 999"), "--tries", 0)
 assert len(rows) == 1012
 _, rows, _ = nest(border_gown.replace("skirt-front\n  cut 1", "skirt-front\n  cut 999"), "--tries", 0)
 assert len(rows) == 1006
+_, rows, _ = nest(gown.replace("cut 4", "cut 999\narrow cut-end"), "--tries", 0)
+assert sum(row.is_turned for row in rows) >= 999
