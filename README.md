@@ -113,42 +113,46 @@ that a piece's match with itself keeps its copies alike and, if it's exact, righ
 ## What you can rely on
 
 **Checked on every run.** The search isn't proved. So before anything is drawn, its layout is checked
-on the exact outlines, apart from the search and its grid. If that check ever failed, the program
-would stop with exit code 101, and you'd get no layout.
+on the exact outlines, without the search's grid. If that check fails, the program stops with exit
+code 101, and you get no layout. That's known to happen in one rare case: on reversible cloth, a
+crosswise piece on the bias that misses its match with itself by just 0.1 mm.
 
 **Proved.** No file is written until a layout of the whole job has passed the check, and this is
 true of any layout that passes:
 - No spot of cloth belongs to two pieces, or to a piece and a flaw, allowances and margins included.
-  So none lies wholly inside another. Their outlines are at least both allowances apart.
+  Two seam lines are never closer than their two allowances added together.
 - Each piece has the outline and the allowance that the job gave it. Every corner is rotated onto
-  the grain to the nearest 0.01 mm, and no distance between two corners changes by 0.015 mm or more.
-- Every corner is at least its piece's allowance inside the cloth's edges and the length to unroll.
-  At the edge that its piece's hem is on, it only has to be on the cloth.
-- Both corners of every hem are exactly on one scalloped edge. Every corner of a piece is at least
-  its allowance clear of any border that its hem isn't on.
-- Every grain arrow lies along the cloth. A piece is turned only on two-way cloth, and a single
-  piece is mirrored only on reversible cloth.
+  the grain to the nearest 0.01 mm, which changes any distance between corners by under 0.015 mm.
+- Every piece lies on the length to unroll, with all of its allowance but what's past a hem's edge.
+- Both corners of every hem are exactly on one scalloped edge. A piece and its allowance stay out of
+  any border that its hem isn't on.
+- Every grain arrow lies along the cloth. It points to the cut end only on two-way cloth, and a
+  single piece is turned over (cut mirrored) only on reversible cloth.
 - Every copy of a piece with an `arrow` line, and both hands of a pair, points the way that it says.
 - Each piece is cut as often as you asked, and each pair once as drawn and once mirrored.
 - A crosswise piece's corners lie on the same side of its arrow as they were drawn, mirrored or not.
   So its hems face the same edge whenever their arrows point the same way.
 - Matched points are a whole number of repeats apart, on every copy, or within 0.1 mm of that each
-  way if their match closes a ring. Their pieces' arrows point the same way, and neither is turned
-  over, unless both points are on one piece that's cut once.
+  way if their match closes a ring. Matched pieces' arrows point the same way. A matched piece isn't
+  turned over, unless it's cut once and matched only with itself.
 - Every motif point is a whole number of repeats from the spot that you chose, on every copy, in
   each direction that you gave. Its piece's arrow points to the bolt, and it isn't turned over.
 
-These are the claims on `Layout` in src/layout.stet, with `laying_keeps_distances` in
+In these rules, a piece's arrow is the one that its row gives. On a crosswise piece that's mirrored,
+that's your arrow with its tail and head swapped. So where the row says "to the bolt", the arrow on
+your pattern points to the cut end, even on cloth that isn't two-way.
+
+The rules are the claims on `Layout` in src/layout.stet, with `laying_keeps_distances` in
 src/placement.stet. They're stated without any of the check's code.
 
-It's also proved, in src/main.stet, that the drawing is saved over an ordinary file only if a look
-after the search found that empty or beginning with `<svg`. A file that another program saves in the
-moment between that look and the save isn't protected.
+It's also proved, in src/main.stet, that the drawing replaces an ordinary file only if that was empty
+or began with `<svg` when it was checked, after the search. So an SVG of your own, such as a pattern,
+can be replaced. So can a file that another program saves between that check and the save.
 
 **Where the proofs stop.** They start from the job as it was read, and end at the layout, before it's
-printed or drawn. They're about the outlines and points after that rounding to 0.01 mm. "Inside" an
-outline means that a ray from there crosses it an odd number of times. They don't say that the check
-accepts a good layout, or that the program never stops with exit code 101.
+printed or drawn. They're about the outlines and points after rounding to 0.01 mm. If an outline
+crossed itself, cloth that it went round twice wouldn't count as inside it, but such an outline is
+refused when the job is read. The proofs don't say that you'll get a layout whenever one exists.
 
 A match is only about its two points, in the directions that have a repeat. It doesn't make the
 design run the same way up on both pieces. That's up to the arrows that you draw, and to `crosswise`.
