@@ -53,3 +53,58 @@ Each of these gives exit code 0 and no warning.
   `--seed 2`, the left back points to the bolt and the right to the cut end.
 - **The default grid can double the length.** Two rectangles of 1000 by 668.5, with an allowance of 15,
   just fill cloth 1397 (55 inches) wide. They take 2040 mm, and 1030 mm with `--grid 0.5`.
+
+## 2027-01-09, at 6f2afcf
+A second look at the same code, where the review above didn't look. I found no layout that breaks a
+rule of cutting, and two very small bugs. Again, `;` ends a line.
+
+**Tried.**
+- Refusals: 16,000 generated gown-sized jobs with every kind of line, each at two widths. Where there's
+  a width at which a job starts to fit, those were 0.01 mm apart, on either side of it. I worked out
+  apart from the program which could be laid, with the tests' helpers. About 22,500 were rightly
+  refused, about 9,500 layouts passed test/audit.py, and one refusal was bug 2.
+- 1,600 jobs kept their table and drawing with the pattern moved and rotated, the matches and motifs
+  first or given twice, and other line ends. With no `arrow` lines, they're laid just as at 1b76b88.
+- Spiral flounces, trains on wide tulle, 999 petals, a crease down the whole bolt and 300 pinholes each
+  took under 25 s. I stopped a job with 3,000 pinholes in 50 m after 150 s, as no one would cut that cloth.
+- A byte-order mark, a read-only drawing, a dangling link, six runs onto one drawing, and an interrupted run.
+
+I too read the drawings as text, since this machine has no browser.
+
+### Bugs, worst first
+1. **With a short `grain`, the drawing doesn't show which way a piece points.**
+   - Input: `width 130; two-way; piece a; cut 1; arrow cut-end; allowance 15; grain 150,50 151,50;
+     outline 0,0 300,0 300,100 0,100`. README.md asks for no least length, and test/files.sh has a
+     grain just as short.
+   - Right: an arrow that can be read, since the ticket says "the drawing shows it". Or else the job
+     is refused.
+   - Got: exit code 0, and a blob 3 mm by 2 mm. Its barbs are 0.16 mm to each side of a line that's
+     2 mm thick, so it looks the same with `arrow bolt`. The table is right.
+2. **A job that has a layout is refused.** It's the known stop's rounding, the other way about, so it
+   could go in the same ticket.
+   - Input: `width 200; reversible; repeat-along 92.87; piece a; cut 1; crosswise; allowance 1;
+     grain 0,0 40,11; outline 0,0 120,33 130,100 0,100; point p 5,20; point q 83,87; match a.p a.q`
+   - Right: a layout, by rule 10 of NOTES.md. Turned over, with its tail at 120,20 and its arrow to the
+     bolt, the piece misses by just 0.1 mm, and passes the audit's rules in 163 mm. Before rounding it
+     misses by 0.104 mm, so the owner may prefer to keep the refusal and reword the rule.
+   - Got: exit code 1, "they're bound to miss by 0.11 mm".
+
+### For the owner to decide
+Each of these gives exit code 0 and no warning. README.md or NOTES.md allows the first three.
+- **`two-way` under one piece turns them all.** In examples/gown.txt, move that line under `piece godet`,
+  as if only the godets could go against the nap. The skirt's front and backs and one sleeve then point
+  to the cut end. It's an easy slip now that `arrow` is said piece by piece. Should it be refused there?
+- **A center seam's slip is caught for one pair, but not for two.** `match back.p back.p` is refused with
+  a hint under `cut 1 pair`. Under `cut 2 pairs` it's accepted and all four points are marked blue,
+  though no left is matched to a right: `width 1400; repeat-along 152.4; repeat-across 127; piece back;
+  cut 2 pairs; allowance 15; grain 20,20 120,20; outline 0,0 500,0 0,300; point p 0,0; match back.p back.p`
+  has a left's point 315 across and a right's 345.
+- **Border lace with no `repeat-across` is matched only along the cloth,** though leaving the line out is
+  the natural way to say that it doesn't repeat. Take it out of examples/border-gown.txt, and change the
+  motif's `420` to `any`. The bodice's center back points then lie 515 and 1031 across.
+- **A motif on one hand leaves the other free to point to the cut end,** though README.md says that "a
+  piece with a motif" points to the bolt: `width 500; two-way; repeat-along 10; piece a; cut 1 pair;
+  allowance 15; grain 50,150 200,150; outline 0,0 500,150 0,300; point p 100,150; motif a.left.p 5,any`
+- **The drawing says "Cut on the solid lines", and the grain arrow is one,** in the same ink and a little
+  thicker. A grain from edge to edge, such as `grain 0,50 300,50` on a rectangle of 300 by 100 with no
+  allowance, differs from a cut between two pieces mainly by its barbs.
