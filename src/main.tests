@@ -780,3 +780,41 @@ test "an `arrow` line that turns a matched hem from the scallops is exit code 1"
     expect run_command("job out.svg") == CommandResult { exit_code: 1, stderr }
   })
 }
+
+test "`two-way` under one piece is exit code 2" with scenarios {
+  job = """
+    width 130
+    piece sash
+    cut 1
+    allowance 15
+    grain 20,50 80,50
+    outline 0,0 300,0 300,100 0,100
+    piece tie
+    two-way
+    cut 1
+    allowance 15
+    grain 20,50 80,50
+    outline 0,0 300,0 300,100 0,100
+    """
+  stderr = "gown: job:8: `two-way` is about the whole cloth, and belongs above the pieces\n"
+  with_job(job, () => {
+    expect run_command("job out.svg") == CommandResult { exit_code: 2, stderr }
+  })
+}
+
+test "`reversible` after the last piece is exit code 2" with scenarios {
+  job = """
+    width 130
+    two-way
+    piece sash
+    cut 1
+    allowance 15
+    grain 20,50 80,50
+    outline 0,0 300,0 300,100 0,100
+    reversible
+    """
+  stderr = "gown: job:8: `reversible` is about the whole cloth, and belongs above the pieces\n"
+  with_job(job, () => {
+    expect run_command("job out.svg") == CommandResult { exit_code: 2, stderr }
+  })
+}
