@@ -161,3 +161,55 @@ test "`arrow` is a line of one piece, with `bolt` or `cut-end`" {
     == "13: `arrow` is given twice"
   expect mistake_with("two-way", "arrow bolt") == "3: `arrow` has to follow a `piece`"
 }
+
+// It has every kind of line, and a number wherever one can go.
+const full_job = """
+  width 1000
+  two-way
+  reversible
+  repeat-along 50
+  repeat-across 60
+  border top 9
+  flaw 300,40 310,45 margin 5
+  piece cuff
+  cut 2
+  allowance 10
+  grain 0,0 30,0
+  outline 0,0 80,0 0,60
+  crosswise
+  arrow bolt
+  hem 0,0 80,0
+  point tip 80,0
+  piece tab
+  cut 1
+  allowance 0
+  grain 0,0 1,0
+  outline 0,0 9,0 0,9
+  point tip 9,0
+  match cuff.tip tab.tip
+  motif cuff.tip 25,30
+  """
+
+// Returns the full job with one line moved to another's place.
+fn with_line_moved(from: Size, to: Size) -> Text {
+  var lines = full_job.lines()
+  line = lines.remove(from)
+  lines.insert(to, line)
+  lines.join("\n")
+}
+
+test "nothing that's written under a piece lets the others be turned or mirrored" {
+  count = full_job.lines().size
+  text = with_line_moved(each(0..count), each(0..count))
+  cloth = (parse(text) catch _ { return }).cloth
+  above = text.cut_text("piece").0
+  expect cloth.is_two_way == above.contains("two-way")
+  expect cloth.is_reversible == above.contains("reversible")
+}
+
+test "the cloth's other lines may stand anywhere" {
+  lines = full_job.lines()
+  keyword = each("width", "repeat-along", "repeat-across", "border", "flaw")
+  from = lines.find_where(line => line.starts_with(keyword)) else panic("the job has every line")
+  expect parse(with_line_moved(from, each(0..lines.size))) == parse(full_job)
+}
