@@ -23,8 +23,8 @@ None.
 ## Other rules
 - No piece is given a quarter turn, since that would leave its grain.
 - A piece has one allowance, with rounded corners. A deeper hem has to be drawn into the outline.
-- `two-way`, `reversible`, `border` and `flaw` are about the whole cloth, even if they're written
-  under a piece.
+- `width`, the repeats, `border` and `flaw` are about the whole cloth, even if they're written under a
+  piece.
 - A pair is cut as two mirror images even on reversible cloth.
 - Allowances may touch. Shapes with no allowance or margin may not, so two such pieces that would
   exactly fill the width don't go side by side.

@@ -82,6 +82,10 @@ as seen from the right side, with **x to the right and y down**.
 | `match PIECE.POINT PIECE.POINT` | These fall at the same place in the repeat. Two pairs match left to left and right to right, or name one hand. A pair's center seam is `match back.left.seam back.right.seam`. |
 | `motif PIECE.POINT ALONG,ACROSS` | On every copy, the point falls at the same place in the repeat as that spot of the cloth. Write `any` for a direction that's free or has no repeat. A pair means both hands, unless you name one. |
 
+**`two-way` and `reversible` go above the first `piece`,** since they're about the whole cloth.
+Anywhere below it, they're refused as a mistake. To hold some pieces to the nap on `two-way` cloth,
+give each of those an `arrow` line.
+
 **Write `crosswise` under any piece whose arrow runs round the body,** as on a skirt that's cut with
 its hem along a border. A pair's right, or a single piece that's turned over, is then mirrored end
 for end, and its row and the drawing show its arrow with the tail and the head swapped. So when both

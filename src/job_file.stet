@@ -43,13 +43,20 @@ pub fn parse(text: Str) -> Job {
   Job { cloth, pieces, matches, motifs }
 }
 
-// Gathers each piece's lines, and refuses any keyword that means nothing.
+// Gathers each piece's lines, and refuses any keyword that means nothing or is out of its place.
 fn piece_sections(lines: [Line]) -> List<Section> {
   var sections = List<Section>()
   for line in lines {
     match line.keyword {
-      "width" | "two-way" | "reversible" | "repeat-along" | "repeat-across" | "border"
-        | "flaw" => {}
+      "width" | "repeat-along" | "repeat-across" | "border" | "flaw" => {}
+      "two-way" | "reversible" => {
+        // Under a piece, it would seem to free just that one.
+        if not sections.is_empty() {
+          fail line.mistake(
+            "`{line.keyword}` is about the whole cloth, and belongs above the pieces"
+          )
+        }
+      }
       "match" | "motif" => {}
       "piece" => sections.push(Section { heading: line, lines: [] })
       "cut" | "allowance" | "grain" | "crosswise" | "arrow" | "outline" | "hem" | "point" => {

@@ -713,15 +713,15 @@ test "a wrong word or a second `arrow` line is exit code 2" with scenarios {
 }
 
 test "`arrow cut-end` against the nap or a motif is exit code 1" with scenarios {
-  (lines, reason) = each(
-    ("", "the cloth isn't `two-way`"),
+  (job, reason) = each(
+    (cuffs, "the cloth isn't `two-way`"),
     (
-      "two-way\nrepeat-along 25\npoint a 0,0\nmotif cuff.right.a 0,any",
+      "two-way\n" + cuffs + "repeat-along 25\npoint a 0,0\nmotif cuff.right.a 0,any\n",
       "it has a motif or is matched with a piece that has",
     ),
   )
   stderr = "gown: cuff can't point to the cut end, since {reason}\n"
-  with_job(cuffs + "arrow cut-end\n" + lines, () => {
+  with_job(job + "arrow cut-end", () => {
     expect run_command("job out.svg") == CommandResult { exit_code: 1, stderr }
     expect read_file("out.svg") is none
   })
@@ -764,7 +764,7 @@ test "matched pieces with opposite `arrow` lines are exit code 1" with scenarios
   tab = samples.flag("tab", "1") + "point a 0,0\narrow bolt\nmatch cuff.right.a tab.a"
   stderr = "gown: tab can't point to the bolt and cuff to the cut end, since matched pieces point"
     + " the same way\n"
-  with_job(cuffs + "two-way\nrepeat-along 25\npoint a 0,0\narrow cut-end\n" + tab, () => {
+  with_job("two-way\n" + cuffs + "repeat-along 25\npoint a 0,0\narrow cut-end\n" + tab, () => {
     expect run_command("job out.svg") == CommandResult { exit_code: 1, stderr }
     expect read_file("out.svg") is none
   })
