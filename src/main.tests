@@ -818,3 +818,20 @@ test "`reversible` after the last piece is exit code 2" with scenarios {
     expect run_command("job out.svg") == CommandResult { exit_code: 2, stderr }
   })
 }
+
+test "a flaw at `1.200` is exit code 2, and isn't taken to be 1.2 mm along" with scenarios {
+  job = """
+    width 130
+    flaw 1.200,65 margin 20
+    piece sash
+    cut 1
+    allowance 15
+    grain 20,50 80,50
+    outline 0,0 1500,0 1500,100 0,100
+    """
+  stderr = "gown: job:2: `1.200` isn't a number of millimeters, up to 100000 and with at most two"
+    + " decimals\n"
+  with_job(job, () => {
+    expect run_command("job out.svg") == CommandResult { exit_code: 2, stderr }
+  })
+}
