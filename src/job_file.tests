@@ -213,3 +213,22 @@ test "the cloth's other lines may stand anywhere" {
   from = lines.find_where(line => line.starts_with(keyword)) else panic("the job has every line")
   expect parse(with_line_moved(from, each(0..lines.size))) == parse(full_job)
 }
+
+test "every length may be written with up to two decimals, and no number with more" {
+  lines = full_job.lines()
+  index = each(0..lines.size)
+  line = lines[index]
+
+  // Every number in the job is whole, so decimals can be added after any of them.
+  end = each(1..=line.size)
+  if not line[end - 1].is_digit() or line.get(end) is some('0'..='9') { return }
+
+  (decimals, exponent) = (each(0..=5), each("", "e0", "E+00"))
+  written = "{line[..end]}.{"0".repeat(decimals)}{exponent}{line[end..]}"
+  text = full_job.replace(line, written)
+  if decimals > 2 or line.starts_with("cut") {
+    expect mistake_in(text).starts_with("{index + 1}: ")
+  } else {
+    expect parse(text) == parse(full_job)
+  }
+}
