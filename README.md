@@ -58,9 +58,10 @@ piece skirt
 match bodice.waist skirt.waist
 ```
 
-Lengths are millimeters, with up to two decimals. Lay the cloth right side up with its cut end on
-your left: a point on it is `ALONG,ACROSS`, from the top left corner. Each piece has its own `X,Y`,
-as seen from the right side, with **x to the right and y down**.
+Lengths are millimeters, with up to two decimals. A third is refused even if it's a zero, as in
+`1.200`. Lay the cloth right side up with its cut end on your left: a point on it is `ALONG,ACROSS`,
+from the top left corner. Each piece has its own `X,Y`, as seen from the right side, with **x to the
+right and y down**.
 
 | Line | What it says |
 |-|-|
