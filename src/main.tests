@@ -835,3 +835,56 @@ test "a flaw at `1.200` is exit code 2, and isn't taken to be 1.2 mm along" with
     expect run_command("job out.svg") == CommandResult { exit_code: 2, stderr }
   })
 }
+
+// Turning it over would save cloth, but it's then measured from its arrow's other end.
+fn gusset(repeat: Str) -> Text {
+  """
+    width 98.42
+    reversible
+    repeat-along {repeat}
+    flaw 10,0 10,2 margin 4
+    piece gusset
+    cut 1
+    crosswise
+    allowance 1
+    grain 0,0 40,11
+    outline 0,0 120,33 130,100 0,100
+    point p 5,20
+    point q 83,87
+    match gusset.p gusset.q
+    """
+}
+
+test "a piece stays right side up if turning it over would break its own match" with scenarios {
+  stdout = """
+    Unroll 168 mm of cloth 98.42 mm wide.
+
+    piece   arrow's tail  arrow points
+    gusset  15,1          to the bolt
+
+    """
+  with_job(gusset("93.08"), () => {
+    expect run_command("job out.svg") == CommandResult { stdout }
+  })
+}
+
+test "a piece is turned over if it then misses its own match by just 0.1 mm" with scenarios {
+  stdout = """
+    Unroll 154 mm of cloth 98.42 mm wide.
+
+    piece               arrow's tail  arrow points
+    gusset (turn over)  111.38,1      to the bolt
+
+    """
+  with_job(gusset("93.07"), () => {
+    expect run_command("job out.svg") == CommandResult { stdout }
+  })
+}
+
+test "a piece that meets itself only when it's turned over is exit code 1" with scenarios {
+  stderr = "gown: gusset.p can't match gusset.q: they're bound to miss by 0.11 mm along the cloth"
+    + " and 0 mm across\n"
+  with_job(gusset("92.87"), () => {
+    expect run_command("job out.svg") == CommandResult { exit_code: 1, stderr }
+  })
+}
