@@ -16,9 +16,13 @@ None.
 8. Every hem lies exactly on a scalloped edge, and no piece enters a border that its hem isn't on.
 9. Every motif point falls at the place in the repeat that I chose. Its piece lies with its arrow to
    the bolt, and isn't turned over.
-10. A job is refused with exit code 1 only if no layout exists.
+10. A job is refused with exit code 1 only if no layout exists, or if a piece misses its match with
+    itself by more than 0.1 mm right side up, even where turning it over would round that down.
 11. Every copy of a piece with an `arrow` line, and both hands of a pair, points the way that I said.
-12. A job with no `arrow` line is laid just as it was before there was such a line.
+12. A job with no `arrow` line is laid just as it was before there was such a line, unless it has a
+    piece that's kept right side up because turning it over would break its match with itself.
+13. A job that's read without a mistake gets a layout or a refusal with a reason, and never exit
+    code 101.
 
 ## Other rules
 - No piece is given a quarter turn, since that would leave its grain.
@@ -47,9 +51,6 @@ None.
   is matched, the other may still point either way.
 - A hemmed piece's outline keeps its whole allowance from all of a flaw, even a part that's drawn past
   the cloth's edge. That can cost some length, but never a refusal.
-- If a crosswise piece on the bias misses its match with itself by just 0.1 mm, turning it over can
-  round that to 0.11 mm. A hemmed piece is then kept right side up. One with no hem isn't, and can stop
-  the program with exit code 101. That's left for a later ticket, which may change a few older layouts.
 - Two borders may overlap. A piece with its hem on one still stays out of the other.
 - The length to unroll is rounded up to a whole millimeter.
 - The same job and options always give the same layout.

@@ -115,12 +115,15 @@ matched at both ends, or if both points are on the same hand of one piece. A lar
 and every other match is exact. Its points are marked in the drawing, but it moves no piece, except
 that a piece's match with itself keeps its copies alike and, if it's exact, right side up.
 
+Turning over a crosswise piece on the bias can round its miss with itself up or down by 0.01 mm. If
+that would make it more than 0.1 mm, the piece is kept right side up, hem or no hem. A piece that
+misses by more than 0.1 mm right side up is refused, even where turning it over would round that down.
+
 ## What you can rely on
 
 **Checked on every run.** The search isn't proved. So before anything is drawn, its layout is checked
 on the exact outlines, without the search's grid. If that check fails, the program stops with exit
-code 101, and you get no layout. That's known to happen in one rare case: on reversible cloth, a
-crosswise piece on the bias that misses its match with itself by just 0.1 mm.
+code 101, and you get no layout. No job is known to do that.
 
 **Proved.** No file is written until a layout of the whole job has passed the check, and this is
 true of any layout that passes:
@@ -166,12 +169,13 @@ design run the same way up on both pieces. That's up to the arrows that you draw
 - Reading the job, and refusing a mistake in it.
 - The exit codes, and that a file which has to be kept is refused before the search.
 - That the search finds a layout that passes, how short that is, and that a job is refused only if
-  it can't be laid. That too is after rounding. test/borders.py works out by brute force which of 400
-  generated jobs with hems and motifs can be laid, with `arrow` lines and without.
+  it can't be laid. That too is after rounding, and a piece's match with itself has to hold right side
+  up. test/borders.py works out by brute force which of 400 generated jobs with hems and motifs can be
+  laid, with `arrow` lines and without.
 - That a job with no `arrow` line is laid as it was before there was one. test/unchanged.py has digests
   of the older tables and drawings of the examples and of 120 generated jobs.
 - That a match which closes a ring is accepted within 0.1 mm, and moves no piece. test/rings.py tries
-  that on 60 generated jobs.
+  that on 60 generated jobs, and src/table.tests that a piece is turned over only if it still holds.
 - That the printed table and the drawing show the layout faithfully. test/audit.py reads the job for
   itself, lays each piece as its printed row says, and checks the rules on that. It then compares the
   drawing's outlines, arrows, names, flaws, borders, hems and marked points with those. It's run on

@@ -114,14 +114,11 @@ pub fn Table.new(job: Job, grid: Positive) -> Table {
 fn Table.add_poses(edit self, job: Job, hand: Hand, tie: Tie?, pin: Pin?) -> Cut {
   (index, is_right) = hand
   piece = job.pieces[index]
-
-  // Only a hemmed piece is asked about its matches with itself, so that older jobs keep their
-  // layouts.
   may_turn_over = @cloth.is_reversible
     and not piece.is_pair
     and tie is none
     and pin is none
-    and (piece.hem is none or ties.holds_turned_over(job, index))
+    and ties.holds_turned_over(job, index)
   mirrorings: List<Bool> = if may_turn_over { [false, true] } else { [is_right] }
   turns = turns_for(@cloth, piece, pin)
   stencils = mirrorings.flat_map(is_mirrored => {

@@ -109,28 +109,33 @@ def lay_by_matches(job, hand, is_turned):
     return list(rows.values())
 
 
+def match_misses(job, rows):
+    return [
+        miss(job, a - b)
+        for first, second, _ in seams(job)
+        for (_, a), (_, b) in itertools.product(bearers(job, rows, first), bearers(job, rows, second))
+    ]
+
+
 def can_lay_group(job, rows):
     """Slides these rows together through one whole repeat each way. The cloth has no end, so neither
     flaws nor other copies can stop them."""
     if not all(points_as_asked(job, row) for row in rows):
         return False
 
-    misses = [
-        miss(job, a - b)
-        for first, second, _ in seams(job)
-        for (_, a), (_, b) in itertools.product(bearers(job, rows, first), bearers(job, rows, second))
-    ]
+    misses = match_misses(job, rows)
     motifs = [(spot, place) for side, place in job.motifs for _, spot in bearers(job, rows, side)]
     if any(missed > RING_MISS for missed in misses) or (motifs and rows[0].is_turned):
         return False
 
-    # Only a near match with itself leaves a matched piece free to be turned over.
+    # Only a near match with itself leaves a matched piece free to be turned over, if it still holds then.
     piece = job.pieces[rows[0].name]
     is_free = not motifs and len(rows) == 1 and all(missed > 0 and piece.count == 1 for missed in misses)
     may_turn_over = is_free and "reversible" in job.cloth and not piece.is_pair
     levels = [tail_levels(job, row) for row in rows]
-    if may_turn_over:
-        levels[0] |= tail_levels(job, rows[0]._replace(mark="(turn over)"))
+    over = rows[0]._replace(mark="(turn over)")
+    if may_turn_over and all(missed <= RING_MISS for missed in match_misses(job, [over])):
+        levels[0] |= tail_levels(job, over)
 
     along, across = [hundredths(job.cloth.get(f"repeat-{way}", 0.01)) for way in ("along", "across")]
     places = [{(y - hundredths(row.tail.imag)) % across for y in ys} for row, ys in zip(rows, levels)]
