@@ -107,3 +107,15 @@ test "a point is inside just when the outline winds round it an odd number of ti
     }
   }
 }
+
+// A job's numbers allow a strip that's 0.05 mm wide to wind inward this often from 100 m out.
+test "a long spiral's area is found, though it's out of range halfway round the outline" {
+  turns = 13_000
+  sides = [0, 5].map(inset => {
+    List
+      .filled_by(turns, turn => 10_000_000 - 10 * turn - inset)
+      .flat_map(r => [(-r - 10, -r), (r, -r), (r, r), (-r, r)])
+  })
+
+  expect patch(sides[0] + sides[1].reversed()).twice_signed_area() > 0
+}
