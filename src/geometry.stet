@@ -147,8 +147,8 @@ pub fn Patch.bounds(self) -> Bounds {
 }
 
 // Returns twice the polygon's area. Its sign says which way round the corners go.
-pub fn Patch.twice_signed_area(self) -> Int {
-  @edges().sum(edge => edge.from.minus(@corners[0]).cross(edge.vector()))
+pub fn Patch.twice_signed_area(self) -> i128 {
+  @edges().sum(edge => i128(edge.from.minus(@corners[0]).cross(edge.vector())))
 }
 
 // Returns true if the polygon has an inside, and its outline never crosses or touches itself.
