@@ -20,9 +20,11 @@ None.
     itself by more than 0.1 mm right side up, even where turning it over would round that down.
 11. Every copy of a piece with an `arrow` line, and both hands of a pair, points the way that I said.
 12. A job with no `arrow` line is laid just as it was before there was such a line, unless it has a
-    piece that's kept right side up because turning it over would break its match with itself.
+    piece that's kept right side up because turning it over would break its match with itself. Its
+    drawing is the same too, if every grain is 20 mm or more and lies inside or on its outline.
 13. A job that's read without a mistake gets a layout or a refusal with a reason, and never exit
     code 101.
+14. Every piece in the drawing shows its own arrow, pointing the way that its row says.
 
 ## Other rules
 - No piece is given a quarter turn, since that would leave its grain.

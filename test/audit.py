@@ -3,6 +3,7 @@ against the job. This reads the job for itself, and shares no code with the prog
 complex number, in millimeters."""
 import cmath
 import collections
+import functools
 import itertools
 import math
 import os
@@ -12,10 +13,12 @@ import subprocess
 import types
 import unicodedata
 import xml.etree.ElementTree as xml
+from fractions import Fraction
 
 INK, RED, BLUE, GREEN, GOLD = "#333333", "#d62828", "#1d4ed8", "#15803d", "#d4a017"
 PEN = 1.5
 SMALLEST_NAME = 2
+FULL_ARROW, SMALLEST_ARROW = 20, 0.1
 RING_MISS = 10  # In hundredths of a millimeter.
 EPSILON = 1e-6
 
@@ -140,6 +143,48 @@ def straddles(a, b, c, d):
     return cross(b - a, c - a) * cross(b - a, d - a) < -EPSILON
 
 
+@functools.cache
+def covers(corners, tail, head):
+    """All of a line is inside or on an outline. This is exact: the line is turned onto the x axis, and
+    each stretch of that axis which is inside just above it, or just below, is ticked off."""
+    def hundredths(spot):
+        return round(spot.real * 100), round(spot.imag * 100)
+
+    run, rise = hundredths(head - tail)
+    turned = [(run * x + rise * y, run * y - rise * x) for x, y in (hundredths(c - tail) for c in corners)]
+    stretches = []
+    for side in 1, -1:
+        crossings = sorted(
+            Fraction(ax * by - bx * ay, by - ay)
+            for (ax, ay), (bx, by) in edges(turned)
+            if (side * ay > 0) != (side * by > 0)
+        )
+        stretches += zip(crossings[::2], crossings[1::2])
+
+    reached = 0
+    for start, end in sorted(stretches):
+        if start <= reached:
+            reached = max(reached, end)
+    return reached >= run * run + rise * rise
+
+
+def is_drawn_as_written(outline, tail, head):
+    return abs(head - tail) >= FULL_ARROW - 1e-9 and covers(tuple(outline), tail, head)
+
+
+@functools.cache
+def longest_line(corners):
+    """Returns the length of the longest line along the cloth that's inside an outline, to about 0.02 mm.
+    That's always next to a corner."""
+    longest, levels = 0, {round(corner.imag + shift, 2) for corner in corners for shift in (-0.01, 0.01)}
+    for y in levels - {corner.imag for corner in corners}:
+        crossings = sorted(
+            (a + (b - a) * (y - a.imag) / (b - a).imag).real for a, b in edges(corners) if (a.imag > y) != (b.imag > y)
+        )
+        longest = max([longest] + [end - start for start, end in zip(crossings[::2], crossings[1::2])])
+    return longest
+
+
 def check_apart(first, second):
     for (ours, _), (theirs, _) in [(first, second), (second, first)]:
         assert not is_inside(ours[0], theirs)
@@ -261,8 +306,7 @@ def check_motifs(job, rows):
     return found
 
 
-def check_name(label, corners):
-    """All of a name is inside its piece. If it's as small as a name may be, its middle is."""
+def name_box(label):
     size = float(label.get("font-size"))
     middle = complex(float(label.get("x")), float(label.get("y")) - size / 3)
     width = size * sum(1 if unicodedata.east_asian_width(char) in "WF" else 0.6 for char in label.text)
@@ -270,11 +314,45 @@ def check_name(label, corners):
     if label.get("transform"):
         degrees, *pivot = map(float, re.fullmatch(r"rotate\((.+)\)", label.get("transform"))[1].split())
         box = [complex(*pivot) + (spot - complex(*pivot)) * cmath.rect(1, math.radians(degrees)) for spot in box]
+    return box
 
-    assert size >= SMALLEST_NAME and is_inside(sum(box) / 4, corners)
+
+def check_name(label, corners, arrow):
+    """All of a name is inside its piece. If it's as small as a name may be, its middle is, unless the
+    piece is too narrow to have that beside its arrow."""
+    size, box = float(label.get("font-size")), name_box(label)
+    assert size >= SMALLEST_NAME
+    if not is_inside(sum(box) / 4, corners):
+        tail, head, barb, *_ = points(arrow)
+        reach = abs((barb - head).imag) + float(arrow.get("stroke-width")) / 2 + size / 2
+        assert size == SMALLEST_NAME and abs(sum(box) / 4 - (tail + head) / 2) < reach + 0.1
+        assert all(abs((corner - tail).imag) < 1.2 * reach for corner in corners)
     if size > SMALLEST_NAME:
         for (a, b), (c, d) in itertools.product(edges(box), edges(corners)):
             assert is_inside(a, corners) and not (straddles(a, b, c, d) and straddles(c, d, a, b))
+
+
+def check_arrow(job, row, arrow, label, later_dots):
+    """Rule 14. A grain that will do is drawn where it is, and any other piece gets an arrow that will."""
+    piece, (outline, _) = job.pieces[row.name], laid_shape(job, row)
+    tail, head, *barbs = points(arrow)
+    length, pen = abs(head - tail), float(arrow.get("stroke-width"))
+    assert head.imag == tail.imag and (head.real < tail.real) == row.is_turned
+    assert [0 < ((barb - tail) / (head - tail)).real < 1 for barb in barbs] == [True, False, True]
+    assert (barbs[0] - head).imag * (barbs[2] - head).imag < 0 < pen
+    assert all(abs((barb - head).imag) > 1.5 * pen - 0.01 for barb in barbs[::2])
+    assert pen == 2 or length < FULL_ARROW - EPSILON
+    if is_drawn_as_written(piece.outline, piece.tail, piece.head):
+        assert (tail, head) == (row.tail, locate(job, row, arrow_ends(job, row)[1]))
+        assert is_inside(sum(name_box(label)) / 4, outline)
+        return
+
+    room = longest_line(tuple(corner - row.tail for corner in outline))
+    assert length > (FULL_ARROW if room > FULL_ARROW + 0.02 else max(room / 2, SMALLEST_ARROW)) - EPSILON
+    assert covers(tuple(outline), tail, head) or (room < 2 * SMALLEST_ARROW and length < SMALLEST_ARROW + EPSILON)
+    for stroke in itertools.pairwise(points(arrow)):
+        check_apart((list(stroke), pen / 2), (name_box(label), 0))
+        assert all(distance(center, *stroke) >= radius for [center], radius in later_dots)
 
 
 def path_edges(node):
@@ -310,12 +388,15 @@ def check_drawn_pieces(job, rows, picture):
     nodes = list(picture)
     markings = [pair for pair in itertools.pairwise(nodes) if pair[0].tag.endswith("polyline")]
     seam_lines = [points(node) for node in nodes if node.get("stroke-dasharray")]
+    dots = [(index, dot) for index, node in enumerate(nodes) for dot in shapes(node, BLUE) + shapes(node, GREEN)]
+    order = {node: index for index, node in enumerate(nodes)}
+    rows_by_outline = {tuple(laid_shape(job, row)[0]): row for row in rows}
     drawn = []
     inked = [node for node in nodes if node.get("fill") == INK or node.tag.endswith("}g")]
     for node, (arrow, label) in zip(inked, markings, strict=True):
-        tail, head, *barbs = points(arrow)
+        row = rows_by_outline[tuple(points(node[1] if node.tag.endswith("}g") else node))]
         name, _, mark = label.text.partition(" ")
-        row = Row(name, mark, tail, head.real < tail.real)
+        assert (name, mark) == row[:2]
         drawn.append(row)
 
         outline, allowance = laid_shape(job, row)
@@ -324,9 +405,8 @@ def check_drawn_pieces(job, rows, picture):
         else:
             assert shapes(node, INK) == [(outline, allowance)]
         assert (outline in seam_lines) == (allowance > 0 and not job.pieces[name].hem)
-        assert head == locate(job, row, arrow_ends(job, row)[1]) and head.imag == tail.imag
-        assert [0 < ((barb - tail) / (head - tail)).real < 1 for barb in barbs] == [True, False, True]
-        check_name(label, outline)
+        check_arrow(job, row, arrow, label, [dot for index, dot in dots if index > order[arrow]])
+        check_name(label, outline, arrow)
     assert collections.Counter(drawn) == collections.Counter(rows)
 
     # The cutting line is the rim of ink that the piece's own color leaves. Where the allowance is too

@@ -1,24 +1,27 @@
 #!/usr/bin/env python3
-"""Rule 12 of NOTES.md: a job with no `arrow` line keeps its table and its drawing, byte for byte. The
-digests are from the last build that had no such line."""
+"""Rule 12 of NOTES.md: a job with no `arrow` line keeps its table and its drawing, byte for byte, but
+for any arrow that can't be drawn as its grain was written, and that piece's name. The digests are from
+builds that drew every grain as it was written."""
 import hashlib
+import itertools
 import os
 import pathlib
 import random
 import re
 import subprocess
 
-from generated import job_text
+from audit import is_drawn_as_written, read_job
+from generated import job_text, word
 
 EXAMPLES = pathlib.Path(__file__).resolve().parent.parent / "examples"
 
 
-def check(expected, texts, *options):
+def check(expected, texts, *options, without=b""):
     digest = hashlib.sha256()
     for text in texts:
         pathlib.Path("job.txt").write_text(text)
         digest.update(subprocess.check_output([os.environ["PROGRAM"], "job.txt", "out.svg", *options]))
-        digest.update(pathlib.Path("out.svg").read_bytes())
+        digest.update(re.sub(without, b"", pathlib.Path("out.svg").read_bytes()))
     assert digest.hexdigest()[:16] == expected, digest.hexdigest()[:16]
 
 
@@ -26,6 +29,21 @@ def example(name):
     return re.sub(r"(?m)^ *arrow .*\n", "", (EXAMPLES / name).read_text())
 
 
+def with_long_grains(text):
+    """Runs each grain from corner to corner of its piece. Returns None if some piece is too small."""
+    grains = []
+    for piece in read_job(text).pieces.values():
+        fit = [ends for ends in itertools.combinations(piece.outline, 2) if is_drawn_as_written(piece.outline, *ends)]
+        if not fit:
+            return None
+        grains.append("grain " + " ".join(map(word, fit[len(fit) // 2])))
+    return re.sub("grain .*", lambda _: grains.pop(0), text)
+
+
 check("0ff9d9e1a81ac43f", [example("gown.txt"), example("lace-gown.txt")], "--tries", "500")
 check("183e89d4d19338a5", [example("border-gown.txt")])
-check("80dbdbe0c76204d7", [job_text(random.Random(seed)) for seed in range(120)], "--tries", "32")
+
+# These jobs' grains are 5 mm long, so their arrows and names are left out.
+jobs = [job_text(random.Random(seed)) for seed in range(400)]
+check("6a1cc3df740ceb68", jobs[:120], "--tries", "32", without=rb"<polyline .*\n<text .*\n")
+check("8d17289063eb4cb4", filter(None, map(with_long_grains, jobs)), "--tries", "32")
