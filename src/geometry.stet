@@ -31,6 +31,18 @@ pub fn Edge.x_at_level(self, y: Int) -> Int {
   @from.x + (y - @from.y) * @vector().x / @vector().y
 }
 
+// Returns true if the point is on the edge, or is one of its ends.
+fn Edge.has(self, point: Point) -> Bool {
+  (back, ahead) = (@from.minus(point), @to.minus(point))
+  back.cross(ahead) == 0 and back.dot(ahead) <= 0
+}
+
+// Returns true if the other edge has an end on each side of this one's line.
+fn Edge.splits(self, other: Edge) -> Bool {
+  way = @vector()
+  way.cross(other.from.minus(@from)).sign() * way.cross(other.to.minus(@from)).sign() < 0
+}
+
 // The way from a point of one edge to a point of another, times `steps`. Each edge is divided into
 // that many steps, and the points are `i` and `j` steps along.
 spec fn between(a_from: Int, a_to: Int, b_from: Int, b_to: Int, i: Int, j: Int, steps: Int) -> Int {
@@ -175,6 +187,25 @@ pub fn Patch.encloses(self, point: Point) -> Bool {
   // These are the very edges that `is_inside` counts.
   prove crossings == edges.count(edge => ray_crosses(spot_at(point), edge))
   crossings % 2 == 1
+}
+
+// Returns true if every point of the line is inside the polygon or on its outline.
+pub fn Patch.covers(self, line: Edge) -> Bool {
+  if @edges().any(edge => edge.splits(line) and line.splits(edge)) { return false }
+
+  // So it can only leave at a corner, and each part between those is all in or all out.
+  var stops = @corners.filter(corner => line.has(corner)) + [line.from, line.to]
+  stops.sort_by(stop => (stop.x, stop.y))
+
+  // At twice the size, the middle of each part is a whole point.
+  doubled = Patch { corners: @corners.map(corner => corner.plus(corner)), margin: 0 }
+  edges = doubled.edges()
+  for index in 1..stops.size {
+    middle = stops[index - 1].plus(stops[index])
+    if not (doubled.encloses(middle) or edges.any(edge => edge.has(middle))) { return false }
+  }
+
+  true
 }
 
 // Returns true if this edge crosses the ray that runs right from the point.

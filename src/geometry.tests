@@ -119,3 +119,15 @@ test "a long spiral's area is found, though it's out of range halfway round the 
 
   expect patch(sides[0] + sides[1].reversed()).twice_signed_area() > 0
 }
+
+const arch = patch([(0, 0), (9, 0), (9, 9), (6, 9), (6, 3), (3, 3), (3, 9), (0, 9)])
+
+test "a line may run along an outline or touch its corners, and still be covered" {
+  ends = each((1, 1, 8, 2), (0, 0, 9, 0), (0, 3, 9, 3), (0, 6, 6, 0), (3, 9, 3, 1), (9, 9, 6, 3))
+  expect arch.covers(edge_of(ends))
+}
+
+test "a line that leaves an outline anywhere isn't covered, even if both its ends are" {
+  ends = each((1, 5, 8, 5), (0, 9, 9, 9), (3, 5, 6, 5), (3, 3, 6, 9), (1, 1, -1, 1), (4, 5, 5, 5))
+  expect not arch.covers(edge_of(ends))
+}
