@@ -1,5 +1,6 @@
 // Draws a layout as an SVG picture. It prints at full size, with the cut end on the left.
 import markup
+import ./arrows { Arrow }
 import ./geometry { Edge, Patch, Point }
 import ./job { Cloth, Job, SeamPoint }
 import ./labels { Label }
@@ -182,15 +183,14 @@ fn path_along(edges: [Edge]) -> Text {
 }
 
 fn marking(job: Job, laid: Placement, patch: Patch) -> Html {
-  grain = laid.facing.arrow(job.pieces[laid.piece])
-  line = Edge { from: laid.locate(job, grain.from), to: laid.locate(job, grain.to) }
-  name = label(report.label(job, laid), patch, line)
+  arrow = arrows.place(job, laid, patch)
+  name = label(report.label(job, laid), patch, arrow.shaft)
 
   // A point may have both a motif and a match, and then the larger mark shows round the other.
   motifs = dots(job, laid, job.motifs.map(motif => motif.point), 10 * one, "#15803d")
   matched =
     dots(job, laid, job.matches.flat_map(seam => [seam.first, seam.second]), 6 * one, "#1d4ed8")
-  "{arrow(line)}{name}{motifs}{matched}"
+  "{arrow_line(arrow)}{name}{motifs}{matched}"
 }
 
 // Marks each of these points that's on this piece.
@@ -203,15 +203,12 @@ fn dots(job: Job, laid: Placement, named: [SeamPoint], radius: Int, color: Str) 
   centers.map(center => filled([center], radius, color))
 }
 
-fn arrow(line: Edge) -> Html {
-  barb = (line.vector().x / 3).clamp(-18 * one, 18 * one)
-  barbs = [-1, 1].map(side => line.to.minus(Point { x: barb, y: side * barb / 2 }))
-  path = points([line.from, line.to, barbs[0], line.to, barbs[1]])
-  "<polyline points='{path}' fill='none' stroke='#333333' stroke-width='2'/>\n"
+fn arrow_line(arrow: Arrow) -> Html {
+  "<polyline points='{points(arrow.path())}' fill='none' stroke='#333333' stroke-width='{show(arrow.thickness())}'/>\n"
 }
 
-fn label(name: Str, patch: Patch, arrow_line: Edge) -> Html {
-  Label { center, font_size, is_sideways } = labels.place(name, patch, arrow_line)
+fn label(name: Str, patch: Patch, shaft: Edge) -> Html {
+  Label { center, font_size, is_sideways } = labels.place(name, patch, shaft)
   (x, baseline, size) = (show(center.x), show(center.y + font_size / 3), show(font_size))
   if not is_sideways {
     return "<text x='{x}' y='{baseline}' font-size='{size}' text-anchor='middle'>{name}</text>\n"

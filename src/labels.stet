@@ -86,8 +86,8 @@ fn transposed_patch(patch: Patch) -> Patch {
   Patch { ..patch, corners: patch.corners.map(corner => transposed(corner)) }
 }
 
-// Measures in a picture that's squeezed from the sides until the label is square.
-fn squeezed_distance(point: Point, edge: Edge, aspect: F64) -> F64 {
+// Measures in a picture that's squeezed from the sides until a box of this aspect is square.
+pub fn squeezed_distance(point: Point, edge: Edge, aspect: F64) -> F64 {
   (x, y) = (F64(point.x - edge.from.x) / aspect, F64(point.y - edge.from.y))
   (run, rise) = (F64(edge.vector().x) / aspect, F64(edge.vector().y))
   if edge.from == edge.to { return x.hypot(y) }
