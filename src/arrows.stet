@@ -1,9 +1,9 @@
 // Finds where to draw a piece's arrow, so that it's on the piece and can be read.
 import ./geometry { Edge, Patch, Point }
 import ./job { Job }
-import ./labels { squeezed_distance }
 import ./millimeters { one }
 import ./placement { Placement }
+import ./room
 
 // The shaft lies along the cloth. If it's moved, it isn't the grain that the job gave.
 pub data Arrow { shaft: Edge, is_moved: Bool }
@@ -11,6 +11,7 @@ pub data Arrow { shaft: Edge, is_moved: Bool }
 const full_length = 20 * one
 const greatest_length = 60 * one
 const least_length = 10  // A shorter arrow's barbs would round to nothing.
+const aspect = 3.0       // An arrow is this many times as long as its head is wide.
 const sample_rows = 24
 const samples_along_stretch = 12
 
@@ -30,12 +31,10 @@ pub fn place(job: Job, laid: Placement, patch: Patch) -> Arrow {
   Arrow { shaft: Edge { from, to }, is_moved: true }
 }
 
-// Returns the points that the pen goes through: the tail, the head, and a barb on each side.
-pub fn Arrow.path(self) -> List<Point> {
-  Edge { from, to } = @shaft
-  barb = ((to.x - from.x) / 3).clamp(-18 * one, 18 * one)
-  barbs = [-1, 1].map(side => to.minus(Point { x: barb, y: side * barb / 2 }))
-  [from, to, barbs[0], to, barbs[1]]
+// Returns the far ends of the two strokes that trail from the head.
+pub fn Arrow.barbs(self) -> List<Point> {
+  barb = (@shaft.vector().x / 3).clamp(-18 * one, 18 * one)
+  [-1, 1].map(side => @shaft.to.minus(Point { x: barb, y: side * barb / 2 }))
 }
 
 // A short arrow has a finer line, or its barbs would run into its shaft.
@@ -57,18 +56,12 @@ fn roomiest_line(patch: Patch) -> (Point, Int) {
     }
   }
 
-  center = centers.max_by(point => room_at(point, edges)) else panic("the longest is long enough")
+  center = centers.max_by(point => room.around(point, edges, aspect))
+    else panic("the longest is long enough")
 
   // The outline is at least three times the room from the center, either way along the cloth.
-  length = (4.0 * room_at(center, edges)).to_int_clamped(needed, greatest_length)
+  length = (4.0 * room.around(center, edges, aspect)).to_int_clamped(needed, greatest_length)
   (Point { ..center, x: center.x - length / 2 }, length)
-}
-
-// An arrow is three times as long as its head is wide.
-fn room_at(center: Point, edges: [Edge]) -> F64 {
-  var room = F64.infinity()
-  for edge in edges { room = min(room, squeezed_distance(center, edge, 3.0)) }
-  room
 }
 
 // A line inside a piece, that runs from its start toward the bolt.

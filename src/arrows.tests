@@ -49,5 +49,5 @@ test "an arrow is shorter and finer only if no line of 20 mm fits inside its pie
 test "even a speck has an arrow with a head" {
   arrow = arrow_of(each("0,0 0.01,0 0,0.01", "0,0 99,0 0,0.01"))
   expect arrow.shaft == level_line(0, 10, 0) and arrow.thickness() == 1
-  expect arrow.path().map(point => point.y) == [0, 0, 1, 0, -1]
+  expect arrow.barbs() == [Point { x: 7, y: 1 }, Point { x: 7, y: -1 }]
 }

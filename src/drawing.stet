@@ -184,7 +184,7 @@ fn path_along(edges: [Edge]) -> Text {
 
 fn marking(job: Job, laid: Placement, patch: Patch) -> Html {
   arrow = arrows.place(job, laid, patch)
-  name = label(report.label(job, laid), patch, arrow.shaft)
+  name = label(report.label(job, laid), patch, arrow)
 
   // A point may have both a motif and a match, and then the larger mark shows round the other.
   motifs = dots(job, laid, job.motifs.map(motif => motif.point), 10 * one, "#15803d")
@@ -204,11 +204,13 @@ fn dots(job: Job, laid: Placement, named: [SeamPoint], radius: Int, color: Str) 
 }
 
 fn arrow_line(arrow: Arrow) -> Html {
-  "<polyline points='{points(arrow.path())}' fill='none' stroke='#333333' stroke-width='{show(arrow.thickness())}'/>\n"
+  (shaft, barbs) = (arrow.shaft, arrow.barbs())
+  path = points([shaft.from, shaft.to, barbs[0], shaft.to, barbs[1]])
+  "<polyline points='{path}' fill='none' stroke='#333333' stroke-width='{show(arrow.thickness())}'/>\n"
 }
 
-fn label(name: Str, patch: Patch, shaft: Edge) -> Html {
-  Label { center, font_size, is_sideways } = labels.place(name, patch, shaft)
+fn label(name: Str, patch: Patch, arrow: Arrow) -> Html {
+  Label { center, font_size, is_sideways } = labels.place(name, patch, arrow)
   (x, baseline, size) = (show(center.x), show(center.y + font_size / 3), show(font_size))
   if not is_sideways {
     return "<text x='{x}' y='{baseline}' font-size='{size}' text-anchor='middle'>{name}</text>\n"

@@ -1,7 +1,9 @@
 // Finds where to write a piece's name, so that it's inside the piece and clear of its lines.
 import unicode
-import ./geometry { Edge, Patch, Point }
+import ./arrows { Arrow }
+import ./geometry { Edge, Margin, Patch, Point }
 import ./millimeters { one }
+import ./room
 
 // A name that's sideways runs across the cloth.
 pub data Label { center: Point, font_size: Int, is_sideways: Bool }
@@ -9,17 +11,21 @@ pub data Label { center: Point, font_size: Int, is_sideways: Bool }
 // The label's center, and the font size at which it just fits there.
 type Room { center: Point, height: F64 }
 
+// The strokes of an arrow that a name stays off, and how far their ink reaches to each side.
+type Ink { strokes: List<Edge>, reach: Margin }
+
 const smallest_font = 2 * one
 const easy_font = 8 * one
 const largest_font = 40 * one
 const sample_rows = 24
 const samples_along_stretch = 12
 
-pub fn place(name: Str, patch: Patch, arrow: Edge) -> Label {
+pub fn place(name: Str, patch: Patch, arrow: Arrow) -> Label {
   aspect = 0.6 * F64(max(unicode.display_width(name), 1))
-  upright = find_room(patch, arrow, aspect)
+  ink = ink_of(arrow)
+  upright = find_room(patch, ink, aspect)
   if upright.height < F64(easy_font) {
-    sideways = find_room(transposed_patch(patch), transposed_edge(arrow), aspect)
+    sideways = find_room(transposed_patch(patch), transposed_ink(ink), aspect)
     if sideways.height > upright.height {
       return Label {
         center: transposed(sideways.center),
@@ -29,26 +35,67 @@ pub fn place(name: Str, patch: Patch, arrow: Edge) -> Label {
     }
   }
 
-  Label { center: upright.center, font_size: upright.font_size(), is_sideways: false }
+  center = if arrow.is_moved and upright.height == 0.0 {
+    beside(arrow, ink)
+  } else {
+    upright.center
+  }
+
+  Label { center, font_size: upright.font_size(), is_sideways: false }
+}
+
+// A grain that's drawn as it was written counts as a bare line, so that its job keeps its drawing.
+fn ink_of(arrow: Arrow) -> Ink {
+  if not arrow.is_moved { return Ink { strokes: [arrow.shaft], reach: 0 } }
+
+  strokes = arrow.barbs().map(barb => Edge { from: arrow.shaft.to, to: barb }) + [arrow.shaft]
+  Ink { strokes, reach: arrow.thickness() / 2 + 1 }
+}
+
+// This is for a piece that's too small to have even the middle of its name on it too.
+fn beside(arrow: Arrow, ink: Ink) -> Point {
+  Edge { from, to } = arrow.shaft
+  head_reach = (arrow.barbs()[0].y - to.y).abs() + ink.reach
+  Point { x: (from.x + to.x) / 2, y: to.y - head_reach - smallest_font / 2 }
+}
+
+// The smallest name may overhang its piece, but not an arrow's ink.
+fn Ink.has_room_for_smallest(self, center: Point, aspect: F64) -> Bool {
+  if @reach == 0 { return true }
+
+  half_length = (aspect * F64(smallest_font / 2)).ceil().to_int() else panic("a name is finite")
+  corners = [(-1, -1), (1, -1), (1, 1), (-1, 1)].map(((x, y)) => {
+    center.plus(Point { x: x * half_length, y: y * smallest_font / 2 })
+  })
+
+  @strokes.all(stroke => {
+    Patch { corners, margin: 0 }.is_clear_of(Patch {
+      corners: [stroke.from, stroke.to],
+      margin: @reach,
+    })
+  })
 }
 
 fn Room.font_size(self) -> Int { @height.floor().to_int_clamped(smallest_font, largest_font) }
 
 // `aspect` is the label's length divided by its height.
-fn find_room(patch: Patch, arrow: Edge, aspect: F64) -> Room {
-  lines = patch.edges() + [arrow]
+fn find_room(patch: Patch, ink: Ink, aspect: F64) -> Room {
+  edges = patch.edges()
+  squeezed_reach = F64(ink.reach) / min(aspect, 1.0)
 
   // A piece that's too thin for any sample to be inside it is labeled at a corner.
   var best = Room { center: patch.corners[0], height: 0.0 }
   for center in samples(patch) + samples(transposed_patch(patch)).map(point => transposed(point)) {
-    var radius = F64.infinity()
-    for line in lines {
-      radius = min(radius, squeezed_distance(center, line, aspect))
-    }
+    from_ink = room.around(center, ink.strokes, aspect) - squeezed_reach
+    radius = min(room.around(center, edges, aspect), from_ink)
 
     // That's the side of a square that fits in a circle.
     height = 1.4 * radius
-    if height > best.height and patch.encloses(center) { best = Room { center, height } }
+    if height > best.height
+        and patch.encloses(center)
+        and ink.has_room_for_smallest(center, aspect) {
+      best = Room { center, height }
+    }
   }
 
   best
@@ -78,28 +125,33 @@ fn samples(patch: Patch) -> List<Point> {
 
 fn transposed(point: Point) -> Point { Point { x: point.y, y: point.x } }
 
-fn transposed_edge(edge: Edge) -> Edge {
-  Edge { from: transposed(edge.from), to: transposed(edge.to) }
+fn transposed_ink(ink: Ink) -> Ink {
+  strokes = ink.strokes.map(edge => Edge { from: transposed(edge.from), to: transposed(edge.to) })
+  Ink { ..ink, strokes }
 }
 
 fn transposed_patch(patch: Patch) -> Patch {
   Patch { ..patch, corners: patch.corners.map(corner => transposed(corner)) }
 }
 
-// Measures in a picture that's squeezed from the sides until a box of this aspect is square.
-pub fn squeezed_distance(point: Point, edge: Edge, aspect: F64) -> F64 {
-  (x, y) = (F64(point.x - edge.from.x) / aspect, F64(point.y - edge.from.y))
-  (run, rise) = (F64(edge.vector().x) / aspect, F64(edge.vector().y))
-  if edge.from == edge.to { return x.hypot(y) }
-
-  fraction = ((x * run + y * rise) / (run * run + rise * rise)).clamp(0.0, 1.0)
-  (x - fraction * run).hypot(y - fraction * rise)
-}
-
 test "a label goes in the roomy part of a piece, beside its arrow" {
   spots = [(0, 0), (2400, 0), (2400, 2400), (2300, 2400), (2300, 600), (0, 600)]
   hook = Patch { corners: spots.map(((x, y)) => Point { x, y }), margin: 50 }
   arrow = Edge { from: Point { x: 0, y: 200 }, to: Point { x: 2400, y: 200 } }
-  room = find_room(hook, arrow, 4.0)
-  expect room.center.y == 400 and room.height == 280.0
+  found = find_room(hook, Ink { strokes: [arrow], reach: 0 }, 4.0)
+  expect found.center.y == 400 and found.height == 280.0
+}
+
+// Names a strip that's 24 mm long, with an arrow of 20 mm along its middle.
+fn on_strip(width: Int) -> Label {
+  spots = [(0, -width / 2), (2400, -width / 2), (2400, width / 2), (0, width / 2)]
+  strip = Patch { corners: spots.map(((x, y)) => Point { x, y }), margin: 0 }
+  shaft = Edge { from: Point { x: 200, y: 0 }, to: Point { x: 2200, y: 0 } }
+  place("modesty-panel", strip, Arrow { shaft, is_moved: true })
+}
+
+test "a name overhangs its piece, or leaves it, to stay off a moved arrow" {
+  center = on_strip(600).center
+  expect 200 < center.y.abs() < 300 and center.x < 700
+  expect on_strip(300).center == Point { x: 1200, y: -534 }
 }
