@@ -24,8 +24,7 @@ pub fn svg(layout: Layout) -> Text {
   (left, top) = (show(-border), show(-2 * border))
   (length, width) = (show(layout.length), show(job.cloth.width))
 
-  // The markings go on top, so that no piece is painted over its neighbor's name.
-  var pieces = List<Html>(), markings = List<Html>()
+  var pieces = List<Html>()
   for index, laid in layout.placements {
     (patch, fill) = (layout.patches[index], fills[laid.piece % fills.size])
     pieces.push(
@@ -35,8 +34,6 @@ pub fn svg(layout: Layout) -> Text {
         shape(patch, fill, index)
       }
     )
-
-    markings.push(marking(job, laid, patch))
   }
 
   picture: Html = """
@@ -49,7 +46,7 @@ pub fn svg(layout: Layout) -> Text {
     {legend(job)}{ruler(layout.length)}<rect width="{length}" height="{width}" fill="#f4f1ea" stroke="#999999"/>
     {cloth_clip(layout)}{pieces}{borders(job.cloth, layout.length)}<svg width="{length}" height="{width}">
     {job.cloth.flaws.map(patch => flaw(patch))}</svg>
-    {markings}</svg>
+    {markings(layout)}</svg>
 
     """
   picture.xml()
@@ -182,15 +179,29 @@ fn path_along(edges: [Edge]) -> Text {
   moves.join(" ")
 }
 
-fn marking(job: Job, laid: Placement, patch: Patch) -> Html {
-  arrow = arrows.place(job, laid, patch)
-  name = label(report.label(job, laid), patch, arrow)
+// These go on top, so that no piece is painted over its neighbor's name.
+fn markings(layout: Layout) -> List<Html> {
+  job = layout.job
+  var named_arrows = List<Html>(), marks = List<Html>(), is_any_moved = false
+  for index, laid in layout.placements {
+    patch = layout.patches[index]
+    arrow = arrows.place(job, laid, patch)
+    is_any_moved = is_any_moved or arrow.is_moved
+    named_arrows.push("{arrow_line(arrow)}{label(report.label(job, laid), patch, arrow)}")
+    marks.push(point_marks(job, laid))
+  }
 
-  // A point may have both a motif and a match, and then the larger mark shows round the other.
+  // A mark, even a neighbor's, could hide a moved arrow. Jobs with none keep their drawings.
+  if is_any_moved { return marks + named_arrows }
+  List.filled_by(marks.size, index => "{named_arrows[index]}{marks[index]}")
+}
+
+// A point may have both a motif and a match, and then the larger mark shows round the other.
+fn point_marks(job: Job, laid: Placement) -> Html {
   motifs = dots(job, laid, job.motifs.map(motif => motif.point), 10 * one, "#15803d")
   matched =
     dots(job, laid, job.matches.flat_map(seam => [seam.first, seam.second]), 6 * one, "#1d4ed8")
-  "{arrow_line(arrow)}{name}{motifs}{matched}"
+  "{motifs}{matched}"
 }
 
 // Marks each of these points that's on this piece.

@@ -47,6 +47,11 @@ test "a motif's point has a mark of its own, which shows round a match's" {
   expect not drawn("a", lines).contains(each("#15803d", "Motif"))
 }
 
+test "no mark is painted over a moved arrow" {
+  picture = drawn("a", "point tip 40,0\nrepeat-along 55\nmatch a.left.tip a.right.tip")
+  expect picture.cut_text("<polyline").0.count("#1d4ed8") == 2
+}
+
 // Draws one flag, whose arrow runs 30 mm from its square corner, with that corner at 50,50.
 fn drawn_alone(cloth: Str, facing: Facing = Facing {}, allowance: Int = 5) -> Text {
   flag = samples.piece("a", "1", allowance, "0,0 40,0 0,30").replace("0,0 1,0", "0,0 30,0")

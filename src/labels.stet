@@ -49,7 +49,9 @@ fn ink_of(arrow: Arrow) -> Ink {
   if not arrow.is_moved { return Ink { strokes: [arrow.shaft], reach: 0 } }
 
   strokes = arrow.barbs().map(barb => Edge { from: arrow.shaft.to, to: barb }) + [arrow.shaft]
-  Ink { strokes, reach: arrow.thickness() / 2 + 1 }
+
+  // The one more unit allows for the rounding of the name's baseline.
+  Ink { strokes, reach: arrow.thickness().ceil_div(2) + 1 }
 }
 
 // This is for a piece that's too small to have even the middle of its name on it too.
@@ -68,12 +70,8 @@ fn Ink.has_room_for_smallest(self, center: Point, aspect: F64) -> Bool {
     center.plus(Point { x: x * half_length, y: y * smallest_font / 2 })
   })
 
-  @strokes.all(stroke => {
-    Patch { corners, margin: 0 }.is_clear_of(Patch {
-      corners: [stroke.from, stroke.to],
-      margin: @reach,
-    })
-  })
+  box = Patch { corners, margin: 0 }
+  @strokes.all(line => box.is_clear_of(Patch { corners: [line.from, line.to], margin: @reach }))
 }
 
 fn Room.font_size(self) -> Int { @height.floor().to_int_clamped(smallest_font, largest_font) }
