@@ -172,6 +172,7 @@ design run the same way up on both pieces. That's up to the arrows that you draw
   it can't be laid. That too is after rounding, and a piece's match with itself has to hold right side
   up. test/borders.py works out by brute force which of 400 generated jobs with hems and motifs can be
   laid, with `arrow` lines and without.
+- That no job stops with exit code 101. test/extremes.py tries 2,000, from specks and slivers to 100 m.
 - That a job with no `arrow` line is laid as it was before there was one. test/unchanged.py has digests
   of the older tables and drawings of the examples and of 120 generated jobs.
 - That a match which closes a ring is accepted within 0.1 mm, and moves no piece. test/rings.py tries
