@@ -1,7 +1,9 @@
 # Notes
 
 ## Open questions about the spec
-None.
+- Should a match's or a motif's mark be allowed to cover an arrow that's drawn as its grain was
+  written? A motif in the middle of a 20 mm grain hides nearly all of it, against rule 14. But rule 12
+  keeps such a job's drawing, so for now the mark stays on top.
 
 ## Rules that must always hold
 1. No piece overlaps another piece or a flaw, seam allowances included.
@@ -57,6 +59,8 @@ None.
 - The length to unroll is rounded up to a whole millimeter.
 - The same job and options always give the same layout.
 - A line of a job, and any `#` comment on it, ends at any of Unicode's line breaks, even a bare CR.
+- A number's decimals are the digits after its dot, so `1.200e3` is refused and `1.2e3` isn't. `--grid`
+  isn't part of the job, and may end in any number of zeros.
 - A number in a job is at most 100 m either side of zero, and a `cut` is 1 to 999.
 - These are refused as likely slips: an outline that crosses or touches itself, a flaw that's wholly
   off the cloth, a point that's 1 mm or more outside its piece's allowance, a match with no
@@ -70,6 +74,12 @@ None.
 - A border is shaded over the pieces that lie in it, at its true depth, so one of 0 doesn't show.
 - A motif's mark is larger than a match's, so a point that has both shows both.
 - The drawing gives a spot or a streak at least 1.5 mm of margin, so that it shows.
+- Whether a grain is 20 mm long and on its piece is judged on the pattern as written, before rounding.
+  The outline is the seam line, so a grain that reaches into the allowance is moved.
+- A moved arrow goes where it has most room. Its barbs may overhang a narrow piece.
+- In a drawing that has a moved arrow, every arrow and name is painted over the marks.
+- A piece that's too small to have the middle of its name on it, clear of a moved arrow, has its name
+  just above the arrow. A name keeps clear only of its own piece's arrow.
 - A name is sized to fit inside its piece, and turned sideways if it would be under 8 mm and that
   gives it more room. It's never under 2 mm, so it can overhang a tiny piece. A character in it that
   SVG forbids is drawn as U+FFFD.

@@ -109,6 +109,14 @@ show it. Matched pieces point the same way, so a line on one settles them all. I
 whether a piece may be turned over. The job is refused if `arrow cut-end` is on cloth that isn't
 `two-way`, or goes against a motif, or if matched pieces have opposite lines.
 
+**The drawn arrow may be somewhere other than your `grain`.** The table always gives the tail of the
+`grain` that you wrote, so place the pattern by that. A grain of 20 mm or more that lies wholly inside
+or on its outline is drawn where it is. Any other piece gets an arrow of 20 to 60 mm with its shaft
+inside the outline, pointing as its row says, and its name keeps clear of that. The arrow is shorter
+only if no line of 20 mm along the cloth fits inside the outline, not counting one along a side. It's
+then three quarters of the longest that fits, with a finer line to match, so on a piece of a few
+millimeters you may have to zoom in. It's never under 0.1 mm, so it can overhang a speck.
+
 **A match that closes a ring may miss by up to 0.1 mm along the cloth and 0.1 mm across.** It closes
 one if the matches above it already fix how its two points lie in the repeat, as when a seam is
 matched at both ends, or if both points are on the same hand of one piece. A larger miss is refused,
@@ -174,10 +182,13 @@ design run the same way up on both pieces. That's up to the arrows that you draw
   laid, with `arrow` lines and without.
 - That no job stops with exit code 101. test/extremes.py tries 2,000, from specks and slivers to 100 m.
 - That a job with no `arrow` line is laid as it was before there was one. test/unchanged.py has digests
-  of the older tables and drawings of the examples and of 120 generated jobs.
+  of the older tables and drawings of the examples and of generated jobs, less any arrow that's now
+  moved and its piece's name.
 - That a match which closes a ring is accepted within 0.1 mm, and moves no piece. test/rings.py tries
   that on 60 generated jobs, and src/table.tests that a piece is turned over only if it still holds.
 - That the printed table and the drawing show the layout faithfully. test/audit.py reads the job for
   itself, lays each piece as its printed row says, and checks the rules on that. It then compares the
   drawing's outlines, arrows, names, flaws, borders, hems and marked points with those. It's run on
   the examples, on narrow bands, on two jobs of over 1,000 pieces and on the generated jobs.
+- That every piece shows its own arrow, as described above. The audit checks that too, and
+  test/arrows.py runs it on 300 jobs with awkward pieces and grains.
