@@ -23,8 +23,8 @@ bodice-back left   2928.2,687      to the bolt
 | `--grid MM` | The step that pieces slide by, from 0.1 to 100. It's 1 unless you say. |
 
 The example's 17 pieces take about 6 seconds on four cores, or over a minute with `--grid 0.1`, and
-100 pieces take up to a minute. The layout is the shortest that was found, and a shorter one may
-exist. The exit code is 1 if the pieces can't fit or their matches, hems, motifs and `arrow` lines
+100 pieces take up to a minute. The layout is the shortest that was found, rounded up to a whole
+millimeter, and a shorter one may exist. The exit code is 1 if the pieces can't fit or their matches, hems, motifs and `arrow` lines
 can't all hold, 2 for a mistake in the job or the options, and 3 if the output can't be written.
 
 The drawing replaces an ordinary file only if that's empty or begins with `<svg`, whatever its name.
@@ -115,7 +115,8 @@ or on its outline is drawn where it is. Any other piece gets an arrow of 20 to 6
 inside the outline, pointing as its row says, and its name keeps clear of that. The arrow is shorter
 only if no line of 20 mm along the cloth fits inside the outline, not counting one along a side. It's
 then three quarters of the longest that fits, with a finer line to match, so on a piece of a few
-millimeters you may have to zoom in. It's never under 0.1 mm, so it can overhang a speck.
+millimeters you may have to zoom in. It's never under 0.1 mm, so it can overhang a speck. In a drawing
+that has such a moved arrow, every arrow and name is painted over the marks of matches and motifs.
 
 **A match that closes a ring may miss by up to 0.1 mm along the cloth and 0.1 mm across.** It closes
 one if the matches above it already fix how its two points lie in the repeat, as when a seam is

@@ -333,7 +333,7 @@ def check_name(label, corners, arrow):
 
 
 def check_arrow(job, row, arrow, label, later_dots):
-    """Rule 14. A grain that will do is drawn where it is, and any other piece gets an arrow that will."""
+    """Rule 12. A grain that will do is drawn where it is, and any other piece gets an arrow that will."""
     piece, (outline, _) = job.pieces[row.name], laid_shape(job, row)
     tail, head, *barbs = points(arrow)
     length, pen = abs(head - tail), float(arrow.get("stroke-width"))

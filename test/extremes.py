@@ -1,5 +1,5 @@
 #!/usr/bin/env python3
-"""Rule 13 of NOTES.md, on jobs from specks and slivers to 100 m: each gets a layout, or is refused with
+"""Rule 10 of NOTES.md, on jobs from specks and slivers to 100 m: each gets a layout, or is refused with
 a reason. To try more jobs, give the first seed and the one to stop at."""
 import cmath
 import collections

@@ -48,7 +48,7 @@ def add_match(text, layout):
         assert run.returncode == 1 and "bound to miss" in run.stderr and not run.stdout
         return "misses", None
 
-    # NOTES.md has the two cases in which a hand's first match, with itself, may move it.
+    # README.md has the two cases in which a hand's first match, with itself, may move it.
     matched = nest(text, *OPTIONS)[:2]
     is_first = all(first[:2] not in (a[:2], b[:2]) for a, b, _ in above)
     if is_first and (piece.count > 1 or missed == 0):

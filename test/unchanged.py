@@ -1,7 +1,7 @@
 #!/usr/bin/env python3
-"""Rule 12 of NOTES.md: a job with no `arrow` line keeps its table and its drawing, byte for byte, but
-for any arrow that can't be drawn as its grain was written, and that piece's name. The digests are from
-builds that drew every grain as it was written."""
+"""Pins the tables and the drawings of the examples and of generated jobs, byte for byte, so that no
+layout or picture changes by accident. The other scripts say whether an answer is right, and this one only
+that it's the same. It doesn't pin jobs with `arrow` lines, or where a moved arrow and its name go."""
 import hashlib
 import itertools
 import os
