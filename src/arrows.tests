@@ -3,8 +3,7 @@ import ./samples
 
 // Lays one piece with the tail of its grain at the origin.
 fn arrow_of(outline: Str, grain: Str = "0,0 1,0", is_turned: Bool = false) -> Arrow {
-  piece = samples.piece("a", "1", 0, outline).replace("grain 0,0 1,0", "grain {grain}")
-  job = samples.job("width 999", piece)
+  job = samples.job("width 999", samples.piece("a", "1", 0, outline, grain))
   laid = Placement { piece: 0, facing: Facing { is_turned }, anchor: Point { x: 0, y: 0 } }
   place(job, laid, laid.patch(job))
 }

@@ -54,7 +54,7 @@ test "no mark is painted over a moved arrow" {
 
 // Draws one flag, whose arrow runs 30 mm from its square corner, with that corner at 50,50.
 fn drawn_alone(cloth: Str, facing: Facing = Facing {}, allowance: Int = 5) -> Text {
-  flag = samples.piece("a", "1", allowance, "0,0 40,0 0,30").replace("0,0 1,0", "0,0 30,0")
+  flag = samples.piece("a", "1", allowance, "0,0 40,0 0,30", grain: "0,0 30,0")
   laid = Placement { piece: 0, facing, anchor: Point { x: 5000, y: 5000 } }
   svg(Layout.check(samples.job("width 100; {cloth}", flag), [laid], 20_000))
 }

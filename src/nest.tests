@@ -206,7 +206,7 @@ test "a hem keeps its allowance from a flaw that's past the edge" {
 }
 
 test "a sliver's hem takes whichever edge its match leaves it" {
-  sliver = samples.piece("a", "1", 1, "0,0 60,0.01 100,0.01").replace("0,0 1,0", "0,0 100,0.01")
+  sliver = samples.piece("a", "1", 1, "0,0 60,0.01 100,0.01", grain: "0,0 100,0.01")
     + "hem 0,0 100,0.01\npoint p 0,0\n"
   pieces = sliver + samples.skirt("b", "1") + "point p 0,40\nmatch a.p b.p"
   expect levels_of("width 99; border top 9; border bottom 9; repeat-across 500", pieces)
@@ -238,7 +238,7 @@ test "a motif across the cloth has to agree with a hem" {
 
 // Turned over, it's measured from the arrow's other end, and a miss of 0.1 mm rounds to 0.11 mm.
 test "a piece isn't turned over to a border if that breaks its match with itself" {
-  piece = samples.piece("a", "1", 1, "0,0 120,33 130,100 0,100").replace("0,0 1,0", "0,0 40,11")
+  piece = samples.piece("a", "1", 1, "0,0 120,33 130,100 0,100", grain: "0,0 40,11")
     + "crosswise\nhem 0,0 120,33\npoint p 5,20\npoint q 83,87\nmatch a.p a.q"
   cloth = "width 200; reversible; repeat-along 93.08; border top 9; flaw 20,80 margin 3"
   job = samples.job(cloth, piece)
@@ -329,8 +329,8 @@ fn Sketch.text(self, name: Str) -> Text {
   (a, b, c, d) = @corners
   outline = "{show(a.0 + 9)},{show(a.1 + 9)} {show(-b.0 - 9)},{show(b.1 + 9)}"
     + " {show(-c.0 - 9)},{show(-c.1 - 9)} {show(d.0 + 9)},{show(-d.1 - 9)}"
-  piece = samples.piece(name, if @is_pair { "1 pair" } else { "1" }, @allowance, outline)
-    .replace("grain 0,0 1,0", "grain -1,5 {spot_text(@grain)}")
+  cut = if @is_pair { "1 pair" } else { "1" }
+  piece = samples.piece(name, cut, @allowance, outline, grain: "-1,5 {spot_text(@grain)}")
   if not @is_matched { return piece }
 
   hand = if @is_pair { ".right" } else { "" }

@@ -10,7 +10,7 @@ fn mirror_image(spot: Spot) -> Point { Point { x: -spot.0, y: spot.1 } }
 fn distance(a: Point, b: Point) -> F64 { F64(a.minus(b).dot(a.minus(b))).sqrt() }
 
 test "a piece that's drawn upright is laid with its arrow along the cloth" {
-  piece = samples.job("width 99", samples.flag("a", "1").replace("0,0 1,0", "0,0 0,5")).pieces[0]
+  piece = samples.job("width 99", samples.flag("a", "1", grain: "0,0 0,5")).pieces[0]
   expect Facing {}.offset(piece, Point { x: 10, y: 30 }) == Point { x: 30, y: -10 }
   expect Facing { is_turned: true }.offset(piece, Point { x: 10, y: 30 }) == Point { x: -30, y: 10 }
   expect Facing { is_mirrored: true }.offset(piece, Point { x: 10, y: 30 })
@@ -37,7 +37,7 @@ test "any grain ends up along the cloth, and distances change only by rounding" 
 
 test "only a mirror changes which way round the outline goes" (facing: Facing) {
   grain = each("0,0 1,0", "0,0 0,1", "5,5 -2,9")
-  job = samples.job("width 99", samples.flag("a", "1").replace("0,0 1,0", grain))
+  job = samples.job("width 99", samples.flag("a", "1", grain))
   laid = Placement { piece: 0, facing, anchor: Point { x: 7, y: 9 } }.patch(job)
   expect (laid.twice_signed_area().sign() != job.pieces[0].shape.twice_signed_area().sign())
     == facing.is_mirrored
@@ -63,7 +63,7 @@ test "a crosswise piece that's mirrored lies as its mirror image would, with the
 
 // This point is a hair less than 9,000,001.5 along the arrow, which a float can't tell from that.
 test "a point that's nearly halfway between two units goes to the nearer" {
-  flag = samples.flag("a", "1").replace("0,0 1,0", "0,0 90000.01,0.01")
+  flag = samples.flag("a", "1", grain: "0,0 90000.01,0.01")
   piece = samples.job("width 99", flag).pieces[0]
   expect Facing {}.offset(piece, Point { x: 9_000_001, y: 4_500_001 }).x == 9_000_001
 }

@@ -9,12 +9,15 @@ pub fn job(cloth: Str, pieces: Str) -> Job {
   }
 }
 
-pub fn piece(name: Str, cut: Str, allowance: Int, outline: Str) -> Text {
-  "piece {name}\ncut {cut}\nallowance {allowance}\ngrain 0,0 1,0\noutline {outline}\n"
+// Unless it's given, the grain runs along x from the origin, so the piece is laid as it's drawn.
+pub fn piece(name: Str, cut: Str, allowance: Int, outline: Str, grain: Str = "0,0 1,0") -> Text {
+  "piece {name}\ncut {cut}\nallowance {allowance}\ngrain {grain}\noutline {outline}\n"
 }
 
 // A triangle that's 40 long and 30 wide, with 5 of allowance. No two ways to lay it look alike.
-pub fn flag(name: Str, cut: Str) -> Text { piece(name, cut, 5, "0,0 40,0 0,30") }
+pub fn flag(name: Str, cut: Str, grain: Str = "0,0 1,0") -> Text {
+  piece(name, cut, 5, "0,0 40,0 0,30", grain)
+}
 
 // A square of 40, with 5 of allowance. As it's drawn, its hem faces the bottom edge.
 pub fn skirt(name: Str, cut: Str) -> Text {

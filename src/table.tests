@@ -21,7 +21,7 @@ test "a piece that nearly meets itself may lie in just the ways that pass the ch
   var rng = random.new(seed)
   spots = List.filled_by(3, _ => Point { x: 100 + rng.below(3000), y: rng.below(6000) - 3000 })
   (head, p, q) = (word(spots[0]), word(spots[1]), word(spots[2]))
-  piece = samples.piece("a", "1", 60, "0,0 {head} 0,30").replace("0,0 1,0", "0,0 {head}")
+  piece = samples.piece("a", "1", 60, "0,0 {head} 0,30", grain: "0,0 {head}")
     + "point p {p}\npoint q {q}\n{each("", "crosswise")}\n{each("", "hem 0,0 {head}")}\n"
   cloth = "width 400; two-way; reversible; border top 0; border bottom 0"
 
