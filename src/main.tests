@@ -9,6 +9,21 @@ fn with_job(text: Str, scene: fn()) {
   scenarios.run(main, autostart: false, files: [("job", text)], scene)
 }
 
+fn expect_layout(job: Str, stdout: Str, options: Str = "") {
+  with_job(job, () => {
+    expect run_command("job out.svg {options}") == CommandResult { stdout }
+  })
+}
+
+fn expect_refusal(job: Str, reason: Str) { expect_failure(job, 1, reason) }
+
+fn expect_failure(job: Str, exit_code: u8, message: Str) {
+  with_job(job, () => {
+    expect run_command("job out.svg") == CommandResult { exit_code, stderr: "gown: {message}\n" }
+    expect read_file("out.svg") is none
+  })
+}
+
 const cuffs = "width 100\n" + samples.piece("cuff", "1 pair", 5, "0,0 40,0 40,40 0,40")
 
 test "it saves a drawing, and prints the length and where each piece lies" with scenarios {
@@ -967,4 +982,122 @@ test "a grain of 1 mm is drawn as an arrow that can be read" with scenarios {
     [sash] = drawn_arrows() else panic("the piece has one arrow")
     expect is_between(sash, 3000, 33_050) and sash.vector().x <= -2000
   })
+}
+
+const panels = samples.text(
+  "width 1397",
+  samples.piece("panel", "2", 15, "0,0 1000,0 1000,668.5 0,668.5", grain: "100,100 300,100"),
+)
+
+test "pieces that just fill the width lie side by side on a grid that suits them" with scenarios {
+  stdout = """
+    Unroll 1030 mm of cloth 1397 mm wide.
+
+    piece  arrow's tail  arrow points
+    panel  115,115       to the bolt
+    panel  115,813.5     to the bolt
+
+    """
+  expect_layout(panels, stdout, options: "--grid 0.5")
+}
+
+test "pieces that just fill the width may take twice the cloth on the usual grid" with scenarios {
+  with_job(panels, () => {
+    expect run_command("job out.svg").stdout.starts_with("Unroll 2040 mm")
+  })
+}
+
+test "a flaw that's off a corner of the cloth is accepted if the box round it isn't"
+    with scenarios {
+  stdout = """
+    Unroll 330 mm of cloth 130 mm wide.
+
+    piece  arrow's tail  arrow points
+    sash   35,65         to the bolt
+
+    """
+  expect_layout(
+    samples.text("width 130; flaw -10,-10 margin 12", samples.sash("sash", "1")),
+    stdout,
+  )
+}
+
+test "a motif's point may be in the allowance that's past a hem" with scenarios {
+  job = samples.text(
+    "width 400; border bottom 20; repeat-along 100",
+    samples.sash("cuff", "1") + "hem 0,100 300,100; point p 150,112; motif cuff.p 50,any",
+  )
+  stdout = """
+    Unroll 415 mm of cloth 400 mm wide.
+
+    piece  arrow's tail  arrow points
+    cuff   120,350       to the bolt
+
+    """
+  expect_layout(job, stdout)
+}
+
+test "a motif on one hand leaves the other free to be turned" with scenarios {
+  job = samples.text(
+    "width 115; two-way; border bottom 20; repeat-along 1000",
+    samples.sash("cuff", "1 pair") + "hem 0,100 300,100; point p 0,0; motif cuff.left.p 15,any",
+  )
+  stdout = """
+    Unroll 660 mm of cloth 115 mm wide.
+
+    piece       arrow's tail  arrow points
+    cuff left   35,65         to the bolt
+    cuff right  625,65        to the cut end
+
+    """
+  expect_layout(job, stdout)
+}
+
+// Its matched points are 300 apart, and turning it over would take it clear of the flaw.
+fn gore(repeat: Str) -> Text {
+  samples.text(
+    "width 130; reversible; repeat-along {repeat}; flaw 305,15 margin 10",
+    samples.piece("gore", "1", 15, "0,0 300,0 0,100", grain: "20,20 80,20")
+      + "point a 0,0; point b 300,0; match gore.a gore.b",
+  )
+}
+
+test "a piece that meets itself exactly stays right side up" with scenarios {
+  stdout = """
+    Unroll 645 mm of cloth 130 mm wide.
+
+    piece  arrow's tail  arrow points
+    gore   350,35        to the bolt
+
+    """
+  expect_layout(gore("300"), stdout)
+}
+
+test "a piece that only nearly meets itself is turned over to miss a flaw" with scenarios {
+  stdout = """
+    Unroll 330 mm of cloth 130 mm wide.
+
+    piece             arrow's tail  arrow points
+    gore (turn over)  35,95         to the bolt
+
+    """
+  expect_layout(gore("300.1"), stdout)
+}
+
+test "two single pieces that are matched can't have opposite `arrow` lines" with scenarios {
+  pieces = (samples.sash("sash", "1") + "arrow bolt; point p 0,0\n")
+    + (samples.sash("tie", "1") + "arrow cut-end; point p 0,0; match sash.p tie.p")
+  expect_refusal(
+    samples.text("width 130; two-way; repeat-along 100", pieces),
+    "sash can't point to the bolt and tie to the cut end, since matched pieces point the same way",
+  )
+}
+
+test "two motifs on a single piece have to agree" with scenarios {
+  motifs = "point a 0,0; point b 300,0; motif sash.a 50,any; motif sash.b 160,any"
+  expect_refusal(
+    samples.text("width 130; repeat-along 200", samples.sash("sash", "1") + motifs),
+    "the motif at sash.b can't hold with those above it: it's bound to miss by 10 mm along the"
+      + " cloth and 0 mm across",
+  )
 }

@@ -2,11 +2,11 @@
 import ./job { Job }
 import ./job_file
 
-// The cloth's lines are separated by semicolons.
+// Returns a job file. A semicolon ends a line, so that short lines can be written together.
+pub fn text(cloth: Str, pieces: Str) -> Text { "{cloth}\n{pieces}".replace(";", "\n") }
+
 pub fn job(cloth: Str, pieces: Str) -> Job {
-  job_file.parse(cloth.replace(";", "\n") + "\n" + pieces) catch mistake {
-    panic("{mistake.message}")
-  }
+  job_file.parse(text(cloth, pieces)) catch mistake { panic("{mistake.message}") }
 }
 
 // Unless it's given, the grain runs along x from the origin, so the piece is laid as it's drawn.
@@ -22,4 +22,9 @@ pub fn flag(name: Str, cut: Str, grain: Str = "0,0 1,0") -> Text {
 // A square of 40, with 5 of allowance. As it's drawn, its hem faces the bottom edge.
 pub fn skirt(name: Str, cut: Str) -> Text {
   piece(name, cut, 5, "0,0 40,0 40,40 0,40") + "hem 0,40 40,40\n"
+}
+
+// A strip of 300 by 100, with 15 of allowance, so it just fills cloth that's 130 wide.
+pub fn sash(name: Str, cut: Str, grain: Str = "20,50 80,50") -> Text {
+  piece(name, cut, 15, "0,0 300,0 300,100 0,100", grain)
 }
