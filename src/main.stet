@@ -9,15 +9,8 @@ import ./job { Job }
 import ./job_file
 import ./job_lines { Mistake }
 import ./layout { Layout }
-import ./millimeters { show }
 import ./nest { Effort }
-import ./pins { MotifConflict }
 import ./report
-import ./table {
-  ArrowAgainstMotif, ArrowAgainstNap, ArrowsOpposed, HemFacesAway, InBorder, MatchedOffCloth,
-  MatchedOutOfPlace, MotifOutOfReach, TooWide,
-}
-import ./ties { Conflict }
 
 // Nests a gown's pattern pieces on cloth, and says how much to unroll.
 data Options {
@@ -64,61 +57,27 @@ spec fn has_nothing_to_keep(path: Path) -> Bool {
   }
 }
 
-fn lay_out(options: Options) -> Layout {
-  claim if succeeds { last job_file.parse returned parsed and result.job == parsed }
+fn read_job(options: Options) -> Job {
+  claim if succeeds { last job_file.parse returned parsed and result == parsed }
 
   text = io.read_text(options.job.path()) catch e {
     fail Failure { trouble: :bad_input, message: "{e}" }
   }
 
-  job = job_file.parse(text) catch Mistake { line, message } {
+  job_file.parse(text) catch Mistake { line, message } {
     place = if line is some(number) { "{options.job.text()}:{number}" } else { options.job.text() }
     fail Failure { trouble: :bad_input, message: "{place}: {message}" }
   }
+}
 
+fn lay_out(options: Options) -> Layout {
+  claim if succeeds { last job_file.parse returned parsed and result.job == parsed }
+
+  job = read_job(options)
   effort = Effort { grid: options.grid.units, tries: options.tries, seed: options.seed }
-  nest.nest(job, effort) catch e {
-    message = match e {
-      TooWide(wide) =>
-        "{wide.piece} needs {show(wide.width)} mm across the grain, and the cloth is narrower"
-      InBorder(wide) =>
-        "{wide.piece} needs {show(wide.width)} mm across the grain, and can't stay out of a border"
-      HemFacesAway(away) =>
-        "{away.hand} may not be turned or mirrored so that its hem faces a scalloped edge"
-      ArrowAgainstNap(arrow) =>
-        "{arrow.piece} can't point to the cut end, since the cloth isn't `two-way`"
-      ArrowAgainstMotif(arrow) =>
-        "{arrow.piece} can't point to the cut end, since it has a motif or is matched with a piece"
-          + " that has"
-      ArrowsOpposed(arrows) =>
-        "{arrows.to_bolt} can't point to the bolt and {arrows.to_cut_end} to the cut end, since"
-          + " matched pieces point the same way"
-      MatchedOutOfPlace(matched) => out_of_place_message(job, matched.pieces)
-      MotifOutOfReach(motif) =>
-        "{motif.piece} can't lie with its motif at that place across the cloth"
-      MotifConflict(motif) =>
-        "the motif at {motif.point} can't hold with those above it: it's bound to miss by"
-          + " {show(motif.miss.x)} mm along the cloth and {show(motif.miss.y)} mm across"
-      MatchedOffCloth(matched) =>
-        "the cloth is too narrow for the matches that involve {matched.piece}"
-      Conflict(conflict) => conflict_message(conflict)
-    }
-
-    fail Failure { trouble: :no_layout, message }
+  nest.nest(job, effort) catch refusal {
+    fail Failure { trouble: :no_layout, message: refusal.message() }
   }
-}
-
-fn out_of_place_message(job: Job, names: [Text]) -> Text {
-  has_arrow_line = job.pieces.any(piece => piece.arrow is not none and names.has(piece.name))
-  "the matches that involve {names.join(", ")} can't hold along with"
-    + (if has_arrow_line { " their `arrow` lines," } else { "" })
-    + " the cloth's width and any borders, hems and motifs"
-}
-
-fn conflict_message(conflict: Conflict) -> Text {
-  Conflict { seam, miss } = conflict
-  "{seam.first.name} can't match {seam.second.name}: they're bound to miss by"
-    + " {show(miss.x)} mm along the cloth and {show(miss.y)} mm across"
 }
 
 fn run(options: Options) {

@@ -1,8 +1,4 @@
 import ./samples
-import ./table {
-  ArrowAgainstMotif, ArrowAgainstNap, ArrowsOpposed, HemFacesAway, InBorder, MatchedOffCloth,
-  MatchedOutOfPlace, MotifOutOfReach, TooWide,
-}
 
 // The layout's own check runs in each of these, and panics if a rule is broken.
 fn length_of(cloth: Str, pieces: Str, tries: Size = 0) -> Int {
@@ -30,7 +26,7 @@ test "a piece that's wider than the cloth is refused, and not turned across it" 
   expect length_of(
     "width 49.99; two-way",
     samples.piece("a", "1", 5, "0,0 9,0 9,40 0,40"),
-  ) fails TooWide { piece: "a", width: 5000 }
+  ) fails :too_wide("a", 5000)
 }
 
 test "a piece goes beside a flaw if it can, and else past it" {
@@ -84,14 +80,14 @@ test "a match that only fits between the grid's lanes is found" {
   expect length_of(
     "width 60.24; repeat-across 500",
     matched_squares("0,10.25"),
-  ) fails MatchedOffCloth { piece: "a" }
+  ) fails :matched_off_cloth("a")
 }
 
 // README.md says to give twice the width for a border. Just the width would make its edges alike.
 test "a border's two edges aren't the same place in its design" {
   hems = samples.piece("skirt", "1 pair", 0, "0,0 40,0 40,60 0,60")
     + "point hem 0,60\nmatch skirt.left.hem skirt.right.hem"
-  expect length_of("width 100; repeat-across 200", hems) fails MatchedOffCloth { .. }
+  expect length_of("width 100; repeat-across 200", hems) fails :matched_off_cloth(_)
   expect length_of("width 100; repeat-across 100", hems) == 81
 }
 
@@ -142,13 +138,13 @@ test "a piece fits between two borders, even off the grid" {
   expect length_of(
     "width 100; border top 20.26; border bottom 29.75",
     squares("2"),
-  ) fails InBorder { piece: "square", width: 5000 }
+  ) fails :in_border("square", 5000)
 }
 
 test "a matched piece leaves the others room between the borders" {
   cloth = "width 100; two-way; repeat-across 500; border top 9.5; border bottom"
   expect length_of("{cloth} 30.25", matched_squares("0,10.25")) == 100
-  expect length_of("{cloth} 30.26", matched_squares("0,10.25")) fails MatchedOutOfPlace { .. }
+  expect length_of("{cloth} 30.26", matched_squares("0,10.25")) fails :matched_out_of_place(_, _)
 }
 
 // Returns how far across the cloth each arrow's tail is, in order.
@@ -160,26 +156,25 @@ fn levels_of(cloth: Str, pieces: Str, grid: Positive = 100) -> List<Int> {
 test "a hem's allowance needs no cloth, whatever the grid" {
   skirt = samples.skirt("a", "1")
   expect levels_of("width 45; border bottom 45", skirt, each(10, 37, 700, 10_000)) == [500]
-  expect levels_of("width 44.99; border bottom 9", skirt) fails TooWide { piece: "a", width: 4500 }
+  expect levels_of("width 44.99; border bottom 9", skirt) fails :too_wide("a", 4500)
 }
 
 test "a hem is turned or mirrored to the scallops only if the cloth permits it" {
   skirt = samples.skirt("a", "1")
   expect levels_of("width 99; border top 9; {each("two-way", "reversible")}", skirt) == [4000]
-  expect levels_of("width 99; border top 9", skirt) fails HemFacesAway { hand: "a" }
-  expect levels_of("width 99; border top 9; reversible", skirt + "crosswise") fails HemFacesAway {
-    ..,
-  }
+  expect levels_of("width 99; border top 9", skirt) fails :hem_faces_away("a")
+
+  crosswise = skirt + "crosswise"
+  expect levels_of("width 99; border top 9; reversible", crosswise) fails :hem_faces_away("a")
 }
 
 test "each copy takes either border, and stays out of the other" {
   skirts = samples.skirt("a", "2")
-  expect levels_of("width 90; two-way; border top 45; border bottom 45", skirts) == [4000, 5000]
-  expect levels_of("width 90; two-way; border top 45.01; border bottom 45", skirts) == [4000, 4000]
-  expect levels_of("width 90; two-way; border top 45; border bottom 45.01", skirts) == [5000, 5000]
-  expect levels_of("width 90; two-way; border top 46; border bottom 46", skirts) fails InBorder {
-    ..,
-  }
+  cloth = "width 90; two-way"
+  expect levels_of("{cloth}; border top 45; border bottom 45", skirts) == [4000, 5000]
+  expect levels_of("{cloth}; border top 45.01; border bottom 45", skirts) == [4000, 4000]
+  expect levels_of("{cloth}; border top 45; border bottom 45.01", skirts) == [5000, 5000]
+  expect levels_of("{cloth}; border top 46; border bottom 46", skirts) fails :in_border(_, _)
 }
 
 test "a matched piece follows a hem off the grid, and turns with it" {
@@ -188,16 +183,16 @@ test "a matched piece follows a hem off the grid, and turns with it" {
   cloth = "width 100; two-way; border top 9; repeat-across"
   expect levels_of("{cloth} 25", pieces) == [4000, 9025]
   expect levels_of("{cloth} 54.75", pieces) == [4000, 9500]
-  expect levels_of("{cloth} 54.76", pieces) fails MatchedOutOfPlace { pieces: ["a", "square"] }
+  expect levels_of("{cloth} 54.76", pieces) fails :matched_out_of_place(["a", "square"], false)
 }
 
 test "matched hands can't be turned apart to reach one border" {
   skirts = samples.skirt("a", "1 pair") + "point p 0,0\n"
   cloth = "width 100; two-way; border top 9; repeat-along 60"
   expect levels_of(cloth, skirts) == [4000, 4000]
-  expect levels_of(cloth, skirts + "match a.left.p a.right.p") fails MatchedOutOfPlace {
-    pieces: ["a"],
-  }
+
+  matched = skirts + "match a.left.p a.right.p"
+  expect levels_of(cloth, matched) fails :matched_out_of_place(["a"], false)
 }
 
 test "a hem keeps its allowance from a flaw that's past the edge" {
@@ -226,14 +221,14 @@ test "a motif keeps its whole group from being turned to a border" {
   expect length_of(
     "width 99; two-way; reversible; repeat-along 50; border top 9",
     pieces + lines,
-  ) fails HemFacesAway { hand: "a" }
+  ) fails :hem_faces_away("a")
 }
 
 test "a motif across the cloth has to agree with a hem" {
   skirt = samples.skirt("a", "1") + "point p 0,0\nmotif a.p any,"
   cloth = "width 99.5; repeat-across 25; border bottom 9"
   expect levels_of(cloth, skirt + "9.5") == [5950]
-  expect levels_of(cloth, skirt + "9.51") fails MotifOutOfReach { piece: "a" }
+  expect levels_of(cloth, skirt + "9.51") fails :motif_out_of_reach("a")
 }
 
 // Turned over, it's measured from the arrow's other end, and a miss of 0.1 mm rounds to 0.11 mm.
@@ -255,21 +250,21 @@ test "`arrow cut-end` is refused on one-way cloth, and `arrow bolt` isn't" {
   cloth = each("width 50", "width 50; reversible")
   piece = squares("1") + each("", "crosswise\n")
   expect length_of(cloth, piece + "arrow bolt") == 50
-  expect length_of(cloth, piece + "arrow cut-end") fails ArrowAgainstNap { piece: "square" }
+  expect length_of(cloth, piece + "arrow cut-end") fails :arrow_against_nap("square")
 }
 
 test "`arrow cut-end` is refused if a motif is on the piece or on one that it's matched with" {
   cloth = "width 100; two-way; repeat-along 60"
   pieces = matched_squares("0,0") + "\nmotif {each("a", "square")}.p 5,any\narrow"
   expect length_of(cloth, "{pieces} bolt") == 50
-  expect length_of(cloth, "{pieces} cut-end") fails ArrowAgainstMotif { piece: "square" }
+  expect length_of(cloth, "{pieces} cut-end") fails :arrow_against_motif("square")
 }
 
 test "an `arrow` line can keep a hem from the scallops, but not a piece from being turned over" {
   skirt = samples.skirt("a", "1")
   cloth = "width 99; two-way; border top 9"
   expect levels_of(cloth, skirt + "arrow cut-end") == [4000]
-  expect levels_of(cloth, skirt + "arrow bolt") fails HemFacesAway { hand: "a" }
+  expect levels_of(cloth, skirt + "arrow bolt") fails :hem_faces_away("a")
   expect levels_of("{cloth}; reversible", skirt + "arrow bolt") == [4000]
 }
 
@@ -290,10 +285,7 @@ test "an `arrow` line settles a whole chain of matches, unless another one oppos
   pieces = flag_with("a", "1", "arrow cut-end") + flag_with("b", "2", "")
   expect turns_of(cloth, pieces + flag_with("c", "1", each("", "arrow cut-end")))
     == [true, true, true, true]
-  expect turns_of(cloth, pieces + flag_with("c", "1", "arrow bolt")) fails ArrowsOpposed {
-    to_bolt: "c",
-    to_cut_end: "a",
-  }
+  expect turns_of(cloth, pieces + flag_with("c", "1", "arrow bolt")) fails :arrows_opposed("c", "a")
 }
 
 test "the hands of a pair with no line may follow opposite `arrow` lines" {

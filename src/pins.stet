@@ -1,13 +1,11 @@
 // Motifs pin pieces to places in the repeat, and a pinned piece pins all the others of its group.
 import ./geometry { Point }
 import ./job { Job }
+import ./refusals { Refusal }
 import ./ties { Hand, Tie, least_miss }
 
 // Give or take whole repeats, this is where a piece's anchor lies. With none, a direction is free.
 pub data Pin { x: Int? = none, y: Int? = none }
-
-// The earlier motifs leave this one's point `miss` from its place in the repeat.
-pub data MotifConflict { point: Text, miss: Point }
 
 // Returns a pin for each hand that has a motif, or is matched with one that has.
 pub fn pin_down(job: Job, job_ties: Map<Hand, Tie>) -> Map<Hand, Pin> {
@@ -22,7 +20,7 @@ pub fn pin_down(job: Job, job_ties: Map<Hand, Tie>) -> Map<Hand, Pin> {
       y: disagreement(pin.y, earlier.y, job.cloth.repeat_across),
     }
 
-    if miss.x > 0 or miss.y > 0 { fail MotifConflict { point: motif.point.name, miss } }
+    if miss.x > 0 or miss.y > 0 { fail Refusal.motif_misses(motif.point.name, miss) }
 
     both = Pin { x: pin.x else earlier.x, y: pin.y else earlier.y }
     pins[hand] = both

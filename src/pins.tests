@@ -18,6 +18,6 @@ test "motifs pin a whole group, each in the directions that it gives" {
 test "motifs on one piece or one group have to agree exactly" {
   first = "match a.base b.base; motif a.base 1,2; motif {each("a", "b")}"
   expect pins_of("{first}.tip 141,62")[0] == Pin { x: 10_100, y: 6200 }
-  expect pins_of("{first}.tip 40.99,any") fails MotifConflict { miss: Point { x: 1, y: 0 }, .. }
-  expect pins_of("{first}.foot any,12.01") fails MotifConflict { miss: Point { x: 0, y: 1 }, .. }
+  expect pins_of("{first}.tip 40.99,any") fails :motif_misses(_, Point { x: 1, y: 0 })
+  expect pins_of("{first}.foot any,12.01") fails :motif_misses(_, Point { x: 0, y: 1 })
 }

@@ -1,38 +1,13 @@
 // The cutting table: all that's worked out once for a job, before any piece is laid.
 import ./bands { Band, next_in_step }
-import ./job { Cloth, Job, Piece, Positive }
+import ./job { Cloth, Count, Job, Piece, Positive }
 import ./lanes { Lanes }
 import ./pins { Pin }
 import ./placement { Facing }
 import ./profile
+import ./refusals { Refusal }
 import ./stencil { Stencil, scattered }
 import ./ties { Hand, Tie }
-
-pub data TooWide { piece: Text, width: Int }
-
-// The piece would fit across the cloth, but only by entering a border that its hem isn't on.
-pub data InBorder { piece: Text, width: Int }
-
-// However this hand may be turned or mirrored, its hem faces an edge that isn't scalloped.
-pub data HemFacesAway { hand: Text }
-
-// This piece's arrow is to point to the cut end, and the cloth isn't two-way.
-pub data ArrowAgainstNap { piece: Text }
-
-// This piece's arrow is to point to the cut end, and a motif in its group points it to the bolt.
-pub data ArrowAgainstMotif { piece: Text }
-
-// Matches have these two pieces point the same way, and their `arrow` lines don't.
-pub data ArrowsOpposed { to_bolt: Text, to_cut_end: Text }
-
-// The matches that this piece is tied into leave one of the pieces over an edge of the cloth.
-pub data MatchedOffCloth { piece: Text }
-
-// With a border or a motif, the matches between these pieces leave one of them out of its place.
-pub data MatchedOutOfPlace { pieces: List<Text> }
-
-// Nowhere that this piece may lie has its motif at the right place across the cloth.
-pub data MotifOutOfReach { piece: Text }
 
 // One way to lay a piece that the cloth permits. If a match or a motif rules it out, it's in no
 // cut.
@@ -59,55 +34,49 @@ pub data Table {
   area: i128 = 0,  // The area of all the cuts together.
 }
 
+// Fails with a `Refusal` if the job has no layout.
 pub fn Table.new(job: Job, grid: Positive) -> Table {
-  overhang = job.pieces.map(piece => piece.overhang()).max() else 0
-  var bare_cloth = Lanes(job.cloth.width, grid, overhang)
-  for flaw in job.cloth.flaws { bare_cloth.occupy(profile.trace(flaw, grid), 0, 0) }
-
+  bare_cloth = lanes_with_flaws(job, grid)
   var table = Table { cloth: job.cloth, grid, bare_cloth, poses: [], cuts: [] }
   job_ties = ties.tie_up(job)
   job_pins = pins.pin_down(job, job_ties)
-  var hands = List<Cut>()
-  for index, piece in job.pieces {
-    sides: List<Hand> = if piece.is_pair {
-      [(index, false), (index, true)]
-    } else {
-      [(index, false)]
-    }
 
-    for side in sides {
-      hands.push(table.add_poses(job, side, job_ties.get(side), job_pins.get(side)))
-    }
+  // There's one of these for each hand. Its group or its motifs may yet rule out some of its poses.
+  var drafts = List<Cut>()
+  for hand in hands_of(job) {
+    drafts.push(table.add_poses(job, hand, job_ties.get(hand), job_pins.get(hand)))
   }
 
-  for hand in hands {
-    group = hands.filter(other => table.are_tied(hand, other))
-    for pose in hand {
-      table.poses[pose].levels = scattered(table.levels_for(table.poses[pose], group))
-    }
+  for draft in drafts {
+    piece = job.pieces[table.piece_of(draft)]
+    group = drafts.filter(other => table.are_tied(draft, other))
+    cut = table.settle_levels(draft, group) else fail refusals.why_no_level(
+      job,
+      piece,
+      group.map(other => job.pieces[table.piece_of(other)]),
+    )
 
-    cut = Cut.of(hand.filter(pose => not table.poses[pose].levels.is_empty())) else {
-      name = job.pieces[table.poses[hand[0]].stencil.piece].name
-      if group.size <= 1 { fail MotifOutOfReach { piece: name } }
-
-      members = group.map(other => job.pieces[table.poses[other[0]].stencil.piece])
-      check_arrows_agree(members)
-      if not job.cloth.has_border() and job.motifs.is_empty() {
-        fail MatchedOffCloth { piece: name }
-      }
-
-      var pieces = members.map(member => member.name)
-      pieces.dedup()
-      fail MatchedOutOfPlace { pieces }
-    }
-
-    stencil = table.poses[cut[0]].stencil
-    count = job.pieces[stencil.piece].count
-    table.area += i128(stencil.area) * count
-    table.cuts.grow_by(count, cut)
+    table.add_copies(cut, piece.count)
   }
 
   table
+}
+
+fn lanes_with_flaws(job: Job, grid: Positive) -> Lanes {
+  overhang = job.pieces.map(piece => piece.overhang()).max() else 0
+  var lanes = Lanes(job.cloth.width, grid, overhang)
+  for flaw in job.cloth.flaws { lanes.occupy(profile.trace(flaw, grid), 0, 0) }
+  lanes
+}
+
+fn hands_of(job: Job) -> List<Hand> {
+  var hands = List<Hand>()
+  for index, piece in job.pieces {
+    hands.push((index, false))
+    if piece.is_pair { hands.push((index, true)) }
+  }
+
+  hands
 }
 
 // Adds each way that a hand could lie if it were alone on the cloth.
@@ -126,11 +95,11 @@ fn Table.add_poses(edit self, job: Job, hand: Hand, tie: Tie?, pin: Pin?) -> Cut
   })
 
   width = stencils[0].width - piece.overhang()
-  if width > @cloth.width { fail TooWide { piece: piece.name, width } }
+  if width > @cloth.width { fail Refusal.too_wide(piece.name, width) }
   if piece.hem is not none
       and not stencils.any(stencil => bands.has_hem_toward_scallops(job, stencil)) {
     side = if not piece.is_pair { "" } else if is_right { " right" } else { " left" }
-    fail HemFacesAway { hand: piece.name + side }
+    fail Refusal.hem_faces_away(piece.name + side)
   }
 
   var cut = List<Size>()
@@ -146,7 +115,7 @@ fn Table.add_poses(edit self, job: Job, hand: Hand, tie: Tie?, pin: Pin?) -> Cut
     }
   }
 
-  Cut.of(cut) else fail InBorder { piece: piece.name, width }
+  Cut.of(cut) else fail Refusal.in_border(piece.name, width)
 }
 
 // Returns whether a hand is turned, for each way that its arrow may point.
@@ -155,26 +124,36 @@ fn turns_for(cloth: Cloth, piece: Piece, pin: Pin?) -> List<Bool> {
     none => if cloth.is_two_way and pin is none { [false, true] } else { [false] }
     some(:bolt) => [false]
     some(:cut_end) => {
-      if not cloth.is_two_way { fail ArrowAgainstNap { piece: piece.name } }
-      if pin is not none { fail ArrowAgainstMotif { piece: piece.name } }
+      if not cloth.is_two_way { fail Refusal.arrow_against_nap(piece.name) }
+      if pin is not none { fail Refusal.arrow_against_motif(piece.name) }
       [true]
     }
   }
 }
 
-fn check_arrows_agree(group: [Piece]) {
-  to_bolt = group.first_where(piece => piece.arrow == :bolt) else return
-  to_cut_end = group.first_where(piece => piece.arrow == :cut_end) else return
-  fail ArrowsOpposed { to_bolt: to_bolt.name, to_cut_end: to_cut_end.name }
-}
-
-fn Table.are_tied(self, hand: Cut, other: Cut) -> Bool {
-  @poses[hand[0]].tie is some(tie) and @poses[other[0]].tie?.group == tie.group
-}
-
 fn tie_to_corner(tie: Tie, stencil: Stencil) -> Tie {
   shift = Facing { is_turned: stencil.facing.is_turned }.apply(tie.shift)
   Tie { ..tie, shift: shift.minus(stencil.anchor) }
+}
+
+fn Table.piece_of(self, cut: Cut) -> Size { @poses[cut[0]].stencil.piece }
+
+fn Table.are_tied(self, cut: Cut, other: Cut) -> Bool {
+  @poses[cut[0]].tie is some(tie) and @poses[other[0]].tie?.group == tie.group
+}
+
+// Gives each of a draft's poses its levels, and returns those that have any.
+fn Table.settle_levels(edit self, draft: Cut, group: [Cut]) -> Cut? {
+  for pose in draft {
+    @poses[pose].levels = scattered(@levels_for(@poses[pose], group))
+  }
+
+  Cut.of(draft.filter(pose => not @poses[pose].levels.is_empty()))
+}
+
+fn Table.add_copies(edit self, cut: Cut, count: Count) {
+  @area += i128(@poses[cut[0]].stencil.area) * count
+  @cuts.grow_by(count, cut)
 }
 
 // The first piece of a group has to leave the others a place on the cloth. Such levels may all be
@@ -185,7 +164,7 @@ fn Table.levels_for(self, pose: Pose, group: [Cut]) -> List<Int> {
   var levels = [band.first] + band.levels_in_step(0, @grid)
   levels.dedup()
 
-  partners = group.map(hand => @partners(pose, hand))
+  partners = group.map(draft => @partners(pose, draft))
   if partners.any(choices => choices.is_empty()) { return [] }
   repeat = @cloth.repeat_across else return levels
 
@@ -211,8 +190,8 @@ fn Table.levels_for(self, pose: Pose, group: [Cut]) -> List<Int> {
 }
 
 // Returns the poses of a hand in a pose's group that lie the same way round as it does.
-fn Table.partners(self, pose: Pose, hand: Cut) -> List<Partner> {
-  hand.filter_map(index => {
+fn Table.partners(self, pose: Pose, draft: Cut) -> List<Partner> {
+  draft.filter_map(index => {
     other = @poses[index]
     if other.stencil.facing.is_turned != pose.stencil.facing.is_turned { return none }
     drop = (try other.tie).shift.y - (try pose.tie).shift.y

@@ -4,7 +4,6 @@ import ./layout { Layout }
 import ./millimeters { show }
 import ./placement { Placement }
 import ./samples
-import ./ties { Conflict }
 
 fn word(point: Point) -> Text { "{show(point.x)},{show(point.y)}" }
 
@@ -34,7 +33,7 @@ test "a piece that nearly meets itself may lie in just the ways that pass the ch
   miss = each(-11, -10, -9, 9, 10, 11)
   job = samples.job("{cloth}; repeat-{way} {show(distance + miss)}", piece + "match a.p a.q")
   if miss.abs() > 10 {
-    expect Table(job, 1000) fails Conflict { .. }
+    expect Table(job, 1000) fails :ring_misses(_, _)
     return
   }
 

@@ -3,6 +3,7 @@
 import ./geometry { Point }
 import ./job { Cloth, Job, Match, SeamPoint, ring_tolerance }
 import ./placement { Facing }
+import ./refusals { Refusal }
 
 // Give or take whole repeats, a piece's anchor lies `shift` from its group's origin. That's when
 // the group isn't turned.
@@ -10,9 +11,6 @@ pub data Tie { group: Size, shift: Point }
 
 // A single piece or one hand of a pair: the piece's position, and whether it's the right hand.
 pub type Hand = (Size, Bool)
-
-// The earlier matches leave this one's points `miss` apart in the repeat.
-pub data Conflict { seam: Match, miss: Point }
 
 const no_gap = Point { x: 0, y: 0 }
 
@@ -74,7 +72,7 @@ fn ring_miss(cloth: Cloth, seam: Match, gap: Point) -> Point {
     y: least_miss(gap.y, cloth.repeat_across),
   }
 
-  if max(miss.x, miss.y) > ring_tolerance { fail Conflict { seam, miss } }
+  if max(miss.x, miss.y) > ring_tolerance { fail Refusal.ring_misses(seam, miss) }
   miss
 }
 

@@ -19,12 +19,12 @@ test "a ring of matches has to come to a whole number of repeats" {
   ring = "match a.tip b.base; match b.tip c.base; match c.tip a.base"
   expect ties_of("repeat-along 60; repeat-across 7", ring).size == 3
   expect ties_of("repeat-across 7", ring).size == 3
-  expect ties_of("repeat-along 50", ring) fails Conflict { miss: Point { x: 2000, y: 0 }, .. }
+  expect ties_of("repeat-along 50", ring) fails :ring_misses(_, Point { x: 2000, y: 0 })
 }
 
-expect ties_of("repeat-across 16", "match a.base a.foot") fails Conflict {
-  miss: Point { x: 0, y: 200 },
-  ..,
+test "a piece's match with itself is a ring too" {
+  own = "match a.base a.foot"
+  expect ties_of("repeat-across 16", own) fails :ring_misses(_, Point { x: 0, y: 200 })
 }
 
 test "small misses don't add up, since each ring is measured from the exact matches" {
