@@ -90,6 +90,8 @@ pub fn Match.joins_two(self, pieces: [Piece]) -> Bool {
     or pieces[@first.piece].count > 1
 }
 
+pub fn Match.names(self, piece: Size) -> Bool { @first.piece == piece or @second.piece == piece }
+
 // Both points are on the same shape of cloth, so they're as far apart however that's laid.
 pub fn Match.is_on_one_cut(self, pieces: [Piece]) -> Bool {
   (@first.piece, @first.is_right) == (@second.piece, @second.is_right)

@@ -2,7 +2,8 @@
 import ./geometry { Point }
 import ./job { Job }
 import ./refusals { Refusal }
-import ./ties { Hand, Tie, least_miss }
+import ./repeats { no_miss }
+import ./ties { Hand, Tie }
 
 // Give or take whole repeats, this is where a piece's anchor lies. With none, a direction is free.
 pub data Pin { x: Int? = none, y: Int? = none }
@@ -15,12 +16,8 @@ pub fn pin_down(job: Job, job_ties: Map<Hand, Tie>) -> Map<Hand, Pin> {
     spot = Pin { x: motif.along, y: motif.across }
     pin = spot.minus(ties.offset(job, motif.point))
     earlier = pins.get(hand) else Pin {}
-    miss = Point {
-      x: disagreement(pin.x, earlier.x, job.cloth.repeat_along),
-      y: disagreement(pin.y, earlier.y, job.cloth.repeat_across),
-    }
-
-    if miss.x > 0 or miss.y > 0 { fail Refusal.motif_misses(motif.point.name, miss) }
+    miss = repeats.miss(job.cloth, pin.gap_from(earlier))
+    if miss != no_miss { fail Refusal.motif_misses(motif.point.name, miss) }
 
     both = Pin { x: pin.x else earlier.x, y: pin.y else earlier.y }
     pins[hand] = both
@@ -37,7 +34,12 @@ pub fn Pin.minus(self, way: Point) -> Pin {
   Pin { x: @x.map(x => x - way.x), y: @y.map(y => y - way.y) }
 }
 
-fn disagreement(first: Int?, second: Int?, repeat: Int?) -> Int {
+// There's no gap in a direction that either pin leaves free.
+fn Pin.gap_from(self, other: Pin) -> Point {
+  Point { x: difference(@x, other.x), y: difference(@y, other.y) }
+}
+
+fn difference(first: Int?, second: Int?) -> Int {
   (some(a), some(b)) = (first, second) else return 0
-  least_miss(a - b, repeat)
+  a - b
 }

@@ -1,6 +1,7 @@
 // The cutting table: all that's worked out once for a job, before any piece is laid.
 import ./bands { Band, next_in_step }
-import ./job { Cloth, Count, Job, Piece, Positive }
+import ./facings
+import ./job { Cloth, Count, Job, Positive }
 import ./lanes { Lanes }
 import ./pins { Pin }
 import ./placement { Facing }
@@ -83,16 +84,7 @@ fn hands_of(job: Job) -> List<Hand> {
 fn Table.add_poses(edit self, job: Job, hand: Hand, tie: Tie?, pin: Pin?) -> Cut {
   (index, is_right) = hand
   piece = job.pieces[index]
-  may_turn_over = @cloth.is_reversible
-    and not piece.is_pair
-    and tie is none
-    and pin is none
-    and ties.holds_turned_over(job, index)
-  mirrorings: List<Bool> = if may_turn_over { [false, true] } else { [is_right] }
-  turns = turns_for(@cloth, piece, pin)
-  stencils = mirrorings.flat_map(is_mirrored => {
-    turns.map(is_turned => Stencil(job, index, Facing { is_turned, is_mirrored }, @grid))
-  })
+  stencils = facings.facings_for(job, hand, pin).map(facing => Stencil(job, index, facing, @grid))
 
   width = stencils[0].width - piece.overhang()
   if width > @cloth.width { fail Refusal.too_wide(piece.name, width) }
@@ -116,19 +108,6 @@ fn Table.add_poses(edit self, job: Job, hand: Hand, tie: Tie?, pin: Pin?) -> Cut
   }
 
   Cut.of(cut) else fail Refusal.in_border(piece.name, width)
-}
-
-// Returns whether a hand is turned, for each way that its arrow may point.
-fn turns_for(cloth: Cloth, piece: Piece, pin: Pin?) -> List<Bool> {
-  match piece.arrow {
-    none => if cloth.is_two_way and pin is none { [false, true] } else { [false] }
-    some(:bolt) => [false]
-    some(:cut_end) => {
-      if not cloth.is_two_way { fail Refusal.arrow_against_nap(piece.name) }
-      if pin is not none { fail Refusal.arrow_against_motif(piece.name) }
-      [true]
-    }
-  }
 }
 
 fn tie_to_corner(tie: Tie, stencil: Stencil) -> Tie {
