@@ -9,9 +9,11 @@ import ./millimeters { one, show }
 import ./placement { Placement }
 import ./report
 
-const border = 90 * one
+const picture_margin = 90 * one  // The headings get twice this, above the cloth.
 const pen = 150                  // The width of the cutting line.
 const least_length = 1100 * one  // The headings need this much.
+
+const ink = "#333333"
 
 const fills: List<Text> = [
   "#f6d5dc", "#d5e5f6", "#d9eed5", "#f8e6bf", "#e4d9f3", "#cdeceb", "#f5d9c4",
@@ -19,21 +21,16 @@ const fills: List<Text> = [
 
 pub fn svg(layout: Layout) -> Text {
   job = layout.job
-  picture_length = show(max(layout.length, least_length) + 2 * border)
-  picture_width = show(job.cloth.width + 3 * border)
-  (left, top) = (show(-border), show(-2 * border))
+  picture_length = show(max(layout.length, least_length) + 2 * picture_margin)
+  picture_width = show(job.cloth.width + 3 * picture_margin)
+  (left, top) = (show(-picture_margin), show(-2 * picture_margin))
   (length, width) = (show(layout.length), show(job.cloth.width))
 
   var pieces = List<Html>()
   for index, laid in layout.placements {
-    (patch, fill) = (layout.patches[index], fills[laid.piece % fills.size])
-    pieces.push(
-      if job.pieces[laid.piece].hem is some(hem) {
-        hemmed_shape(patch, patch.corners[hem.first].y, fill, index)
-      } else {
-        shape(patch, fill, index)
-      }
-    )
+    patch = layout.patches[index]
+    hem_level = job.pieces[laid.piece].hem.map(hem => patch.corners[hem.first].y)
+    pieces.push(shape(patch, hem_level, fills[laid.piece % fills.size], index))
   }
 
   picture: Html = """
@@ -117,55 +114,57 @@ fn flaw(patch: Patch) -> Html {
   filled(patch.corners, reach, "#d62828")
 }
 
+// The sides of a piece that have lines drawn on them. That's all of them, unless it has a hem.
+type Sides = polygon(outline: Text) | path(moves: Text)
+
+fn lined_sides(patch: Patch, hem_level: Int?) -> Sides {
+  level = hem_level else return :polygon(points(patch.corners))
+  :path(path_along(patch.edges().filter(edge => edge.from.y != level or edge.to.y != level)))
+}
+
+// A polygon is filled as it's stroked. A path has a gap at the hem, so it never is.
+fn Sides.stroke(self, color: Str, width: Int, fill: Str = "none", dashes: Str? = none) -> Html {
+  match self {
+    :polygon(outline) => {
+      "<polygon points='{outline}' fill='{fill}' stroke='{color}' stroke-width='{show(width)}' stroke-dasharray='{dashes}'/>\n"
+    }
+    :path(moves) => {
+      "<path d='{moves}' fill='none' stroke='{color}' stroke-width='{show(width)}' stroke-dasharray='{dashes}'/>\n"
+    }
+  }
+}
+
+// Paints a piece. One with a hem has no line along that, and nothing past it.
+fn shape(patch: Patch, hem_level: Int?, fill: Str, number: Int) -> Html {
+  sides = lined_sides(patch, hem_level)
+  painted: Html = "{cut_shape(patch, sides, fill, number)}{seam_line(sides, patch.margin)}"
+  if hem_level is none { painted } else { "<g clip-path='url(#cloth)'>\n{painted}</g>\n" }
+}
+
 // The cutting line is the rim that's left when the piece's color is painted over its ink. It's all
 // on the piece's own cloth, since a neighbor may touch that.
-fn shape(patch: Patch, fill: Str, number: Int) -> Html {
+fn cut_shape(patch: Patch, sides: Sides, fill: Str, number: Int) -> Html {
   Patch { corners, margin } = patch
-  outline = points(corners)
-  ink = filled(corners, margin, "#333333")
-  if margin >= pen {
-    return "{ink}{filled(corners, margin - pen, fill)}{seam_line(patch)}"
-  }
+  inked = sides.stroke(ink, 2 * margin, fill: ink)
+  if margin >= pen { return "{inked}{filled(corners, margin - pen, fill)}" }
 
   // The allowance is too narrow for the line, so the rest of that goes inside the outline.
-  """
-    <clipPath id='piece{number}'><polygon points='{outline}'/></clipPath>
-    {ink}<polygon points='{outline}' fill='{fill}' stroke='#333333' stroke-width='{show(2 * (pen - margin))}' clip-path='url(#piece{number})'/>
-    {seam_line(patch)}
-    """
+  clip: Html = "<clipPath id='piece{number}'><polygon points='{points(corners)}'/></clipPath>\n"
+  rest = show(2 * (pen - margin))
+  match sides {
+    :polygon(outline) => {
+      "{clip}{inked}<polygon points='{outline}' fill='{fill}' stroke='{ink}' stroke-width='{rest}' clip-path='url(#piece{number})'/>\n"
+    }
+    :path(moves) => {
+      "{inked}{filled(corners, 0, fill)}{clip}<path d='{moves}' fill='none' stroke='{ink}' stroke-width='{rest}' clip-path='url(#piece{number})'/>\n"
+    }
+  }
 }
 
-fn seam_line(patch: Patch) -> Html {
-  if patch.margin == 0 { return "" }
+fn seam_line(sides: Sides, allowance: Int) -> Html {
+  if allowance == 0 { return "" }
 
-  width = show(min(one, 2 * patch.margin))
-  "<polygon points='{points(patch.corners)}' fill='none' stroke='#666666' stroke-width='{width}' stroke-dasharray='8 6'/>\n"
-}
-
-// This is painted as `shape` paints a piece, but with no line along the hem, and nothing past it.
-fn hemmed_shape(patch: Patch, hem_level: Int, fill: Str, number: Int) -> Html {
-  Patch { corners, margin } = patch
-  sides =
-    path_along(patch.edges().filter(edge => edge.from.y != hem_level or edge.to.y != hem_level))
-  var layers: List<Html> = [
-    "<path d='{sides}' fill='none' stroke='#333333' stroke-width='{show(2 * margin)}'/>\n",
-    filled(corners, max(margin - pen, 0), fill),
-  ]
-
-  if margin < pen {
-    layers.push("<clipPath id='piece{number}'><polygon points='{points(corners)}'/></clipPath>\n")
-    layers.push(
-      "<path d='{sides}' fill='none' stroke='#333333' stroke-width='{show(2 * (pen - margin))}' clip-path='url(#piece{number})'/>\n"
-    )
-  }
-
-  if margin > 0 {
-    layers.push(
-      "<path d='{sides}' fill='none' stroke='#666666' stroke-width='{show(min(one, 2 * margin))}' stroke-dasharray='8 6'/>\n"
-    )
-  }
-
-  "<g clip-path='url(#cloth)'>\n{layers}</g>\n"
+  sides.stroke("#666666", min(one, 2 * allowance), dashes: "8 6")
 }
 
 // The pen is lifted only between edges that don't meet, so that dashes run on round a curve.
@@ -191,7 +190,8 @@ fn markings(layout: Layout) -> List<Html> {
     marks.push(point_marks(job, laid))
   }
 
-  // A mark, even a neighbor's, could hide a moved arrow. Jobs with none keep their drawings.
+  // The cutter can't choose where a moved arrow goes, so no mark may hide it, even a neighbor's.
+  // If every grain is where it was written, a piece's marks go on top, and may cover a short one.
   if is_any_moved { return marks + named_arrows }
   List.filled_by(marks.size, index => "{named_arrows[index]}{marks[index]}")
 }
@@ -217,7 +217,7 @@ fn dots(job: Job, laid: Placement, named: [SeamPoint], radius: Int, color: Str) 
 fn arrow_line(arrow: Arrow) -> Html {
   (shaft, barbs) = (arrow.shaft, arrow.barbs())
   path = points([shaft.from, shaft.to, barbs[0], shaft.to, barbs[1]])
-  "<polyline points='{path}' fill='none' stroke='#333333' stroke-width='{show(arrow.thickness())}'/>\n"
+  "<polyline points='{path}' fill='none' stroke='{ink}' stroke-width='{show(arrow.thickness())}'/>\n"
 }
 
 fn label(name: Str, patch: Patch, arrow: Arrow) -> Html {
