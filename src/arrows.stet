@@ -4,6 +4,7 @@ import ./job { Job }
 import ./millimeters { one }
 import ./placement { Placement }
 import ./room
+import ./rows { Stretch }
 
 // The shaft lies along the cloth. If it's moved, it isn't the grain that the job gave.
 pub data Arrow { shaft: Edge, is_moved: Bool }
@@ -12,8 +13,6 @@ const full_length = 20 * one
 const greatest_length = 60 * one
 const least_length = 10  // A shorter arrow's barbs would round to nothing.
 const aspect = 3.0       // An arrow is this many times as long as its head is wide.
-const sample_rows = 24
-const samples_along_stretch = 12
 
 pub fn place(job: Job, laid: Placement, patch: Patch) -> Arrow {
   piece = job.pieces[laid.piece]
@@ -48,14 +47,9 @@ fn roomiest_line(patch: Patch) -> (Point, Int) {
     stretches.map(stretch => stretch.length).max() else return (patch.corners[0], least_length)
   needed = if longest >= full_length { full_length } else { max(longest * 3 / 4, least_length) }
 
-  var centers = List<Point>()
-  for Stretch { start, length } in stretches.filter(stretch => stretch.length >= needed) {
-    for step in 1..samples_along_stretch {
-      slide = (length - needed) * step / samples_along_stretch
-      centers.push(Point { ..start, x: start.x + slide + needed / 2 })
-    }
-  }
-
+  centers = stretches
+    .filter(stretch => stretch.length >= needed)
+    .flat_map(stretch => stretch.samples(needed))
   center = centers.max_by(point => room.around(point, edges, aspect))
     else panic("the longest is long enough")
 
@@ -64,50 +58,29 @@ fn roomiest_line(patch: Patch) -> (Point, Int) {
   (Point { ..center, x: center.x - length / 2 }, length)
 }
 
-// A line inside a piece, that runs from its start toward the bolt.
-type Stretch { start: Point, length: Int }
-
 // Evenly spaced rows serve most pieces. But they can miss a thin branch, which is best crossed
 // midway between its corners. Failing that, a piece's longest stretch is always at a corner.
 fn stretches_to_try(patch: Patch) -> List<Stretch> {
   levels = Set.of(patch.corners.map(corner => corner.y)).keys().sorted()
-  (top, bottom) = (levels[0], levels[levels.size - 1])
-  rows = List.filled_by(sample_rows - 1, row => top + (bottom - top) * (row + 1) / sample_rows)
   midway = List.filled_by(levels.size - 1, index => (levels[index] + levels[index + 1]) / 2)
   at_corners = levels.flat_map(y => [y - 1, y, y + 1])
 
   edges = patch.edges()
-  var found = rows.flat_map(y => stretches_at(edges, y))
+  var found = rows.evenly_spaced(patch).flat_map(y => usable_stretches(edges, y))
   for more_rows in [midway, at_corners] {
     if found.any(stretch => stretch.length >= full_length) { break }
 
-    more = more_rows.flat_map(y => stretches_at(edges, y))
+    more = more_rows.flat_map(y => usable_stretches(edges, y))
     found.push(more.max_by(stretch => stretch.length) else continue)
   }
 
   found
 }
 
-// Returns the stretches of a row that could hold an arrow, with their ends rounded inward.
-fn stretches_at(edges: [Edge], y: Int) -> List<Stretch> {
+// Returns the stretches of a row that could hold an arrow.
+fn usable_stretches(edges: [Edge], y: Int) -> List<Stretch> {
   // An arrow along a side would be lost in its line, and might be a neighbor's.
   if edges.any(edge => edge.from.y == y and edge.to.y == y) { return [] }
 
-  crossings = edges
-    .filter(edge => edge.crosses_level(y))
-    .map(edge => {
-      (scaled, rise) = ((y - edge.from.y).abs() * edge.vector().x, edge.vector().y.abs())
-      (edge.from.x + scaled.floor_div(rise), edge.from.x + scaled.ceil_div(rise))
-    })
-    .sorted()
-
-  var found = List<Stretch>()
-  for pair in crossings.chunks(2) {
-    (start, end) = (pair[0].1, pair[1].0)
-    if end - start >= least_length {
-      found.push(Stretch { start: Point { x: start, y }, length: end - start })
-    }
-  }
-
-  found
+  rows.stretches_at(edges, y, :inward).filter(stretch => stretch.length >= least_length)
 }

@@ -4,6 +4,7 @@ import ./arrows { Arrow }
 import ./geometry { Edge, Margin, Patch, Point }
 import ./millimeters { one }
 import ./room
+import ./rows
 
 // A name that's sideways runs across the cloth.
 pub data Label { center: Point, font_size: Int, is_sideways: Bool }
@@ -12,13 +13,15 @@ pub data Label { center: Point, font_size: Int, is_sideways: Bool }
 type Room { center: Point, height: F64 }
 
 // The strokes of an arrow that a name stays off, and how far their ink reaches to each side.
-type Ink { strokes: List<Edge>, reach: Margin }
+type Ink {
+  strokes: List<Edge>,
+  reach: Margin,
+  may_be_overhung: Bool,  // The smallest name may run over it, as it may over the piece's outline.
+}
 
 const smallest_font = 2 * one
 const easy_font = 8 * one
 const largest_font = 40 * one
-const sample_rows = 24
-const samples_along_stretch = 12
 
 pub fn place(name: Str, patch: Patch, arrow: Arrow) -> Label {
   aspect = 0.6 * F64(max(unicode.display_width(name), 1))
@@ -44,14 +47,18 @@ pub fn place(name: Str, patch: Patch, arrow: Arrow) -> Label {
   Label { center, font_size: upright.font_size(), is_sideways: false }
 }
 
-// A grain that's drawn as it was written counts as a bare line, so that its job keeps its drawing.
+// The cutter chose where a written grain lies, so a name just keeps off the line of its shaft,
+// where there's room. A moved arrow is the program's choice, so a name never touches any of its
+// ink.
 fn ink_of(arrow: Arrow) -> Ink {
-  if not arrow.is_moved { return Ink { strokes: [arrow.shaft], reach: 0 } }
+  if not arrow.is_moved {
+    return Ink { strokes: [arrow.shaft], reach: 0, may_be_overhung: true }
+  }
 
   strokes = arrow.barbs().map(barb => Edge { from: arrow.shaft.to, to: barb }) + [arrow.shaft]
 
   // The one more unit allows for the rounding of the name's baseline.
-  Ink { strokes, reach: arrow.thickness().ceil_div(2) + 1 }
+  Ink { strokes, reach: arrow.thickness().ceil_div(2) + 1, may_be_overhung: false }
 }
 
 // This is for a piece that's too small to have even the middle of its name on it too.
@@ -61,9 +68,9 @@ fn beside(arrow: Arrow, ink: Ink) -> Point {
   Point { x: (from.x + to.x) / 2, y: to.y - head_reach - smallest_font / 2 }
 }
 
-// The smallest name may overhang its piece, but not an arrow's ink.
+// A name stops shrinking at the smallest font, so it may be larger than the room that was found.
 fn Ink.has_room_for_smallest(self, center: Point, aspect: F64) -> Bool {
-  if @reach == 0 { return true }
+  if @may_be_overhung { return true }
 
   half_length = (aspect * F64(smallest_font / 2)).ceil().to_int() else panic("a name is finite")
   corners = [(-1, -1), (1, -1), (1, 1), (-1, 1)].map(((x, y)) => {
@@ -103,22 +110,9 @@ fn find_room(patch: Patch, ink: Ink, aspect: F64) -> Room {
 // the piece, so that even a narrow band has some.
 fn samples(patch: Patch) -> List<Point> {
   edges = patch.edges()
-  bounds = Patch { ..patch, margin: 0 }.bounds()
-  var points = List<Point>()
-  for row in 1..sample_rows {
-    y = bounds.top + bounds.width() * row / sample_rows
-    crossings = edges.filter(edge => edge.crosses_level(y)).map(edge => edge.x_at_level(y)).sorted()
-    for stretch in crossings.chunks(2) {
-      for step in 1..samples_along_stretch {
-        points.push(Point {
-          x: stretch[0] + (stretch[1] - stretch[0]) * step / samples_along_stretch,
-          y,
-        })
-      }
-    }
-  }
-
-  points
+  rows.evenly_spaced(patch)
+    .flat_map(y => rows.stretches_at(edges, y, :rough))
+    .flat_map(stretch => stretch.samples())
 }
 
 fn transposed(point: Point) -> Point { Point { x: point.y, y: point.x } }
@@ -136,7 +130,7 @@ test "a label goes in the roomy part of a piece, beside its arrow" {
   spots = [(0, 0), (2400, 0), (2400, 2400), (2300, 2400), (2300, 600), (0, 600)]
   hook = Patch { corners: spots.map(((x, y)) => Point { x, y }), margin: 50 }
   arrow = Edge { from: Point { x: 0, y: 200 }, to: Point { x: 2400, y: 200 } }
-  found = find_room(hook, Ink { strokes: [arrow], reach: 0 }, 4.0)
+  found = find_room(hook, Ink { strokes: [arrow], reach: 0, may_be_overhung: true }, 4.0)
   expect found.center.y == 400 and found.height == 280.0
 }
 
