@@ -17,6 +17,8 @@ fn expect_layout(job: Str, stdout: Str, options: Str = "") {
 
 fn expect_refusal(job: Str, reason: Str) { expect_failure(job, 1, reason) }
 
+fn expect_mistake(job: Str, message: Str) { expect_failure(job, 2, message) }
+
 fn expect_failure(job: Str, exit_code: u8, message: Str) {
   with_job(job, () => {
     expect run_command("job out.svg") == CommandResult { exit_code, stderr: "gown: {message}\n" }
@@ -24,7 +26,7 @@ fn expect_failure(job: Str, exit_code: u8, message: Str) {
   })
 }
 
-const cuffs = "width 100\n" + samples.piece("cuff", "1 pair", 5, "0,0 40,0 40,40 0,40")
+const cuffs = "width 100\n" + samples.rectangle("cuff", "1 pair", 5, 40, 40)
 
 test "it saves a drawing, and prints the length and where each piece lies" with scenarios {
   expected = """
@@ -42,21 +44,15 @@ test "it saves a drawing, and prints the length and where each piece lies" with 
 }
 
 test "a piece that can't fit is exit code 1" with scenarios {
-  stderr = "gown: cuff needs 50 mm across the grain, and the cloth is narrower\n"
-  with_job(cuffs.replace("100", "49"), () => {
-    expect run_command("job out.svg") == CommandResult { exit_code: 1, stderr }
-    expect read_file("out.svg") is none
-  })
+  reason = "cuff needs 50 mm across the grain, and the cloth is narrower"
+  expect_refusal(cuffs.replace("100", "49"), reason)
 }
 
 test "matches that can't all hold are exit code 1" with scenarios {
   seams = "point a 0,0\npoint b 40,0\nrepeat-along 25\nmatch cuff.a cuff.b"
-  stderr =
-    "gown: cuff.left.a can't match cuff.left.b: they're bound to miss by 10 mm along the cloth"
-      + " and 0 mm across\n"
-  with_job(cuffs + seams, () => {
-    expect run_command("job out.svg") == CommandResult { exit_code: 1, stderr }
-  })
+  reason = "cuff.left.a can't match cuff.left.b: they're bound to miss by 10 mm along the cloth"
+    + " and 0 mm across"
+  expect_refusal(cuffs + seams, reason)
 }
 
 test "a mistake in the job or the command line is exit code 2" with scenarios {
@@ -116,10 +112,8 @@ test "an old drawing is replaced, but only if there's a layout" with scenarios {
 
 test "matches that leave a piece off the cloth are exit code 1" with scenarios {
   seams = "point a 0,0\nrepeat-across 500\nmatch cuff.left.a cuff.right.a"
-  stderr = "gown: the cloth is too narrow for the matches that involve cuff\n"
-  with_job(cuffs.replace("100", "89.99") + seams, () => {
-    expect run_command("job out.svg") == CommandResult { exit_code: 1, stderr }
-  })
+  reason = "the cloth is too narrow for the matches that involve cuff"
+  expect_refusal(cuffs.replace("100", "89.99") + seams, reason)
 }
 
 test "the length is rounded up to a whole millimeter, and pieces slide by the grid" with scenarios {
@@ -152,7 +146,7 @@ test "a flaw is avoided when the comment before it ends in a bare carriage retur
 // This is what `gown *.txt` comes to in a folder with two jobs.
 test "the drawing never replaces another job" with scenarios {
   stderr = "gown: sash.txt isn't a drawing, so it won't be replaced\n"
-  sash = "width 130\n" + samples.piece("sash", "1", 15, "0,0 300,0 300,100 0,100")
+  sash = samples.text("width 130", samples.rectangle("sash", "1", 15, 300, 100))
   with_job(cuffs, () => {
     write_file("sash.txt", sash)
     expect run_command("job sash.txt") == CommandResult { exit_code: 2, stderr }
@@ -231,19 +225,11 @@ test "a path that leads nowhere is exit code 3 as the drawing, and 2 as the job"
 }
 
 test "skirts that are cut crosswise both have their hems on the border" with scenarios {
-  job = """
-    width 1080
-    repeat-along 300
-    repeat-across 2160
-    piece skirt
-    cut 1 pair
-    crosswise
-    allowance 15
-    grain 100,900 300,900
-    outline 0,0 200,0 520,1050 0,1050
-    point hem 0,1050
-    match skirt.left.hem skirt.right.hem
-    """
+  lines = "crosswise; point hem 0,1050; match skirt.left.hem skirt.right.hem"
+  job = samples.text(
+    "width 1080; repeat-along 300; repeat-across 2160",
+    samples.long_skirt("skirt", "1 pair") + lines,
+  )
   stdout = """
     Unroll 1230 mm of cloth 1080 mm wide.
 
@@ -252,23 +238,12 @@ test "skirts that are cut crosswise both have their hems on the border" with sce
     skirt right  915,915       to the bolt
 
     """
-  with_job(job, () => {
-    expect run_command("job out.svg") == CommandResult { stdout }
-  })
+  expect_layout(job, stdout)
 }
 
 test "a single crosswise piece is turned over end for end" with scenarios {
-  job = """
-    width 130
-    reversible
-    flaw 20,20
-    piece yoke
-    cut 1
-    crosswise
-    allowance 15
-    grain 50,80 150,80
-    outline 0,0 300,100 0,100
-    """
+  yoke = samples.piece("yoke", "1", 15, "0,0 300,100 0,100", grain: "50,80 150,80")
+  job = samples.text("width 130; reversible; flaw 20,20", yoke + "crosswise")
   stdout = """
     Unroll 330 mm of cloth 130 mm wide.
 
@@ -276,32 +251,16 @@ test "a single crosswise piece is turned over end for end" with scenarios {
     yoke (turn over)  165,95        to the bolt
 
     """
-  with_job(job, () => {
-    expect run_command("job out.svg") == CommandResult { stdout }
-  })
+  expect_layout(job, stdout)
 }
 
 test "a bias seam that's matched at both ends isn't refused for its rounding" with scenarios {
-  job = """
-    width 312.85
-    repeat-along 100
-    piece front
-    cut 1
-    allowance 15
-    grain 50,50 100,100
-    outline 0,0 200,0 200,200 0,200
-    point top 200,0
-    point hem 200,200
-    piece back
-    cut 1
-    allowance 15
-    grain 50,55 100,105
-    outline 0,0 200,0 200,200 0,200
-    point top 0,0
-    point hem 0,200
-    match front.top back.top
-    match front.hem back.hem
-    """
+  pieces = samples.rectangle("front", "1", 15, 200, 200, grain: "50,50 100,100")
+    + "point top 200,0; point hem 200,200\n"
+    + samples.rectangle("back", "1", 15, 200, 200, grain: "50,55 100,105")
+    + "point top 0,0; point hem 0,200\n"
+    + "match front.top back.top; match front.hem back.hem"
+  job = samples.text("width 312.85; repeat-along 100", pieces)
   stdout = """
     Unroll 655 mm of cloth 312.85 mm wide.
 
@@ -310,33 +269,16 @@ test "a bias seam that's matched at both ends isn't refused for its rounding" wi
     back   430.67,159.96  to the bolt
 
     """
-  with_job(job, () => {
-    expect run_command("job out.svg") == CommandResult { stdout }
-  })
+  expect_layout(job, stdout)
 }
 
 test "a match that closes a ring may miss by 0.1 mm each way, and no more" with scenarios {
-  job = """
-    width 130
-    repeat-along 250
-    repeat-across 100
-    piece front
-    cut 1
-    allowance 15
-    grain 20,50 80,50
-    outline 0,0 200,0 200,100 0,100
-    point top 0,100
-    point hem 200,100
-    piece back
-    cut 1
-    allowance 15
-    grain 20,50 80,50
-    outline 0,0 240,0 240,100 0,100
-    point top 0,0
-    point hem 200.1,0.1
-    match front.top back.top
-    match front.hem back.hem
-    """
+  pieces = samples.rectangle("front", "1", 15, 200, 100, grain: "20,50 80,50")
+    + "point top 0,100; point hem 200,100\n"
+    + samples.rectangle("back", "1", 15, 240, 100, grain: "20,50 80,50")
+    + "point top 0,0; point hem 200.1,0.1\n"
+    + "match front.top back.top; match front.hem back.hem"
+  job = samples.text("width 130; repeat-along 250; repeat-across 100", pieces)
   stdout = """
     Unroll 520 mm of cloth 130 mm wide.
 
@@ -357,24 +299,12 @@ test "a match that closes a ring may miss by 0.1 mm each way, and no more" with 
 }
 
 test "a piece that can't stay out of a border is exit code 1" with scenarios {
-  stderr = "gown: cuff needs 50 mm across the grain, and can't stay out of a border\n"
-  with_job(cuffs + "border {each("top", "bottom")} 50.01", () => {
-    expect run_command("job out.svg") == CommandResult { exit_code: 1, stderr }
-  })
+  reason = "cuff needs 50 mm across the grain, and can't stay out of a border"
+  expect_refusal(cuffs + "border {each("top", "bottom")} 50.01", reason)
 }
 
 test "a pair's hems take one border each, off the grid" with scenarios {
-  job = """
-    width 700.25
-    border top 50
-    border bottom 50
-    piece cuff
-    cut 1 pair
-    allowance 15
-    grain 50,120 150,120
-    outline 0,0 300,0 300,200 0,200
-    hem 0,200 300,200
-    """
+  job = samples.text("width 700.25; border top 50; border bottom 50", samples.hemmed_cuffs)
   stdout = """
     Unroll 330 mm of cloth 700.25 mm wide.
 
@@ -383,24 +313,12 @@ test "a pair's hems take one border each, off the grid" with scenarios {
     cuff right  65,80         to the bolt
 
     """
-  with_job(job, () => {
-    expect run_command("job out.svg") == CommandResult { stdout }
-  })
+  expect_layout(job, stdout)
 }
 
 test "a piece is turned to reach the border, and its hem goes past a flaw" with scenarios {
-  job = """
-    width 200
-    two-way
-    border top 40
-    flaw 100,10 margin 20
-    piece cuff
-    cut 1
-    allowance 15
-    grain 50,60 150,60
-    outline 0,0 300,0 300,100 0,100
-    hem 0,100 300,100
-    """
+  cuff = samples.sash("cuff", "1", grain: "50,60 150,60") + "hem 0,100 300,100"
+  job = samples.text("width 200; two-way; border top 40; flaw 100,10 margin 20", cuff)
   stdout = """
     Unroll 450 mm of cloth 200 mm wide.
 
@@ -408,27 +326,12 @@ test "a piece is turned to reach the border, and its hem goes past a flaw" with 
     cuff   385,40        to the cut end
 
     """
-  with_job(job, () => {
-    expect run_command("job out.svg") == CommandResult { stdout }
-  })
+  expect_layout(job, stdout)
 }
 
 test "a piece with no hem touches the border and stays out of it" with scenarios {
-  job = """
-    width 230
-    border top 100
-    piece collar
-    cut 1
-    allowance 15
-    grain 20,30 80,30
-    outline 0,0 300,0 300,50 0,50
-    hem 0,0 300,0
-    piece sash
-    cut 1
-    allowance 15
-    grain 20,50 80,50
-    outline 0,0 300,0 300,100 0,100
-    """
+  collar = samples.rectangle("collar", "1", 15, 300, 50, grain: "20,30 80,30") + "hem 0,0 300,0\n"
+  job = samples.text("width 230; border top 100", collar + samples.sash("sash", "1"))
   stdout = """
     Unroll 330 mm of cloth 230 mm wide.
 
@@ -437,94 +340,39 @@ test "a piece with no hem touches the border and stays out of it" with scenarios
     sash    35,165        to the bolt
 
     """
-  with_job(job, () => {
-    expect run_command("job out.svg") == CommandResult { stdout }
-  })
+  expect_layout(job, stdout)
 }
 
 test "a hem that can't reach the scallops is exit code 1" with scenarios {
-  job = """
-    width 1300
-    border bottom 80
-    piece skirt
-    cut 1 pair
-    allowance 15
-    grain 100,900 300,900
-    outline 0,0 200,0 520,1050 0,1050
-    hem 0,1050 520,1050
-    """
-  stderr =
-    "gown: skirt right may not be turned or mirrored so that its hem faces a scalloped edge\n"
-  with_job(job, () => {
-    expect run_command("job out.svg") == CommandResult { exit_code: 1, stderr }
-    expect read_file("out.svg") is none
-  })
+  skirts = samples.long_skirt("skirt", "1 pair") + "hem 0,1050 520,1050"
+  reason = "skirt right may not be turned or mirrored so that its hem faces a scalloped edge"
+  expect_refusal(samples.text("width 1300; border bottom 80", skirts), reason)
 }
 
 test "hems and a match that can't all hold are exit code 1" with scenarios {
-  job = """
-    width 1300
-    border bottom 80
-    repeat-along 300
-    repeat-across 200
-    piece skirt-front
-    cut 1
-    allowance 15
-    grain 100,900 300,900
-    outline 0,0 200,0 520,1050 0,1050
-    hem 0,1050 520,1050
-    point side 0,0
-    piece skirt-back
-    cut 1
-    allowance 15
-    grain 100,900 300,900
-    outline 0,0 200,0 520,1050 0,1050
-    hem 0,1050 520,1050
-    point side 0,30
-    match skirt-front.side skirt-back.side
-    """
-  stderr = "gown: the matches that involve skirt-front, skirt-back can't hold along with the"
-    + " cloth's width and any borders, hems and motifs\n"
-  with_job(job, () => {
-    expect run_command("job out.svg") == CommandResult { exit_code: 1, stderr }
-    expect read_file("out.svg") is none
-  })
+  cloth = "width 1300; border bottom 80; repeat-along 300; repeat-across 200"
+  pieces = samples.long_skirt("skirt-front", "1")
+    + "hem 0,1050 520,1050; point side 0,0\n"
+    + samples.long_skirt("skirt-back", "1")
+    + "hem 0,1050 520,1050; point side 0,30\n"
+    + "match skirt-front.side skirt-back.side"
+  reason = "the matches that involve skirt-front, skirt-back can't hold along with the cloth's"
+    + " width and any borders, hems and motifs"
+  expect_refusal(samples.text(cloth, pieces), reason)
 }
 
 test "a hem with a corner beyond it is exit code 2" with scenarios {
-  job = """
-    width 1300
-    border bottom 80
-    piece skirt
-    cut 1
-    allowance 15
-    grain 100,900 300,900
-    outline 0,0 200,0 520,1050 260,1060 0,1050
-    hem 0,1050 520,1050
-    """
-  stderr = "gown: job:8: the outline has a corner beyond the hem\n"
-  with_job(job, () => {
-    expect run_command("job out.svg") == CommandResult { exit_code: 2, stderr }
-    expect read_file("out.svg") is none
-  })
+  outline = "0,0 200,0 520,1050 260,1060 0,1050"
+  skirt = samples.piece("skirt", "1", 15, outline, grain: "100,900 300,900") + "hem 0,1050 520,1050"
+  job = samples.text("width 1300; border bottom 80", skirt)
+  expect_mistake(job, "job:8: the outline has a corner beyond the hem")
 }
 
 test "a pair has its hems on the scallops, a match and a motif" with scenarios {
-  job = """
-    width 1065
-    border bottom 80
-    repeat-along 300
-    piece skirt
-    cut 1 pair
-    crosswise
-    allowance 15
-    grain 100,900 300,900
-    outline 0,0 200,0 520,1050 0,1050
-    hem 0,1050 520,1050
-    point center 0,1050
-    match skirt.left.center skirt.right.center
-    motif skirt.left.center 100,any
-    """
+  skirts = samples.long_skirt("skirt", "1 pair")
+    + "crosswise; hem 0,1050 520,1050; point center 0,1050\n"
+    + "match skirt.left.center skirt.right.center; motif skirt.left.center 100,any"
+  job = samples.text("width 1065; border bottom 80; repeat-along 300", skirts)
   stdout = """
     Unroll 1315 mm of cloth 1065 mm wide.
 
@@ -533,26 +381,13 @@ test "a pair has its hems on the scallops, a match and a motif" with scenarios {
     skirt right  1000,915      to the bolt
 
     """
-  with_job(job, () => {
-    expect run_command("job out.svg") == CommandResult { stdout }
-  })
+  expect_layout(job, stdout)
 }
 
 test "a motif's point falls at its place in the repeat, off the grid" with scenarios {
-  job = """
-    width 500
-    two-way
-    reversible
-    repeat-along 200
-    repeat-across 300
-    piece front
-    cut 1
-    allowance 15
-    grain 20,50 80,50
-    outline 0,0 300,0 300,200 0,200
-    point center 100,100
-    motif front.center 50.5,250.25
-    """
+  front = samples.rectangle("front", "1", 15, 300, 200, grain: "20,50 80,50")
+    + "point center 100,100; motif front.center 50.5,250.25"
+  job = samples.text("width 500; two-way; reversible; repeat-along 200; repeat-across 300", front)
   stdout = """
     Unroll 466 mm of cloth 500 mm wide.
 
@@ -560,38 +395,23 @@ test "a motif's point falls at its place in the repeat, off the grid" with scena
     front  170.5,200.25  to the bolt
 
     """
-  with_job(job, () => {
-    expect run_command("job out.svg") == CommandResult { stdout }
-  })
+  expect_layout(job, stdout)
 }
 
 test "motifs that can't hold are exit code 1" with scenarios {
   job = cuffs + "point a 0,0\npoint b 40,0\nrepeat-along 25\nrepeat-across 200\n"
-  with_job(job + "motif cuff.a 0,any\nmotif cuff.right.b 15.01,any", () => {
-    stderr = "gown: the motif at cuff.right.b can't hold with those above it: it's bound to miss by"
-      + " 0.01 mm along the cloth and 0 mm across\n"
-    expect run_command("job out.svg") == CommandResult { exit_code: 1, stderr }
-  })
+  reason = "the motif at cuff.right.b can't hold with those above it: it's bound to miss by"
+    + " 0.01 mm along the cloth and 0 mm across"
+  expect_refusal(job + "motif cuff.a 0,any\nmotif cuff.right.b 15.01,any", reason)
 }
 
 test "a motif that leaves its piece off the cloth is exit code 1" with scenarios {
-  stderr = "gown: cuff can't lie with its motif at that place across the cloth\n"
-  with_job(cuffs + "point a 0,0\nrepeat-across 200\nmotif cuff.left.a any,4.99", () => {
-    expect run_command("job out.svg") == CommandResult { exit_code: 1, stderr }
-  })
+  reason = "cuff can't lie with its motif at that place across the cloth"
+  expect_refusal(cuffs + "point a 0,0\nrepeat-across 200\nmotif cuff.left.a any,4.99", reason)
 }
 
 test "a piece points to the cut end if its `arrow` line says so" with scenarios {
-  job = """
-    width 420
-    two-way
-    piece panel
-    cut 1
-    allowance 10
-    grain 50,100 150,100
-    outline 0,0 200,0 200,400 0,400
-    arrow cut-end
-    """
+  job = samples.text("width 420; two-way", samples.panel + "arrow cut-end")
   stdout = """
     Unroll 220 mm of cloth 420 mm wide.
 
@@ -599,22 +419,13 @@ test "a piece points to the cut end if its `arrow` line says so" with scenarios 
     panel  160,310       to the cut end
 
     """
-  with_job(job, () => {
-    expect run_command("job out.svg") == CommandResult { stdout }
-  })
+  expect_layout(job, stdout)
 }
 
 test "every copy points to the bolt, though a turn would save cloth" with scenarios {
-  job = """
-    width 420
-    two-way
-    piece yoke
-    cut 2
-    arrow bolt
-    allowance 10
-    grain 20,50 80,50
-    outline 0,0 200,0 200,100 100,100 100,400 0,400
-    """
+  outline = "0,0 200,0 200,100 100,100 100,400 0,400"
+  yokes = samples.piece("yoke", "2", 10, outline, grain: "20,50 80,50")
+  job = samples.text("width 420; two-way", yokes + "arrow bolt")
   stdout = """
     Unroll 440 mm of cloth 420 mm wide.
 
@@ -623,25 +434,12 @@ test "every copy points to the bolt, though a turn would save cloth" with scenar
     yoke   250,60        to the bolt
 
     """
-  with_job(job, () => {
-    expect run_command("job out.svg") == CommandResult { stdout }
-  })
+  expect_layout(job, stdout)
 }
 
 test "both hands of a pair point to the cut end, with a border each" with scenarios {
-  job = """
-    width 700
-    two-way
-    border top 50
-    border bottom 50
-    piece cuff
-    cut 1 pair
-    allowance 15
-    grain 50,120 150,120
-    outline 0,0 300,0 300,200 0,200
-    hem 0,200 300,200
-    arrow cut-end
-    """
+  cloth = "width 700; two-way; border top 50; border bottom 50"
+  job = samples.text(cloth, samples.hemmed_cuffs + "arrow cut-end")
   stdout = """
     Unroll 330 mm of cloth 700 mm wide.
 
@@ -650,25 +448,12 @@ test "both hands of a pair point to the cut end, with a border each" with scenar
     cuff right  265,620       to the cut end
 
     """
-  with_job(job, () => {
-    expect run_command("job out.svg") == CommandResult { stdout }
-  })
+  expect_layout(job, stdout)
 }
 
 test "a piece with an `arrow` line is still turned over to reach the border" with scenarios {
-  job = """
-    width 600
-    two-way
-    reversible
-    border top 40
-    piece panel
-    cut 1
-    allowance 10
-    grain 50,100 150,100
-    outline 0,0 200,0 200,400 0,400
-    hem 0,400 200,400
-    arrow bolt
-    """
+  panel = samples.panel + "hem 0,400 200,400; arrow bolt"
+  job = samples.text("width 600; two-way; reversible; border top 40", panel)
   stdout = """
     Unroll 220 mm of cloth 600 mm wide.
 
@@ -676,26 +461,14 @@ test "a piece with an `arrow` line is still turned over to reach the border" wit
     panel (turn over)  60,300        to the bolt
 
     """
-  with_job(job, () => {
-    expect run_command("job out.svg") == CommandResult { stdout }
-  })
+  expect_layout(job, stdout)
 }
 
 test "both hands of a crosswise pair point to the cut end" with scenarios {
-  job = """
-    width 415
-    two-way
-    repeat-along 250
-    piece sleeve
-    cut 1 pair
-    crosswise
-    arrow cut-end
-    allowance 7.5
-    grain 20,100 120,100
-    outline 0,0 200,0 200,400 0,400
-    point seam 0,0
-    match sleeve.left.seam sleeve.right.seam
-    """
+  sleeves = "piece sleeve; cut 1 pair; allowance 7.5; grain 20,100 120,100\n"
+    + "outline 0,0 200,0 200,400 0,400; crosswise; arrow cut-end\n"
+    + "point seam 0,0; match sleeve.left.seam sleeve.right.seam"
+  job = samples.text("width 415; two-way; repeat-along 250", sleeves)
   stdout = """
     Unroll 515 mm of cloth 415 mm wide.
 
@@ -704,66 +477,35 @@ test "both hands of a crosswise pair point to the cut end" with scenarios {
     sleeve right  127.5,307.5   to the cut end
 
     """
-  with_job(job, () => {
-    expect run_command("job out.svg") == CommandResult { stdout }
-  })
+  expect_layout(job, stdout)
 }
 
 test "a wrong word or a second `arrow` line is exit code 2" with scenarios {
-  panel = """
-    width 420
-    two-way
-    piece panel
-    cut 1
-    allowance 10
-    grain 50,100 150,100
-    outline 0,0 200,0 200,400 0,400
-
-    """
-  (lines, stderr) = each(
-    ("arrow left", "gown: job:8: expected `arrow bolt` or `arrow cut-end`\n"),
-    ("arrow bolt\narrow bolt", "gown: job:9: `arrow` is given twice\n"),
+  (lines, message) = each(
+    ("arrow left", "job:8: expected `arrow bolt` or `arrow cut-end`"),
+    ("arrow bolt; arrow bolt", "job:9: `arrow` is given twice"),
   )
-  with_job(panel + lines, () => {
-    expect run_command("job out.svg") == CommandResult { exit_code: 2, stderr }
-  })
+  expect_mistake(samples.text("width 420; two-way", samples.panel + lines), message)
 }
 
 test "`arrow cut-end` against the nap or a motif is exit code 1" with scenarios {
-  (job, reason) = each(
+  (job, cause) = each(
     (cuffs, "the cloth isn't `two-way`"),
     (
       "two-way\n" + cuffs + "repeat-along 25\npoint a 0,0\nmotif cuff.right.a 0,any\n",
       "it has a motif or is matched with a piece that has",
     ),
   )
-  stderr = "gown: cuff can't point to the cut end, since {reason}\n"
-  with_job(job + "arrow cut-end", () => {
-    expect run_command("job out.svg") == CommandResult { exit_code: 1, stderr }
-    expect read_file("out.svg") is none
-  })
+  reason = "cuff can't point to the cut end, since {cause}"
+  expect_refusal(job + "arrow cut-end", reason)
 }
 
 test "an `arrow` line settles the piece that it's matched with" with scenarios {
-  job = """
-    width 420
-    two-way
-    repeat-along 300
-    piece a
-    cut 1
-    allowance 10
-    grain 0,0 100,0
-    outline 0,0 100,0 100,400 0,400
-    point p 0,0
-    arrow cut-end
-    piece b
-    cut 1
-    allowance 10
-    grain 0,0 100,0
-    outline 0,0 250,0 250,400 0,400
-    point q 0,0
-    match a.p b.q
-    """
+  pieces = samples.rectangle("a", "1", 10, 100, 400, grain: "0,0 100,0")
+    + "point p 0,0; arrow cut-end\n"
+    + samples.rectangle("b", "1", 10, 250, 400, grain: "0,0 100,0")
+    + "point q 0,0; match a.p b.q"
+  job = samples.text("width 420; two-way; repeat-along 300", pieces)
   stdout = """
     Unroll 420 mm of cloth 420 mm wide.
 
@@ -772,104 +514,53 @@ test "an `arrow` line settles the piece that it's matched with" with scenarios {
     b      410,410       to the cut end
 
     """
-  with_job(job, () => {
-    expect run_command("job out.svg") == CommandResult { stdout }
-  })
+  expect_layout(job, stdout)
 }
 
 test "matched pieces with opposite `arrow` lines are exit code 1" with scenarios {
   tab = samples.flag("tab", "1") + "point a 0,0\narrow bolt\nmatch cuff.right.a tab.a"
-  stderr = "gown: tab can't point to the bolt and cuff to the cut end, since matched pieces point"
-    + " the same way\n"
-  with_job("two-way\n" + cuffs + "repeat-along 25\npoint a 0,0\narrow cut-end\n" + tab, () => {
-    expect run_command("job out.svg") == CommandResult { exit_code: 1, stderr }
-    expect read_file("out.svg") is none
-  })
+  reason = "tab can't point to the bolt and cuff to the cut end, since matched pieces point"
+    + " the same way"
+  expect_refusal(
+    "two-way\n" + cuffs + "repeat-along 25\npoint a 0,0\narrow cut-end\n" + tab,
+    reason,
+  )
 }
 
 test "an `arrow` line that turns a matched hem from the scallops is exit code 1" with scenarios {
   job = "width 100\ntwo-way\nborder top 9\nrepeat-along 25\nmatch skirt.a tab.a\n"
     + (samples.skirt("skirt", "1") + "point a 0,0\n")
     + (samples.flag("tab", "1") + "point a 0,0\narrow bolt")
-  stderr = "gown: the matches that involve skirt, tab can't hold along with their `arrow` lines,"
-    + " the cloth's width and any borders, hems and motifs\n"
-  with_job(job, () => {
-    expect run_command("job out.svg") == CommandResult { exit_code: 1, stderr }
-  })
+  reason = "the matches that involve skirt, tab can't hold along with their `arrow` lines,"
+    + " the cloth's width and any borders, hems and motifs"
+  expect_refusal(job, reason)
 }
 
 test "`two-way` under one piece is exit code 2" with scenarios {
-  job = """
-    width 130
-    piece sash
-    cut 1
-    allowance 15
-    grain 20,50 80,50
-    outline 0,0 300,0 300,100 0,100
-    piece tie
-    two-way
-    cut 1
-    allowance 15
-    grain 20,50 80,50
-    outline 0,0 300,0 300,100 0,100
-    """
-  stderr = "gown: job:8: `two-way` is about the whole cloth, and belongs above the pieces\n"
-  with_job(job, () => {
-    expect run_command("job out.svg") == CommandResult { exit_code: 2, stderr }
-  })
+  tie = samples.sash("tie", "1").replace("piece tie", "piece tie; two-way")
+  job = samples.text("width 130", samples.sash("sash", "1") + tie)
+  expect_mistake(job, "job:8: `two-way` is about the whole cloth, and belongs above the pieces")
 }
 
 test "`reversible` after the last piece is exit code 2" with scenarios {
-  job = """
-    width 130
-    two-way
-    piece sash
-    cut 1
-    allowance 15
-    grain 20,50 80,50
-    outline 0,0 300,0 300,100 0,100
-    reversible
-    """
-  stderr = "gown: job:8: `reversible` is about the whole cloth, and belongs above the pieces\n"
-  with_job(job, () => {
-    expect run_command("job out.svg") == CommandResult { exit_code: 2, stderr }
-  })
+  job = samples.text("width 130; two-way", samples.sash("sash", "1") + "reversible")
+  expect_mistake(job, "job:8: `reversible` is about the whole cloth, and belongs above the pieces")
 }
 
 test "a flaw at `1.200` is exit code 2, and isn't taken to be 1.2 mm along" with scenarios {
-  job = """
-    width 130
-    flaw 1.200,65 margin 20
-    piece sash
-    cut 1
-    allowance 15
-    grain 20,50 80,50
-    outline 0,0 1500,0 1500,100 0,100
-    """
-  stderr = "gown: job:2: `1.200` isn't a number of millimeters, up to 100000 and with at most two"
-    + " decimals\n"
-  with_job(job, () => {
-    expect run_command("job out.svg") == CommandResult { exit_code: 2, stderr }
-  })
+  sash = samples.rectangle("sash", "1", 15, 1500, 100, grain: "20,50 80,50")
+  message =
+    "job:2: `1.200` isn't a number of millimeters, up to 100000 and with at most two decimals"
+  expect_mistake(samples.text("width 130; flaw 1.200,65 margin 20", sash), message)
 }
 
 // Turning it over would save cloth, but it's then measured from its arrow's other end.
 fn gusset(repeat: Str) -> Text {
-  """
-    width 98.42
-    reversible
-    repeat-along {repeat}
-    flaw 10,0 10,2 margin 4
-    piece gusset
-    cut 1
-    crosswise
-    allowance 1
-    grain 0,0 40,11
-    outline 0,0 120,33 130,100 0,100
-    point p 5,20
-    point q 83,87
-    match gusset.p gusset.q
-    """
+  samples.text(
+    "width 98.42; reversible; repeat-along {repeat}; flaw 10,0 10,2 margin 4",
+    samples.piece("gusset", "1", 1, "0,0 120,33 130,100 0,100", grain: "0,0 40,11")
+      + "crosswise; point p 5,20; point q 83,87; match gusset.p gusset.q",
+  )
 }
 
 test "a piece stays right side up if turning it over would break its own match" with scenarios {
@@ -880,9 +571,7 @@ test "a piece stays right side up if turning it over would break its own match" 
     gusset  15,1          to the bolt
 
     """
-  with_job(gusset("93.08"), () => {
-    expect run_command("job out.svg") == CommandResult { stdout }
-  })
+  expect_layout(gusset("93.08"), stdout)
 }
 
 test "a piece is turned over if it then misses its own match by just 0.1 mm" with scenarios {
@@ -893,17 +582,13 @@ test "a piece is turned over if it then misses its own match by just 0.1 mm" wit
     gusset (turn over)  111.38,1      to the bolt
 
     """
-  with_job(gusset("93.07"), () => {
-    expect run_command("job out.svg") == CommandResult { stdout }
-  })
+  expect_layout(gusset("93.07"), stdout)
 }
 
 test "a piece that meets itself only when it's turned over is exit code 1" with scenarios {
-  stderr = "gown: gusset.p can't match gusset.q: they're bound to miss by 0.11 mm along the cloth"
-    + " and 0 mm across\n"
-  with_job(gusset("92.87"), () => {
-    expect run_command("job out.svg") == CommandResult { exit_code: 1, stderr }
-  })
+  reason = "gusset.p can't match gusset.q: they're bound to miss by 0.11 mm along the cloth"
+    + " and 0 mm across"
+  expect_refusal(gusset("92.87"), reason)
 }
 
 // Returns each arrow in the drawing, as its tail and its head.
@@ -926,22 +611,11 @@ fn is_between(arrow: Edge, start: Int, end: Int) -> Bool {
 }
 
 test "a piece whose grain is beside its outline still shows its own arrow" with scenarios {
-  job = """
-    width 130
-    two-way
-    piece belt
-    cut 1
-    arrow bolt
-    allowance 15
-    grain 0,300 100,300
-    outline 0,0 500,0 500,100 0,100
-    piece sash
-    cut 1
-    arrow cut-end
-    allowance 15
-    grain 500,50 600,50
-    outline 0,0 300,0 300,100 0,100
-    """
+  pieces = samples.rectangle("belt", "1", 15, 500, 100, grain: "0,300 100,300")
+    + "arrow bolt\n"
+    + samples.sash("sash", "1", grain: "500,50 600,50")
+    + "arrow cut-end"
+  job = samples.text("width 130; two-way", pieces)
   stdout = """
     Unroll 860 mm of cloth 130 mm wide.
 
@@ -959,17 +633,9 @@ test "a piece whose grain is beside its outline still shows its own arrow" with 
 }
 
 test "a grain of 1 mm is drawn as an arrow that can be read" with scenarios {
-  job = """
-    width 130.00
-    two-way
-    piece sash
-    cut 1
-    arrow cut-end
-    allowance 15.00
-    grain 150,50 151,50
-    outline 0,0 300.50,0 300.50,100 0,100
-    flaw 10.00,0 10.00,130 margin 5
-    """
+  lines = "piece sash; cut 1; arrow cut-end; allowance 15.00; grain 150,50 151,50\n"
+    + "outline 0,0 300.50,0 300.50,100 0,100; flaw 10.00,0 10.00,130 margin 5"
+  job = samples.text("width 130.00; two-way", lines)
   stdout = """
     Unroll 346 mm of cloth 130 mm wide.
 

@@ -14,17 +14,36 @@ pub fn piece(name: Str, cut: Str, allowance: Int, outline: Str, grain: Str = "0,
   "piece {name}\ncut {cut}\nallowance {allowance}\ngrain {grain}\noutline {outline}\n"
 }
 
+pub fn rectangle(
+  name: Str,
+  cut: Str,
+  allowance: Int,
+  length: Int,
+  width: Int,
+  grain: Str = "0,0 1,0",
+) -> Text {
+  piece(name, cut, allowance, "0,0 {length},0 {length},{width} 0,{width}", grain)
+}
+
 // A triangle that's 40 long and 30 wide, with 5 of allowance. No two ways to lay it look alike.
 pub fn flag(name: Str, cut: Str, grain: Str = "0,0 1,0") -> Text {
   piece(name, cut, 5, "0,0 40,0 0,30", grain)
 }
 
 // A square of 40, with 5 of allowance. As it's drawn, its hem faces the bottom edge.
-pub fn skirt(name: Str, cut: Str) -> Text {
-  piece(name, cut, 5, "0,0 40,0 40,40 0,40") + "hem 0,40 40,40\n"
-}
+pub fn skirt(name: Str, cut: Str) -> Text { rectangle(name, cut, 5, 40, 40) + "hem 0,40 40,40\n" }
 
 // A strip of 300 by 100, with 15 of allowance, so it just fills cloth that's 130 wide.
 pub fn sash(name: Str, cut: Str, grain: Str = "20,50 80,50") -> Text {
-  piece(name, cut, 15, "0,0 300,0 300,100 0,100", grain)
+  rectangle(name, cut, 15, 300, 100, grain)
 }
+
+// A full-size gore, with its arrow along its lower side, which runs from 0,1050 to 520,1050.
+pub fn long_skirt(name: Str, cut: Str) -> Text {
+  piece(name, cut, 15, "0,0 200,0 520,1050 0,1050", grain: "100,900 300,900")
+}
+
+pub const panel = rectangle("panel", "1", 10, 200, 400, grain: "50,100 150,100")
+
+pub const hemmed_cuffs =
+  rectangle("cuff", "1 pair", 15, 300, 200, grain: "50,120 150,120") + "hem 0,200 300,200\n"
