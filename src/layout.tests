@@ -11,13 +11,14 @@ fn at(x: Int, y: Int, facing: Facing = plain) -> Placement {
   Placement { piece: 0, facing, anchor: Point { x, y } }
 }
 
+fn fault_in(job: Job, placements: [Placement], length: Int = 20_000) -> Fault? {
+  _ = Layout.check(job, placements, length) catch found { return found }
+  none
+}
+
 // Checks flags that are laid on 200 mm of cloth.
 fn fault(cloth: Str, cut: Str, placements: [Placement]) -> Fault? {
-  _ = Layout.check(samples.job(cloth, samples.flag("a", cut)), placements, 20_000) catch found {
-    return found
-  }
-
-  none
+  fault_in(samples.job(cloth, samples.flag("a", cut)), placements)
 }
 
 test "a piece has to be on the cloth, allowance and all" {
@@ -60,11 +61,7 @@ test "no piece is missing or extra" {
 fn match_fault(cloth: Str, first: Placement, second: Placement) -> Fault? {
   pieces = samples.flag("a", "1") + "point tip 40,0\n" + samples.flag("b", "1") + "point base 0,0\n"
   job = samples.job("width 200; two-way; reversible; {cloth}", pieces + "match a.tip b.base")
-  _ = Layout.check(job, [first, Placement { ..second, piece: 1 }], 90_000) catch found {
-    return found
-  }
-
-  none
+  fault_in(job, [first, Placement { ..second, piece: 1 }], length: 90_000)
 }
 
 test "matched points are a whole number of repeats apart" {
@@ -104,11 +101,7 @@ fn ring_fault(second_tip: Str, second: Placement) -> Fault? {
     + "point base 0,0\npoint tip {second_tip}\n"
     + "match a.base b.base\nmatch a.tip b.tip"
   job = samples.job("width 100; repeat-along 60; repeat-across 25", pieces)
-  _ = Layout.check(job, [at(500, 500), Placement { ..second, piece: 1 }], 20_000) catch found {
-    return found
-  }
-
-  none
+  fault_in(job, [at(500, 500), Placement { ..second, piece: 1 }])
 }
 
 test "only the match that closes a ring may miss, and by at most 0.1 mm each way" {

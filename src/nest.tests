@@ -1,4 +1,4 @@
-import ./samples
+import ./samples { point_text }
 
 // The layout's own check runs in each of these, and panics if a rule is broken.
 fn length_of(cloth: Str, pieces: Str, tries: Size = 0) -> Int {
@@ -313,20 +313,22 @@ type Sketch {
 type Sketches = List<Sketch> where it.size <= 4
 type Flaws = List<(Spot, Spot, Allowance)> where it.size <= 3
 
-fn spot_text(spot: Spot) -> Text { "{millimeters.show(spot.0)},{millimeters.show(spot.1)}" }
-
 // Each corner keeps to its own quadrant, so the outline never crosses itself.
 fn Sketch.text(self, name: Str) -> Text {
-  show = millimeters.show(_)
   (a, b, c, d) = @corners
-  outline = "{show(a.0 + 9)},{show(a.1 + 9)} {show(-b.0 - 9)},{show(b.1 + 9)}"
-    + " {show(-c.0 - 9)},{show(-c.1 - 9)} {show(d.0 + 9)},{show(-d.1 - 9)}"
+  corners = [
+    point_text(a.0 + 9, a.1 + 9),
+    point_text(-b.0 - 9, b.1 + 9),
+    point_text(-c.0 - 9, -c.1 - 9),
+    point_text(d.0 + 9, -d.1 - 9),
+  ]
+  grain = "-1,5 {point_text(@grain.0, @grain.1)}"
   cut = if @is_pair { "1 pair" } else { "1" }
-  piece = samples.piece(name, cut, @allowance, outline, grain: "-1,5 {spot_text(@grain)}")
+  piece = samples.piece(name, cut, @allowance, corners.join(" "), grain)
   if not @is_matched { return piece }
 
   hand = if @is_pair { ".right" } else { "" }
-  "{piece}point p {show(a.0 + 9)},{show(a.1 + 9)}\nmatch {name}{hand}.p flag.p\n"
+  "{piece}point p {corners[0]}\nmatch {name}{hand}.p flag.p\n"
 }
 
 test "any job whose pieces fit across the cloth gets a layout that passes the check" (
@@ -343,7 +345,7 @@ test "any job whose pieces fit across the cloth gets a layout that passes the ch
   if is_two_way { cloth += "; two-way" }
   if is_reversible { cloth += "; reversible" }
   for (from, to, margin) in flaws {
-    cloth += "; flaw {spot_text(from)} {spot_text(to)} margin {margin}"
+    cloth += "; flaw {point_text(from.0, from.1)} {point_text(to.0, to.1)} margin {margin}"
   }
 
   var pieces = samples.flag("flag", "2") + "point p 3.33,7.77\n"

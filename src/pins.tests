@@ -1,11 +1,8 @@
 import ./samples
 
 fn pins_of(lines: Str) -> List<Pin?> {
-  pieces = ["a", "b", "c"].map(name => {
-    samples.flag(name, "1") + "point base 0,0\npoint tip 40,0\npoint foot 0,30\n"
-  })
-
-  job = samples.job("width 100; repeat-along 50; repeat-across 20; {lines}", pieces.join(""))
+  pieces = samples.flags_with_points(["a", "b", "c"])
+  job = samples.job("width 100; repeat-along 50; repeat-across 20; {lines}", pieces)
   pins = pin_down(job, ties.tie_up(job))
   [0, 1, 2].map(piece => pins.get((piece, false)))
 }

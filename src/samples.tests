@@ -1,6 +1,7 @@
 // Small jobs for the tests to share.
 import ./job { Job }
 import ./job_file
+import ./millimeters { show }
 
 // Returns a job file. A semicolon ends a line, so that short lines can be written together.
 pub fn text(cloth: Str, pieces: Str) -> Text { "{cloth}\n{pieces}".replace(";", "\n") }
@@ -8,6 +9,9 @@ pub fn text(cloth: Str, pieces: Str) -> Text { "{cloth}\n{pieces}".replace(";", 
 pub fn job(cloth: Str, pieces: Str) -> Job {
   job_file.parse(text(cloth, pieces)) catch mistake { panic("{mistake.message}") }
 }
+
+// Writes a point that's in hundredths of a millimeter as a job file would.
+pub fn point_text(x: Int, y: Int) -> Text { "{show(x)},{show(y)}" }
 
 // Unless it's given, the grain runs along x from the origin, so the piece is laid as it's drawn.
 pub fn piece(name: Str, cut: Str, allowance: Int, outline: Str, grain: Str = "0,0 1,0") -> Text {
@@ -28,6 +32,11 @@ pub fn rectangle(
 // A triangle that's 40 long and 30 wide, with 5 of allowance. No two ways to lay it look alike.
 pub fn flag(name: Str, cut: Str, grain: Str = "0,0 1,0") -> Text {
   piece(name, cut, 5, "0,0 40,0 0,30", grain)
+}
+
+// Flags that are each cut once, with a name for every corner.
+pub fn flags_with_points(names: [Str]) -> Text {
+  names.map(name => flag(name, "1") + "point base 0,0\npoint tip 40,0\npoint foot 0,30\n").join("")
 }
 
 // A square of 40, with 5 of allowance. As it's drawn, its hem faces the bottom edge.

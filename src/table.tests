@@ -5,8 +5,6 @@ import ./millimeters { show }
 import ./placement { Placement }
 import ./samples
 
-fn word(point: Point) -> Text { "{show(point.x)},{show(point.y)}" }
-
 // Tries a job's only piece at each edge of cloth that's 400 wide, and in the middle.
 fn passes_check(job: Job, facing: Facing) -> Bool {
   [0, 20_000, 40_000].any(y => {
@@ -19,7 +17,8 @@ fn passes_check(job: Job, facing: Facing) -> Bool {
 test "a piece that nearly meets itself may lie in just the ways that pass the check" (seed: u64) {
   var rng = random.new(seed)
   spots = List.filled_by(3, _ => Point { x: 100 + rng.below(3000), y: rng.below(6000) - 3000 })
-  (head, p, q) = (word(spots[0]), word(spots[1]), word(spots[2]))
+  words = spots.map(spot => samples.point_text(spot.x, spot.y))
+  (head, p, q) = (words[0], words[1], words[2])
   piece = samples.piece("a", "1", 60, "0,0 {head} 0,30", grain: "0,0 {head}")
     + "point p {p}\npoint q {q}\n{each("", "crosswise")}\n{each("", "hem 0,0 {head}")}\n"
   cloth = "width 400; two-way; reversible; border top 0; border bottom 0"

@@ -1,11 +1,8 @@
 import ./samples
 
 fn ties_of(cloth: Str, matches: Str) -> Map<Hand, Tie> {
-  pieces = ["a", "b", "c", "d"].map(name => {
-    samples.flag(name, "1") + "point base 0,0\npoint tip 40,0\npoint foot 0,30\n"
-  })
-
-  tie_up(samples.job("width 100; {cloth}; {matches}", pieces.join("")))
+  pieces = samples.flags_with_points(["a", "b", "c", "d"])
+  tie_up(samples.job("width 100; {cloth}; {matches}", pieces))
 }
 
 test "a match joins two groups into one" {
