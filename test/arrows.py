@@ -1,13 +1,13 @@
 #!/usr/bin/env python3
 """Audits the arrows of awkward pieces, whose grains are short, long, on the outline, across a notch or
-far away. To try more jobs, give the first seed and the one to stop at."""
+far away."""
 import cmath
 import math
 import random
-import sys
 
 from audit import FULL_ARROW, is_drawn_as_written, nest, points, read_job
 from generated import star, word
+from program import printed_if_it_fails, seeds
 
 
 def awkward_outline(rng):
@@ -55,13 +55,10 @@ def job_text(rng):
 
 
 seen = set()
-for seed in range(*map(int, sys.argv[1:] or [300])):
-    text = job_text(random.Random(seed))
-    try:
-        _, _, picture = nest(text, "--tries", 0)
-    except Exception:
-        print("This job failed:\n" + text, file=sys.stderr)
-        raise
+for seed in seeds(300):
+    text, options = job_text(random.Random(seed)), ["--tries", 0]
+    with printed_if_it_fails(text, *options):
+        _, _, picture = nest(text, *options)
     if any(is_drawn_as_written(piece.outline, piece.tail, piece.head) for piece in read_job(text).pieces.values()):
         seen.add("as written")
     for tail, head, *_ in map(points, picture.findall("{*}polyline")):

@@ -6,14 +6,13 @@ import collections
 import functools
 import itertools
 import math
-import os
-import pathlib
 import re
-import subprocess
 import types
 import unicodedata
 import xml.etree.ElementTree as xml
 from fractions import Fraction
+
+import program
 
 INK, RED, BLUE, GREEN, GOLD = "#333333", "#d62828", "#1d4ed8", "#15803d", "#d4a017"
 PEN = 1.5
@@ -464,12 +463,9 @@ def check_drawn_cloth(job, length, picture):
 
 def nest(text, *options):
     """Lays out a job and checks all that comes of it. Returns the length, the rows and the drawing."""
-    pathlib.Path("job.txt").write_text(text)
-    command = [os.environ["PROGRAM"], "job.txt", "out.svg", *map(str, options)]
-    printed = subprocess.run(command, check=True, stdout=subprocess.PIPE, text=True).stdout
-    headline, _, _, *lines = printed.splitlines()
+    headline, _, _, *lines = program.lay_out(text, *options).splitlines()
     length, width = map(float, re.fullmatch(r"Unroll (.+) mm of cloth (.+) mm wide\.", headline).groups())
-    job, rows, picture = read_job(text), list(map(read_row, lines)), xml.parse("out.svg").getroot()
+    job, rows, picture = read_job(text), list(map(read_row, lines)), xml.parse(program.DRAWING).getroot()
 
     check_room(job, rows, length)
     check_pieces(job, rows)

@@ -1,18 +1,15 @@
 #!/usr/bin/env python3
 """Generates jobs with borders, hems, motifs and matches, and works out by brute force whether each can
 be laid. If it can, its layout is audited, and if not, it has to be refused. Each is tried twice more
-with `arrow` lines. To try more jobs, give the first seed and the one to stop at."""
+with `arrow` lines."""
 import collections
 import itertools
-import os
-import pathlib
 import random
-import subprocess
-import sys
 
 from audit import RING_MISS, Row, bearers, is_in_place_across, laid_shape, miss, motif_miss, nest, points_as_asked
 from audit import read_job, seams
 from generated import flaw_line, word
+from program import printed_if_it_fails, refusal, seeds
 
 # Outlines with their hems. The third has a corner in its hem, and the fourth an arch.
 SHAPES = [
@@ -167,22 +164,17 @@ def try_job(text, options):
         hems = {(row.mark, row.is_turned) for row in rows if job.pieces[row.name].hem}
         return hems | {(row.mark, way) for row in rows if (way := job.pieces[row.name].arrow)} | {"laid"}
 
-    pathlib.Path("job.txt").write_text(text)
-    run = subprocess.run([os.environ["PROGRAM"], "job.txt", "refused.svg"], capture_output=True, text=True)
-    assert run.returncode == 1 and not run.stdout and not os.path.exists("refused.svg"), run
-    assert any(name in run.stderr for name in stuck), run
-    return {reason for reason in REFUSALS if reason in run.stderr}
+    message = refusal(text)
+    assert any(name in message for name in stuck), message
+    return {reason for reason in REFUSALS if reason in message}
 
 
 seen = collections.Counter()
-for seed in range(*map(int, sys.argv[1:] or [400])):
+for seed in seeds(400):
     rng = random.Random(seed)
     text, options = job_text(rng), ["--tries", 32, "--seed", seed, "--grid", rng.choice([0.37, 1, 2.5, 11])]
     for version in text, with_arrow_lines(rng, text), with_arrow_lines(rng, text):
-        try:
+        with printed_if_it_fails(version, *options):
             seen.update(try_job(version, options))
-        except Exception:
-            print("This job failed, with", *options, "\n" + version, file=sys.stderr)
-            raise
 
 assert len(seen) == 17 + len(REFUSALS), f"some kind of hem, arrow or refusal was never tried, only {seen}"

@@ -1,11 +1,9 @@
 #!/usr/bin/env python3
 """Audits the built program's layouts of the examples, of narrow pieces and of a large job."""
-import pathlib
-
 from audit import BLUE, GREEN, nest, shapes
+from program import example
 
-EXAMPLES = pathlib.Path(__file__).resolve().parent.parent / "examples"
-gown = (EXAMPLES / "gown.txt").read_text()
+gown = example("gown.txt")
 
 # Laying the largest first takes 4053 mm, so this shows that the search pays.
 length, rows, _ = nest(gown, "--tries", 2000)
@@ -13,7 +11,7 @@ assert len(rows) == 17
 assert length < 3500, length
 
 # The lace has five matches, so its ten points fall on five places in the repeat.
-_, rows, picture = nest((EXAMPLES / "lace-gown.txt").read_text(), "--tries", 2000)
+_, rows, picture = nest(example("lace-gown.txt"), "--tries", 2000)
 assert len(rows) == 17
 places = sorted(
     (round(point.real * 100) % 15240, round(point.imag * 100) % 12700)
@@ -22,7 +20,7 @@ places = sorted(
 assert len(places) == 10 and places[::2] == places[1::2], places
 
 # The border lace has a motif on the bodice, and one on the hem below it.
-border_gown = (EXAMPLES / "border-gown.txt").read_text()
+border_gown = example("border-gown.txt")
 length, rows, picture = nest(border_gown)
 assert len(rows) == 8
 places = sorted((round(point.real * 100) % 15240, point.imag) for [point], _ in shapes(picture, GREEN))

@@ -1,16 +1,13 @@
 #!/usr/bin/env python3
 """Rule 10 of NOTES.md, on jobs from specks and slivers to 100 m: each gets a layout, or is refused with
-a reason. To try more jobs, give the first seed and the one to stop at."""
+a reason."""
 import cmath
 import collections
 import math
-import os
-import pathlib
 import random
-import subprocess
-import sys
 
 from generated import star, word
+from program import printed_if_it_fails, run, seeds
 
 
 def length(rng, scale, least=0):
@@ -62,15 +59,15 @@ def job_text(rng, scale):
 
 
 seen = collections.Counter()
-for seed in range(*map(int, sys.argv[1:] or [2000])):
+for seed in seeds(2000):
     rng = random.Random(seed)
     scale = rng.choice([0.02, 0.05, 0.2, 1, 10, 100, 3000, 50000])
     text, grid = job_text(rng, scale), rng.choice([step for step in [0.1, 0.37, 1, 7, 100] if step >= min(100, scale / 200)])
-    pathlib.Path("job.txt").write_text(text)
-    command = [os.environ["PROGRAM"], "job.txt", "/dev/null", "--tries", "32", "--grid", str(grid)]
-    run = subprocess.run(command, capture_output=True, text=True)
-    outcome = (run.returncode, run.stdout[:6], run.stderr[:6])
-    assert outcome in [(0, "Unroll", ""), (1, "", "gown: "), (2, "", "gown: ")], f"{run}\n{text}"
-    seen[run.returncode] += 1
+    options = ["--tries", 32, "--grid", grid]
+    with printed_if_it_fails(text, *options):
+        done = run(text, *options, drawing="/dev/null")
+        outcome = (done.exit_code, done.stdout[:6], done.stderr[:6])
+        assert outcome in [(0, "Unroll", ""), (1, "", "gown: "), (2, "", "gown: ")], done
+    seen[done.exit_code] += 1
 
 assert seen[0] > seen.total() / 5, f"too few jobs were laid: {seen}"

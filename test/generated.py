@@ -1,12 +1,12 @@
 #!/usr/bin/env python3
 """Audits the built program's layouts of generated jobs. Each job can be laid, so none may be
-refused. To try more of them, give the first seed and the one to stop at."""
+refused."""
 import cmath
 import math
 import random
-import sys
 
 from audit import nest, read_job
+from program import printed_if_it_fails, seeds
 
 FARTHEST = 80  # No corner of a piece is further than this from its middle.
 
@@ -72,14 +72,11 @@ def job_text(rng):
 
 if __name__ == "__main__":
     seen = set()
-    for seed in range(*map(int, sys.argv[1:] or [120])):
+    for seed in seeds(120):
         rng = random.Random(seed)
         text, options = job_text(rng), ["--tries", 32, "--seed", seed, "--grid", rng.choice([0.37, 1, 2.5, 11])]
-        try:
+        with printed_if_it_fails(text, *options):
             _, rows, _ = nest(text, *options)
-        except Exception:
-            print("This job failed, with", *options, "\n" + text, file=sys.stderr)
-            raise
         seen |= {(row.mark, row.is_turned, read_job(text).pieces[row.name].is_crosswise) for row in rows}
 
     assert len(seen) == 16, f"some kind of row was never audited, only {seen}"

@@ -1,14 +1,11 @@
 #!/usr/bin/env python3
 """Adds matches to generated jobs one at a time, and works out from the layout so far what each has
-to do. To try more jobs, give the first seed and the one to stop at."""
-import os
-import pathlib
+to do."""
 import random
-import subprocess
-import sys
 
 from audit import RING_MISS, bearers, miss, nest, read_job, seams
 from generated import flaw_line, piece_lines
+from program import printed_if_it_fails, refusal, seeds
 
 OPTIONS = ["--tries", "32"]
 
@@ -43,9 +40,7 @@ def add_match(text, layout):
     (_, a), (_, b) = [bearers(job, layout[1], each)[0] for each in (first, second)]
     missed = miss(job, a - b)
     if missed > RING_MISS:
-        pathlib.Path("job.txt").write_text(text)
-        run = subprocess.run([os.environ["PROGRAM"], "job.txt", "out.svg"], capture_output=True, text=True)
-        assert run.returncode == 1 and "bound to miss" in run.stderr and not run.stdout
+        assert "bound to miss" in refusal(text)
         return "misses", None
 
     # README.md has the two cases in which a hand's first match, with itself, may move it.
@@ -59,17 +54,14 @@ def add_match(text, layout):
 
 
 seen = set()
-for seed in range(*map(int, sys.argv[1:] or [60])):
+for seed in seeds(60):
     rng = random.Random(seed)
     text = unmatched_job(rng)
     job, layout = read_job(text), nest(text, *OPTIONS)[:2]
     for _ in range(6):
         longer = f"{text}\nmatch {side(rng, job)} {side(rng, job)}"
-        try:
+        with printed_if_it_fails(longer, *OPTIONS):
             kind, matched = add_match(longer, layout)
-        except Exception:
-            print("This job failed:\n" + longer, file=sys.stderr)
-            raise
         seen.add(kind)
         if matched:
             text, layout = longer, matched

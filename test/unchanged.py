@@ -4,29 +4,24 @@ layout or picture changes by accident. The other scripts say whether an answer i
 that it's the same. It doesn't pin jobs with `arrow` lines, or where a moved arrow and its name go."""
 import hashlib
 import itertools
-import os
-import pathlib
 import random
 import re
-import subprocess
 
 from audit import is_drawn_as_written, read_job
 from generated import job_text, word
-
-EXAMPLES = pathlib.Path(__file__).resolve().parent.parent / "examples"
+from program import DRAWING, example, lay_out
 
 
 def check(expected, texts, *options, without=b""):
     digest = hashlib.sha256()
     for text in texts:
-        pathlib.Path("job.txt").write_text(text)
-        digest.update(subprocess.check_output([os.environ["PROGRAM"], "job.txt", "out.svg", *options]))
-        digest.update(re.sub(without, b"", pathlib.Path("out.svg").read_bytes()))
+        digest.update(lay_out(text, *options).encode())
+        digest.update(re.sub(without, b"", DRAWING.read_bytes()))
     assert digest.hexdigest()[:16] == expected, digest.hexdigest()[:16]
 
 
-def example(name):
-    return re.sub(r"(?m)^ *arrow .*\n", "", (EXAMPLES / name).read_text())
+def without_arrow_lines(name):
+    return re.sub(r"(?m)^ *arrow .*\n", "", example(name))
 
 
 def with_long_grains(text):
@@ -40,10 +35,13 @@ def with_long_grains(text):
     return re.sub("grain .*", lambda _: grains.pop(0), text)
 
 
-check("0ff9d9e1a81ac43f", [example("gown.txt"), example("lace-gown.txt")], "--tries", "500")
-check("183e89d4d19338a5", [example("border-gown.txt")])
+# The examples.
+check("0ff9d9e1a81ac43f", map(without_arrow_lines, ["gown.txt", "lace-gown.txt"]), "--tries", "500")
+check("183e89d4d19338a5", [without_arrow_lines("border-gown.txt")])
 
-# These jobs' grains are 5 mm long, so their arrows and names are left out.
+# Generated jobs. Their grains are 5 mm long, so every arrow is moved, and it and its name are left out.
 jobs = [job_text(random.Random(seed)) for seed in range(400)]
 check("6a1cc3df740ceb68", jobs[:120], "--tries", "32", without=rb"<polyline .*\n<text .*\n")
+
+# Generated jobs with grains that are drawn as written, so that all of each drawing is pinned.
 check("8d17289063eb4cb4", filter(None, map(with_long_grains, jobs)), "--tries", "32")
