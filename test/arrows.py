@@ -6,8 +6,8 @@ import math
 import random
 
 from audit import FULL_ARROW, is_drawn_as_written, nest, points, read_job
-from generated import star, word
 from program import printed_if_it_fails, seeds
+from random_jobs import star, word
 
 
 def awkward_outline(rng):

@@ -8,8 +8,8 @@ import random
 
 from audit import RING_MISS, Row, bearers, is_in_place_across, laid_shape, miss, motif_miss, nest, points_as_asked
 from audit import read_job, seams
-from generated import flaw_line, word
 from program import printed_if_it_fails, refusal, seeds
+from random_jobs import flaw_line, search_options, word
 
 # Outlines with their hems. The third has a corner in its hem, and the fourth an arch.
 SHAPES = [
@@ -172,7 +172,7 @@ def try_job(text, options):
 seen = collections.Counter()
 for seed in seeds(400):
     rng = random.Random(seed)
-    text, options = job_text(rng), ["--tries", 32, "--seed", seed, "--grid", rng.choice([0.37, 1, 2.5, 11])]
+    text, options = job_text(rng), search_options(rng, seed)
     for version in text, with_arrow_lines(rng, text), with_arrow_lines(rng, text):
         with printed_if_it_fails(version, *options):
             seen.update(try_job(version, options))

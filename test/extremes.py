@@ -6,8 +6,8 @@ import collections
 import math
 import random
 
-from generated import star, word
 from program import printed_if_it_fails, run, seeds
+from random_jobs import star, word
 
 
 def length(rng, scale, least=0):

@@ -4,8 +4,8 @@ to do."""
 import random
 
 from audit import RING_MISS, bearers, miss, nest, read_job, seams
-from generated import flaw_line, piece_lines
 from program import printed_if_it_fails, refusal, seeds
+from random_jobs import flaw_line, piece_lines
 
 OPTIONS = ["--tries", "32"]
 

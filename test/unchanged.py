@@ -8,8 +8,8 @@ import random
 import re
 
 from audit import is_drawn_as_written, read_job
-from generated import job_text, word
 from program import DRAWING, example, lay_out
+from random_jobs import job_text, word
 
 
 def check(expected, texts, *options, without=b""):
