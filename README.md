@@ -187,7 +187,7 @@ design run the same way up on both pieces. That's up to the arrows that you draw
   moved and its piece's name.
 - That a match which closes a ring is accepted within 0.1 mm, and moves no piece. test/rings.py tries
   that on 60 generated jobs, and src/table.tests that a piece is turned over only if it still holds.
-- That the printed table and the drawing show the layout faithfully. test/audit.py reads the job for
+- That the printed table and the drawing show the layout faithfully. test/audit/ reads the job for
   itself, lays each piece as its printed row says, and checks the rules on that. It then compares the
   drawing's outlines, arrows, names, flaws, borders, hems and marked points with those. It's run on
   the examples, on narrow bands, on two jobs of over 1,000 pieces and on the generated jobs.

@@ -5,7 +5,9 @@ import cmath
 import math
 import random
 
-from audit import FULL_ARROW, is_drawn_as_written, nest, points, read_job
+from audit import nest
+from audit.picture import FULL_ARROW, is_drawn_as_written, points
+from audit.reading import read_job
 from program import printed_if_it_fails, seeds
 from random_jobs import star, word
 

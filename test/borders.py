@@ -6,8 +6,9 @@ import collections
 import itertools
 import random
 
-from audit import RING_MISS, Row, bearers, is_in_place_across, laid_shape, miss, motif_miss, nest, points_as_asked
-from audit import read_job, seams
+from audit import nest
+from audit.cutting import RING_MISS, bearers, is_in_place_across, laid_shape, miss, motif_miss, points_as_asked, seams
+from audit.reading import Row, read_job
 from program import printed_if_it_fails, refusal, seeds
 from random_jobs import flaw_line, search_options, word
 

@@ -1,6 +1,7 @@
 #!/usr/bin/env python3
 """Audits the built program's layouts of the examples, of narrow pieces and of a large job."""
-from audit import BLUE, GREEN, nest, shapes
+from audit import nest
+from audit.picture import BLUE, GREEN, shapes
 from program import example
 
 gown = example("gown.txt")

@@ -2,7 +2,8 @@
 """Audits the built program's layouts of generated jobs. Each job can be laid, so none may be refused."""
 import random
 
-from audit import nest, read_job
+from audit import nest
+from audit.reading import read_job
 from program import printed_if_it_fails, seeds
 from random_jobs import job_text, search_options
 

@@ -3,7 +3,9 @@
 to do."""
 import random
 
-from audit import RING_MISS, bearers, miss, nest, read_job, seams
+from audit import nest
+from audit.cutting import RING_MISS, bearers, miss, seams
+from audit.reading import read_job
 from program import printed_if_it_fails, refusal, seeds
 from random_jobs import flaw_line, piece_lines
 

@@ -7,7 +7,8 @@ import itertools
 import random
 import re
 
-from audit import is_drawn_as_written, read_job
+from audit.picture import is_drawn_as_written
+from audit.reading import read_job
 from program import DRAWING, example, lay_out
 from random_jobs import job_text, word
 
