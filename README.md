@@ -82,7 +82,7 @@ exist. These options change the search.
 grid, and 1030 mm with `--grid 0.5`.
 
 A finer grid is slower. The 17 pieces of examples/lace-gown.txt take a few seconds on four cores,
-and can take over a minute with `--grid 0.1`. A job of 100 pieces takes up to a minute.
+and about a minute with `--grid 0.1`. A job of 100 pieces takes up to a minute.
 
 ## When there's no layout
 
